@@ -1,0 +1,133 @@
+// What comes off a payment before it buys any units: charges and old debt.
+//
+// A payment passes through the dues in order. Each takes its share of what reaches it, until
+// nothing is owed under it.
+import ./money { Cents, max_cents }
+
+// Shares are in hundredths of a percent.
+pub const whole = 10_000
+pub type Share = Int where 1 <= it <= whole
+pub type Carry = Int where 0 <= it < whole
+
+pub data Due {
+  share: Share,
+  levied: Int,  // All that has fallen due so far, in cents.
+  paid: Int = 0,
+
+  // The fraction of a cent that rounding the share down has left untaken. The next payment adds to
+  // it, so many small payments give up the same share as one large one.
+  carry: Carry = 0,
+} where 0 <= paid <= levied
+
+pub data Collection { taken: List<Cents>, left: Cents }
+
+pub fn Due.owed(self) -> Int { @levied - @paid }
+
+pub fn Due.taken_from(self, money: Cents) -> Cents {
+  claim result == taken(self, money)
+
+  min(@owed(), (money * @share + @carry) / whole)
+}
+
+// Passes a payment through the dues. Returns what each one took, and what's left for units.
+pub fn collect(edit dues: List<Due>, payment: Cents) -> Collection {
+  claim result.left == net(old dues, payment)
+  claim result.taken.sum() + result.left == payment
+  claim is_collected(old dues, payment, dues)
+  claim result.taken.size == dues.size
+  claim every i in 0..dues.size { dues[i].paid == (old dues)[i].paid + result.taken[i] }
+
+  var left = payment, amounts = List<Cents>()
+  for index in 0..dues.size {
+    invariant dues.size == (old dues).size and amounts.size == index
+    invariant left == reaching(old dues, index, payment) and amounts.sum() + left == payment
+    invariant every i in index..dues.size { dues[i] == (old dues)[i] }
+    invariant every i in 0..index {
+      has_taken((old dues)[i], reaching(old dues, i, payment), dues[i])
+        and dues[i].paid == (old dues)[i].paid + amounts[i]
+    }
+
+    due = dues[index]
+    amount = due.taken_from(left)
+    dues[index] = Due {
+      ..due,
+      paid: due.paid + amount,
+      carry: (left * due.share + due.carry) % whole,
+    }
+
+    amounts.push(amount)
+    left -= amount
+  }
+
+  Collection { taken: amounts, left }
+}
+
+// The inverse of `collect`: the least payment that leaves `wanted` for units. It's none if even the
+// largest payment doesn't.
+pub fn gross_up(dues: [Due], wanted: Cents) -> Cents? {
+  claim every payment: Cents {
+    (net(dues, payment) >= wanted) == (result is some(least) and payment >= least)
+  }
+
+  var needed = wanted
+  for index, due in reverse dues {
+    invariant every payment: Cents {
+      (net(dues, payment) >= wanted) == (reaching(dues, index, payment) >= needed)
+    }
+
+    needed = try due.least_leaving(needed)
+  }
+
+  needed
+}
+
+// The least money that has `wanted` left after this due.
+fn Due.least_leaving(self, wanted: Cents) -> Cents? {
+  claim every money: Cents {
+    (money - taken(self, money) >= wanted) == (result is some(least) and money >= least)
+  }
+
+  if wanted == 0 { return 0 }
+
+  // Either the due is cleared, or the part that it doesn't share in is enough.
+  by_clearing = wanted + min(@owed(), max_cents)
+  if @share == whole { return Cents.of(by_clearing) }
+  by_sharing = ((wanted - 1) * whole + @carry) / (whole - @share) + 1
+  Cents.of(min(by_clearing, by_sharing))
+}
+
+pub spec fn taken(due: Due, money: Int) -> Int {
+  claim if money >= 0 { 0 <= result <= money }
+
+  min(due.levied - due.paid, (money * due.share + due.carry) / whole)
+}
+
+// What's left of a payment after the first `count` dues.
+pub spec fn reaching(dues: [Due], count: Int, payment: Int) -> Int {
+  claim if payment >= 0 { 0 <= result <= payment }
+
+  if not 0 < count <= dues.size { return payment }
+  money = reaching(dues, count - 1, payment)
+  money - taken(dues[count - 1], money)
+}
+
+pub spec fn net(dues: [Due], payment: Int) -> Int { reaching(dues, dues.size, payment) }
+
+spec fn has_taken(before: Due, money: Int, after: Due) -> Bool {
+  after.share == before.share
+    and after.levied == before.levied
+    and after.paid == before.paid + taken(before, money)
+    and after.carry == (money * before.share + before.carry) % whole
+}
+
+pub spec fn is_collected(before: [Due], payment: Int, after: [Due]) -> Bool {
+  after.size == before.size
+    and every i in 0..before.size { has_taken(before[i], reaching(before, i, payment), after[i]) }
+}
+
+pub proof fn more_never_leaves_less(dues: [Due], count: Int, less: Int, more: Int) {
+  require 0 <= less <= more
+  claim reaching(dues, count, less) <= reaching(dues, count, more)
+
+  if count > 0 { more_never_leaves_less(dues, count - 1, less, more) }
+}
