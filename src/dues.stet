@@ -131,3 +131,46 @@ pub proof fn more_never_leaves_less(dues: [Due], count: Int, less: Int, more: In
 
   if count > 0 { more_never_leaves_less(dues, count - 1, less, more) }
 }
+
+// What two payments leave after the first `count` dues is what one for their total leaves.
+pub proof fn shares_add_up(start: [Due], first: Int, middle: [Due], second: Int, count: Int) {
+  require first >= 0 and second >= 0 and is_collected(start, first, middle)
+  claim reaching(start, count, first) + reaching(middle, count, second)
+    == reaching(start, count, first + second)
+
+  if 0 < count <= start.size {
+    shares_add_up(start, first, middle, second, count - 1)
+    one_share_adds_up(
+      start[count - 1],
+      reaching(start, count - 1, first),
+      middle[count - 1],
+      reaching(middle, count - 1, second),
+    )
+  }
+}
+
+proof fn one_share_adds_up(start: Due, first: Int, middle: Due, second: Int) {
+  require first >= 0 and second >= 0 and has_taken(start, first, middle)
+  claim taken(start, first) + taken(middle, second) == taken(start, first + second)
+  claim (second * middle.share + middle.carry) % whole
+    == ((first + second) * start.share + start.carry) % whole
+}
+
+pub proof fn splitting_leaves_the_same(
+  start: [Due],
+  first: Int,
+  middle: [Due],
+  second: Int,
+  split: [Due],
+  joined: [Due],
+) {
+  require first >= 0 and second >= 0
+  require is_collected(start, first, middle) and is_collected(middle, second, split)
+  require is_collected(start, first + second, joined)
+  claim split == joined
+
+  prove every i in 0..start.size { split[i] == joined[i] } by {
+    shares_add_up(start, first, middle, second, i)
+    one_share_adds_up(start[i], reaching(start, i, first), middle[i], reaching(middle, i, second))
+  }
+}

@@ -1,0 +1,134 @@
+// The dues and the ladder, composed into one exact function between a payment and its units.
+import ./dues { Due }
+import ./ladder { Exact, Ladder, Portion, Units, exact_per_cent }
+import ./money { Cents }
+
+// The terms that one customer faces at one moment.
+pub data Curve {
+  dues: List<Due>,
+  bands: Ladder,
+  issued: Units = 0,  // The units that they've had this month.
+  change: Exact = 0,  // What earlier payments left over, which has already passed the dues.
+}
+
+// Where one payment went. The amounts are in whole cents.
+pub data Sale {
+  payment: Cents,
+  change_before: i128,
+  taken: List<Cents>,  // One for each due.
+  portions: List<Portion>,
+  change_after: i128,
+  units: Units,
+}
+
+// Whether this payment, less the dues and with the old change, meets the exact cost of these units.
+pub spec fn covers(curve: Curve, payment: Int, units: Int) -> Bool {
+  ladder.cost_after(curve.bands, curve.issued, units)
+    <= curve.change + dues.net(curve.dues, payment) * exact_per_cent
+}
+
+pub spec fn is_most(curve: Curve, payment: Int, units: Int) -> Bool {
+  units >= 0 and covers(curve, payment, units) and not covers(curve, payment, units + 1)
+}
+
+pub spec fn adds_up(sale: Sale) -> Bool {
+  sale.payment + sale.change_before
+      == sale.taken.sum() + sale.portions.sum(portion => portion.cents) + sale.change_after
+    and sale.units == sale.portions.sum(portion => portion.units)
+    and every portion in sale.portions { portion.cents >= 0 }
+}
+
+// Whether `after` is what's left of `before` once this payment has bought these units.
+pub spec fn is_sold(before: Curve, payment: Int, units: Int, after: Curve) -> Bool {
+  is_most(before, payment, units)
+    and dues.is_collected(before.dues, payment, after.dues)
+    and after.bands == before.bands
+    and after.issued == before.issued + units
+    and after.change + ladder.cost_after(before.bands, before.issued, units)
+      == before.change + dues.net(before.dues, payment) * exact_per_cent
+}
+
+// Runs backward, from a payment to units, and moves the curve on past the purchase.
+pub fn Curve.sell(edit self, payment: Cents) -> Sale {
+  claim is_sold(old self, payment, result.units, self)
+  claim result.payment == payment and adds_up(result)
+  claim result.change_before == old @change / exact_per_cent
+  claim result.change_after == @change / exact_per_cent
+  claim result.taken.size == @dues.size
+  claim every i in 0..@dues.size { @dues[i].paid == (old @dues)[i].paid + result.taken[i] }
+
+  change_before = @change / exact_per_cent
+  collection = dues.collect(edit @dues, payment)
+  spending = ladder.spend(@bands, @issued, @change + i128(collection.left) * exact_per_cent)
+  @issued += spending.units
+  @change = spending.change
+  Sale {
+    payment,
+    change_before,
+    taken: collection.taken,
+    portions: spending.portions,
+    change_after: @change / exact_per_cent,
+    units: spending.units,
+  }
+}
+
+// The units that a payment would buy.
+pub fn Curve.units_for(self, payment: Cents) -> Units {
+  claim is_most(self, payment, result)
+
+  var trial = copy self
+  trial.sell(payment).units
+}
+
+// Runs forward, from units to the least payment that buys them. It's none if no payment does.
+pub fn Curve.price(self, units: Units) -> Cents? {
+  claim every payment: Cents {
+    covers(self, payment, units) == (result is some(least) and payment >= least)
+  }
+
+  shortfall = max(ladder.cost(@bands, @issued, units) - @change, 0)
+  wanted = try Cents.of((shortfall + exact_per_cent - 1) / exact_per_cent)
+  dues.gross_up(@dues, wanted)
+}
+
+pub proof fn paying_more_never_buys_less(curve: Curve, less: Cents, more: Cents) {
+  require less <= more
+  claim curve.units_for(less) <= curve.units_for(more)
+
+  dues.more_never_leaves_less(curve.dues, curve.dues.size, less, more)
+  ladder.more_never_costs_less(
+    curve.bands,
+    curve.issued + curve.units_for(more) + 1,
+    curve.issued + curve.units_for(less),
+  )
+}
+
+// The two directions agree: a payment buys some units just when it's at least their price.
+pub proof fn price_is_the_inverse(curve: Curve, payment: Cents, units: Units) {
+  claim (curve.units_for(payment) >= units)
+    == (curve.price(units) is some(least) and payment >= least)
+
+  bought = curve.units_for(payment)
+  ladder.more_never_costs_less(curve.bands, curve.issued + units, curve.issued + bought)
+  ladder.more_never_costs_less(curve.bands, curve.issued + bought + 1, curve.issued + units)
+}
+
+// Two purchases buy the same units as one for their total, and leave the same state behind.
+pub fn splitting_changes_nothing(curve: Curve, first: Cents, second: Cents) -> Bool {
+  require first + second <= money.max_cents
+  claim result
+
+  var split = copy curve, joined = copy curve
+  first_units = split.sell(first).units
+  spec middle = split
+  second_units = split.sell(second).units
+  joined_units = joined.sell(first + second).units
+
+  proof dues.shares_add_up(curve.dues, first, middle.dues, second, curve.dues.size)
+  proof dues.splitting_leaves_the_same(
+    curve.dues, first, middle.dues, second, split.dues, joined.dues,
+  )
+  proof ladder.more_never_costs_less(curve.bands, split.issued + 1, joined.issued)
+  proof ladder.more_never_costs_less(curve.bands, joined.issued + 1, split.issued)
+  first_units + second_units == joined_units and split == joined
+}
