@@ -1,7 +1,7 @@
 // The dues and the ladder, composed into one exact function between a payment and its units.
 import ./dues { Due }
 import ./ladder { Exact, Ladder, Portion, Units, exact_per_cent }
-import ./money { Cents }
+import ./amounts { Cents }
 
 // The terms that one customer faces at one moment.
 pub data Curve {
@@ -115,7 +115,7 @@ pub proof fn price_is_the_inverse(curve: Curve, payment: Cents, units: Units) {
 
 // Two purchases buy the same units as one for their total, and leave the same state behind.
 pub fn splitting_changes_nothing(curve: Curve, first: Cents, second: Cents) -> Bool {
-  require first + second <= money.max_cents
+  require first + second <= amounts.max_cents
   claim result
 
   var split = copy curve, joined = copy curve

@@ -1,7 +1,7 @@
 // A quarter goes to a debt of 10.00, then 3.00 to a charge. Five units are free, five cost 50
 // cents, and the rest cost 80.
 const lifeline = Curve {
-  dues: [Due { share: 2500, levied: 1000 }, Due { share: dues.whole, levied: 300 }],
+  dues: [Due { share: 2500, levied: 1000 }, Due { share: amounts.whole, levied: 300 }],
   bands: [
     ladder.Band { end: 5, rate: 0 },
     ladder.Band { end: 10, rate: 500_000_000 },

@@ -2,11 +2,8 @@
 //
 // A payment passes through the dues in order. Each takes its share of what reaches it, until
 // nothing is owed under it.
-import ./money { Cents, max_cents }
+import ./amounts { Cents, Share, max_cents, whole }
 
-// Shares are in hundredths of a percent.
-pub const whole = 10_000
-pub type Share = Int where 1 <= it <= whole
 pub type Carry = Int where 0 <= it < whole
 
 pub data Due {
@@ -37,14 +34,14 @@ pub fn collect(edit dues: List<Due>, payment: Cents) -> Collection {
   claim result.taken.size == dues.size
   claim every i in 0..dues.size { dues[i].paid == (old dues)[i].paid + result.taken[i] }
 
-  var left = payment, amounts = List<Cents>()
+  var left = payment, deducted = List<Cents>()
   for index in 0..dues.size {
-    invariant dues.size == (old dues).size and amounts.size == index
-    invariant left == reaching(old dues, index, payment) and amounts.sum() + left == payment
+    invariant dues.size == (old dues).size and deducted.size == index
+    invariant left == reaching(old dues, index, payment) and deducted.sum() + left == payment
     invariant every i in index..dues.size { dues[i] == (old dues)[i] }
     invariant every i in 0..index {
       has_taken((old dues)[i], reaching(old dues, i, payment), dues[i])
-        and dues[i].paid == (old dues)[i].paid + amounts[i]
+        and dues[i].paid == (old dues)[i].paid + deducted[i]
     }
 
     due = dues[index]
@@ -55,11 +52,11 @@ pub fn collect(edit dues: List<Due>, payment: Cents) -> Collection {
       carry: (left * due.share + due.carry) % whole,
     }
 
-    amounts.push(amount)
+    deducted.push(amount)
     left -= amount
   }
 
-  Collection { taken: amounts, left }
+  Collection { taken: deducted, left }
 }
 
 // The inverse of `collect`: the least payment that leaves `wanted` for units. It's none if even the
