@@ -1,0 +1,178 @@
+// Reads the tariff language, which has one statement on each line. README.md describes it.
+import scan { Scanner }
+import ./amounts
+import ./ladder { Units }
+import ./tariff { Deduction, MeterUnit, Period, Rule, Tariff, Tier, Tiers }
+
+// What's wrong with a tariff. A mistake with no line is in the tariff as a whole.
+pub data Mistake { line: Int?, message: Text }
+
+// A mistake on the line that's being read.
+data BadLine { message: Text }
+
+// What the lines so far have said.
+type Draft {
+  name: Text? = none,
+  unit: MeterUnit? = none,
+  deductions: List<Deduction> = [],
+  tiers: List<Tier> = [],
+  clause_names: Set<Text> = Set(),
+}
+
+const letters = ascii_set_where(c => c is 'a'..='z' | 'A'..='Z')
+
+// Signs and commas are read along with a number, so that the message is about the whole of it.
+const number_characters = ascii_set("0123456789.,+-")
+
+pub fn parse(source: Str) -> Tariff {
+  var draft = Draft {}
+  for index, text in source.trim_prefix("\u{feff}").lines() {
+    var line = scan.new(text, scan.Comments { line: "#" })
+    if line.skip_to_token() is none { continue }
+    draft.read_statement(edit line) catch e { fail Mistake { line: index + 1, message: e.message } }
+  }
+
+  name = draft.name else fail lacking(`its name, such as: tariff "Home"`)
+  unit = draft.unit else fail lacking("its meter unit, such as: unit 0.1 kWh")
+  tiers = Tiers.of(draft.tiers) else fail lacking(`a last block with no "up to"`)
+  Tariff { name, unit, deductions: draft.deductions, tiers }
+}
+
+fn lacking(what: Str) -> Mistake { Mistake { line: none, message: "the tariff needs {what}" } }
+
+fn mistake(message: Str) -> BadLine { BadLine { message } }
+
+fn Draft.read_statement(edit self, edit line: Scanner) {
+  match line.eat_word(letters) {
+    "tariff" => {
+      if @name is not none { fail mistake("the tariff already has a name") }
+      @name = read_name(edit line)
+    }
+    "unit" => @read_unit(edit line)
+    "charge" => @read_charge(edit line)
+    "debt" => @read_debt(edit line)
+    "free" => @read_allowance(edit line)
+    "block" => @read_block(edit line)
+    else => fail mistake("expected tariff, unit, charge, debt, free or block")
+  }
+
+  if line.skip_to_token() is not none { fail mistake("expected the end of the line") }
+}
+
+fn Draft.read_unit(edit self, edit line: Scanner) {
+  if @unit is not none { fail mistake("the tariff already has a unit") }
+  @unit = MeterUnit.of(read_energy(edit line)) else fail mistake("a unit is from 0.001 to 1000 kWh")
+}
+
+fn Draft.read_charge(edit self, edit line: Scanner) {
+  name = @read_clause_name(edit line)
+  amount = to_cents(line.eat_word(number_characters))
+  @deductions.push(Deduction { name, rule: :charge(amount, read_period(edit line)) })
+}
+
+fn Draft.read_debt(edit self, edit line: Scanner) {
+  name = @read_clause_name(edit line)
+  number = line.eat_word(number_characters)
+  rule = if line.eat_token("%") {
+    share = amounts.read_share(number) else fail mistake("expected {amounts.share_wanted}")
+
+    // A share is of what the earlier deductions leave, and the wording has to be honest about that.
+    expect_words(edit line, if @deductions.is_empty() { "of each payment" } else { "of the rest" })
+    Rule.debt_share(share)
+  } else {
+    Rule.debt_instalment(to_cents(number), read_period(edit line))
+  }
+
+  @deductions.push(Deduction { name, rule })
+}
+
+fn Draft.read_allowance(edit self, edit line: Scanner) {
+  name = @read_clause_name(edit line)
+  if @tiers.last()?.price is not none { fail mistake("free units have to come before the blocks") }
+  units = @read_units(edit line)
+  if units == 0 { fail mistake("an allowance has to be more than 0 kWh") }
+  expect_words(edit line, "a month")
+  @tiers.push(Tier { name, price: none, end: @tiers_end() + units })
+}
+
+fn Draft.read_block(edit self, edit line: Scanner) {
+  name = @read_clause_name(edit line)
+  start = @tiers_end()
+  price = amounts.read_price(line.eat_word(number_characters))
+    else fail mistake("expected {amounts.price_wanted}")
+  expect_words(edit line, "per kWh")
+
+  var end: Units? = none
+  if line.skip_to_token() is not none {
+    expect_words(edit line, "up to")
+    limit = @read_units(edit line)
+    if limit <= start {
+      fail mistake("this block has to end after the blocks and free units above")
+    }
+
+    end = limit
+  }
+
+  @tiers.push(Tier { name, price, end })
+}
+
+// Where the next tier starts.
+fn Draft.tiers_end(self) -> Units {
+  last = @tiers.last() else return 0
+  last.end else fail mistake(`this is never reached, since the block above has no "up to"`)
+}
+
+// A receipt names its clauses, so no two can have the same name.
+fn Draft.read_clause_name(edit self, edit line: Scanner) -> Text {
+  name = read_name(edit line)
+  if @clause_names.has(name) { fail mistake("there's already a clause named \"{name}\"") }
+  @clause_names.add(name)
+  name
+}
+
+fn Draft.read_units(self, edit line: Scanner) -> Units {
+  unit = @unit else fail mistake("the meter's unit has to come first, such as: unit 0.1 kWh")
+  energy = read_energy(edit line)
+  if energy % unit != 0 {
+    fail mistake("expected a whole number of meter units, which are {amounts.kwh_text(1, unit)}")
+  }
+
+  energy / unit
+}
+
+fn read_name(edit line: Scanner) -> Text {
+  if not line.eat_token("\"") { fail mistake("expected a name in double quotes") }
+  name = line.eat_until('"').trim()
+  if not line.eat("\"") { fail mistake("the name has no closing quote") }
+  if name.is_empty() { fail mistake("a name can't be blank") }
+  if name.chars.any(c => c.is_unsafe_to_print() or c == '\t') {
+    fail mistake("a name can't have control characters")
+  }
+
+  name
+}
+
+fn read_energy(edit line: Scanner) -> amounts.WattHours {
+  energy = amounts.read_kwh(line.eat_word(number_characters))
+    else fail mistake("expected {amounts.kwh_wanted}")
+  expect_words(edit line, "kWh")
+  energy
+}
+
+fn read_period(edit line: Scanner) -> Period {
+  if line.eat_keyword("a", letters) and Period.from_name(line.eat_word(letters)) is some(period) {
+    return period
+  }
+
+  fail mistake(`expected "a day" or "a month"`)
+}
+
+fn to_cents(number: Str) -> amounts.Cents {
+  amounts.read_cents(number) else fail mistake("expected {amounts.cents_wanted}")
+}
+
+fn expect_words(edit line: Scanner, phrase: Str) {
+  for word in phrase.words() {
+    if not line.eat_keyword(word, letters) { fail mistake("expected \"{phrase}\"") }
+  }
+}

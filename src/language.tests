@@ -1,0 +1,97 @@
+const lifeline: [u8] = embed "../examples/lifeline.tariff"
+
+test "every kind of clause is read" {
+  source = """
+    tariff "Home #1"  # A comment.
+    unit 0.5 kWh
+    debt "Arrears" 12.5% of each payment
+    charge "Service" 3.2 a day
+    debt "Loan" 15 a month
+    debt "Fine" 10 % of the rest
+
+    free "Basic" 50 kWh a month
+    free "Médical" 10 kWh a month
+    block "Low" 1.852 per kWh up to 200kWh
+    block "High" 3 per kWh  # The rest.
+    """
+  expected = Tariff {
+    name: "Home #1",
+    unit: 500,
+    deductions: [
+      Deduction { name: "Arrears", rule: :debt_share(1250) },
+      Deduction { name: "Service", rule: :charge(320, :day) },
+      Deduction { name: "Loan", rule: :debt_instalment(1500, :month) },
+      Deduction { name: "Fine", rule: :debt_share(1000) },
+    ],
+    tiers: [
+      Tier { name: "Basic", price: none, end: 100 },
+      Tier { name: "Médical", price: none, end: 120 },
+      Tier { name: "Low", price: 1_852_000, end: 400 },
+      Tier { name: "High", price: 3_000_000, end: none },
+    ],
+  }
+
+  expect parse(source) == expected
+  expect parse("\u{feff}" + source.replace("\n", "\r\n")) == expected
+}
+
+fn complaint(source: Str) -> Text {
+  _ = parse(source) catch e { return "{e.line else 0}: {e.message}" }
+  "accepted"
+}
+
+// The complaint about these clauses, which start at line 3. A semicolon stands for a new line.
+fn about(clauses: Str) -> Text {
+  complaint("tariff \"T\"\nunit 1 kWh\n" + clauses.replace(";", "\n"))
+}
+
+test "a tariff needs its name, its unit and a price for every unit" {
+  expect complaint("") == `0: the tariff needs its name, such as: tariff "Home"`
+  expect complaint(`tariff "T"`) == "0: the tariff needs its meter unit, such as: unit 0.1 kWh"
+  expect about(each("", `free "A" 1 kWh a month`, `block "A" 1 per kWh up to 5 kWh`))
+    == `0: the tariff needs a last block with no "up to"`
+  expect about(`tariff "U"`) == "3: the tariff already has a name"
+  expect about("unit 1 kWh") == "3: the tariff already has a unit"
+  expect complaint("unit 0 kWh") == "1: a unit is from 0.001 to 1000 kWh"
+  expect complaint(`free "A" 1 kWh a month`)
+    == "1: the meter's unit has to come first, such as: unit 0.1 kWh"
+}
+
+test "a badly worded line is refused" {
+  expect about("tax 15%") == "3: expected tariff, unit, charge, debt, free or block"
+  expect about(`charge "A" 1 a day more`) == "3: expected the end of the line"
+  expect about(`charge "A" 1 a week`) == `3: expected "a day" or "a month"`
+  expect about(`charge "A" 1,50 a day`) == "3: expected {amounts.cents_wanted}"
+  expect about(`block "A" 0 per kWh`) == "3: expected {amounts.price_wanted}"
+  expect about(`debt "A" 101% of each payment`) == "3: expected {amounts.share_wanted}"
+  expect about(`free "A" -1 kWh a month`) == "3: expected {amounts.kwh_wanted}"
+  expect about(`free "A" 1 kWh a day`) == `3: expected "a month"`
+  expect about(`charge "A" 1 a day;debt "B" 5% of each payment`) == `4: expected "of the rest"`
+}
+
+test "each clause needs a name of its own" {
+  expect about("charge A 1 a day") == "3: expected a name in double quotes"
+  expect about(`charge "A 1 a day`) == "3: the name has no closing quote"
+  expect about(`charge " " 1 a day`) == "3: a name can't be blank"
+  expect about("charge \"\u{1b}[2J\" 1 a day") == "3: a name can't have control characters"
+  expect about(`charge "A" 1 a day;block "A" 1 per kWh`) == `4: there's already a clause named "A"`
+}
+
+test "a tier that could never apply is refused" {
+  expect about(`free "A" 0 kWh a month`) == "3: an allowance has to be more than 0 kWh"
+  expect about(`free "A" 0.5 kWh a month`)
+    == "3: expected a whole number of meter units, which are 1 kWh"
+  expect about(`block "A" 1 per kWh up to 5 kWh;free "B" 1 kWh a month`)
+    == "4: free units have to come before the blocks"
+  expect about(`free "A" 5 kWh a month;block "B" 1 per kWh up to 5 kWh`)
+    == "4: this block has to end after the blocks and free units above"
+  expect about(`block "A" 1 per kWh;block "B" 2 per kWh`)
+    == `4: this is never reached, since the block above has no "up to"`
+}
+
+test "a damaged tariff is read or refused, and never panics" (position: u16, new_byte: u8?) {
+  var input = copy lifeline
+  index = Int(position) % input.size
+  if new_byte is some(byte) { input[index] = byte } else { input.truncate(index) }
+  _ = complaint(input.utf8_lossy())
+}
