@@ -74,3 +74,14 @@ fn Period.count(self, first: Date, last: Date) -> Int {
     :month => first.year_month().months_until(last.year_month()) + 1
   }
 }
+
+pub proof fn time_never_lowers_a_levy(
+  rule: Rule,
+  debt: Cents,
+  opened: Date,
+  early: Date,
+  late: Date,
+) {
+  require opened <= early <= late
+  claim rule.levied(debt, opened, early) <= rule.levied(debt, opened, late)
+}

@@ -1,0 +1,98 @@
+// One customer's standing under a tariff, which each purchase carries forward.
+import time { Date }
+import ./amounts { Cents }
+import ./curve { Curve, Sale }
+import ./dues { Due }
+import ./tariff { Tariff }
+
+pub type Account {
+  pub readonly tariff: Tariff,
+  pub readonly debts: List<Cents>,  // The opening debt of each deduction, which a charge ignores.
+  pub readonly opened: Date,
+  pub readonly today: Date,  // The day of the latest purchase, or else of the opening.
+  pub readonly curve: Curve,
+}
+  claim @opened <= @today
+  claim @debts.size == @tariff.deductions.size and @curve.dues.size == @debts.size
+  claim @curve.bands == @tariff.ladder()
+
+  // However the purchases fell, no clause has taken more than the calendar has levied under it.
+  claim every i in 0..@debts.size {
+    @curve.dues[i].levied == @tariff.deductions[i].rule.levied(@debts[i], @opened, @today)
+      and @curve.dues[i].paid <= @curve.dues[i].levied
+      and @curve.dues[i].share == @tariff.deductions[i].rule.share()
+  }
+
+pub data TooEarly { earliest: Date }
+
+pub fn Account.new(take tariff: Tariff, take debts: List<Cents>, opened: Date) -> Account {
+  require debts.size == tariff.deductions.size
+  claim result.curve.issued == 0 and result.curve.change == 0
+  claim every due in result.curve.dues { due.paid == 0 }
+
+  opening_dues = List.filled_by(debts.size, i => {
+    rule = tariff.deductions[i].rule
+    Due { share: rule.share(), levied: rule.levied(debts[i], opened, opened) }
+  })
+
+  opening_curve = Curve { dues: opening_dues, bands: tariff.ladder() }
+  Account { tariff, debts, opened, today: opened, curve: opening_curve }
+}
+
+// The terms that a purchase on this date would get.
+pub fn Account.curve_on(self, date: Date) -> Curve {
+  claim fails == (date < @today)
+  claim if succeeds { is_carried_to(self, date, result) }
+
+  if date < @today { fail TooEarly { earliest: @today } }
+  dues_now = List.filled_by(@debts.size, i => {
+    Due { ..@curve.dues[i], levied: @tariff.deductions[i].rule.levied(@debts[i], @opened, date) }
+  })
+
+  is_same_month = date.year_month() == @today.year_month()
+  Curve { ..@curve, dues: dues_now, issued: if is_same_month { @curve.issued } else { 0 } }
+}
+
+// Time brings new charges, and a new month starts the count of units again. Nothing else changes.
+spec fn is_carried_to(account: Account, date: Date, later: Curve) -> Bool {
+  is_same_month = date.year == account.today.year and date.month == account.today.month
+  later.issued == (if is_same_month { account.curve.issued } else { 0 })
+    and later.bands == account.curve.bands
+    and later.change == account.curve.change
+    and later.dues.size == account.curve.dues.size
+    and every i in 0..later.dues.size {
+      later.dues[i].levied
+          == account.tariff.deductions[i].rule.levied(account.debts[i], account.opened, date)
+        and later.dues[i].paid == account.curve.dues[i].paid
+        and later.dues[i].share == account.curve.dues[i].share
+        and later.dues[i].carry == account.curve.dues[i].carry
+    }
+}
+
+pub fn Account.buy(edit self, date: Date, payment: Cents) -> Sale {
+  claim fails == (date < old @today)
+  claim if fails { self == old self }
+  claim @tariff == old @tariff and @debts == old @debts and @opened == old @opened
+  claim if succeeds {
+    @today == date
+      and curve.is_sold((old self).curve_on(date), payment, result.units, @curve)
+      and result.payment == payment
+      and curve.adds_up(result)
+  }
+
+  // Each receipt's deductions count toward what has been paid under their clauses.
+  claim if succeeds {
+    every i in 0..@debts.size {
+      @curve.dues[i].paid == (old @curve).dues[i].paid + result.taken[i]
+    }
+  }
+
+  var terms = @curve_on(date)
+  sale = terms.sell(payment)
+  @today = date
+  @curve = terms
+  sale
+}
+
+// What's left of the debt under this deduction, whether or not it has fallen due.
+pub fn Account.debt_left(self, index: Size) -> Int { @debts[index] - @curve.dues[index].paid }
