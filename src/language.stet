@@ -75,9 +75,7 @@ fn Draft.read_debt(edit self, edit line: Scanner) {
   number = line.eat_word(number_characters)
   rule = if line.eat_token("%") {
     share = amounts.read_share(number) else fail mistake("expected {amounts.share_wanted}")
-
-    // A share is of what the earlier deductions leave, and the wording has to be honest about that.
-    expect_words(edit line, if @deductions.is_empty() { "of each payment" } else { "of the rest" })
+    expect_words(edit line, tariff.share_wording(@deductions.size))
     Rule.debt_share(share)
   } else {
     Rule.debt_instalment(to_cents(number), read_period(edit line))

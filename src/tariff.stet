@@ -31,6 +31,24 @@ pub fn Tariff.ladder(self) -> Ladder {
 
 pub fn Tariff.kwh_text(self, units: i128) -> Text { amounts.kwh_text(units, @unit) }
 
+// A deduction's terms, as the tariff language words them.
+pub fn Tariff.deduction_terms(self, index: Size) -> Text {
+  match @deductions[index].rule {
+    :charge(amount, period) | :debt_instalment(amount, period) =>
+      "{amounts.cents_text(amount)} a {period.name}"
+    :debt_share(share) => "{amounts.share_text(share)} {share_wording(index)}"
+  }
+}
+
+// A share is of what the earlier deductions leave, and its wording has to be honest about that.
+pub fn share_wording(index: Size) -> Str {
+  if index == 0 { "of each payment" } else { "of the rest" }
+}
+
+pub fn Tier.terms(self) -> Text {
+  if @price is some(price) { "at {amounts.price_text(price)}" } else { "free" }
+}
+
 pub fn Rule.is_debt(self) -> Bool {
   match self {
     :charge(_, _) => false

@@ -1,0 +1,59 @@
+// The receipt for a sale: the units, and the part of the money that each clause took.
+import unicode
+import ./account { Account }
+import ./amounts { cents_text }
+import ./curve { Sale }
+
+// `after` is the account just after the sale, and `title` says which sale it is.
+pub fn text(title: Str, sale: Sale, after: Account) -> Text {
+  tariff = after.tariff
+  var rows: List<List<Text>> = [["Paid", "", cents_text(sale.payment)]]
+  if sale.change_before > 0 {
+    rows.push(["Change from last time", "", cents_text(sale.change_before)])
+  }
+
+  rows.push([])
+
+  for index, cents in sale.taken {
+    if cents > 0 {
+      rows.push([tariff.deductions[index].name, tariff.deduction_terms(index), cents_text(cents)])
+    }
+  }
+
+  for portion in sale.portions {
+    tier = tariff.tiers[portion.band]
+    rows.push([
+      tier.name,
+      "{tariff.kwh_text(portion.units)} {tier.terms()}",
+      cents_text(portion.cents),
+    ])
+  }
+
+  rows.push(["Change for next time", "", cents_text(sale.change_after)])
+  """
+    {tariff.name}: {title} on {after.today}
+
+    {unicode.format_table(rows, [:left, :left, :right])}
+    Units: {tariff.kwh_text(sale.units)}
+    This month so far: {tariff.kwh_text(after.curve.issued)}
+    {still_owed(after)}
+    """
+}
+
+// A line for each clause that later payments still have to clear.
+pub fn still_owed(account: Account) -> Text {
+  var lines = ""
+  for index, deduction in account.tariff.deductions {
+    cents = if deduction.rule.is_debt() {
+      account.debt_left(index)
+    } else {
+      account.curve.dues[index].owed()
+    }
+
+    if cents > 0 {
+      lines.add("Still owed for {deduction.name}: {cents_text(cents)}\n")
+    }
+  }
+
+  lines
+}
