@@ -31,6 +31,10 @@ pub fn Tariff.ladder(self) -> Ladder {
 
 pub fn Tariff.kwh_text(self, units: i128) -> Text { amounts.kwh_text(units, @unit) }
 
+pub fn Tariff.debt_names(self) -> List<Text> {
+  @deductions.filter(deduction => deduction.rule.is_debt()).map(deduction => deduction.name)
+}
+
 // A deduction's terms, as the tariff language words them.
 pub fn Tariff.deduction_terms(self, index: Size) -> Text {
   match @deductions[index].rule {

@@ -1,0 +1,84 @@
+// A meter's file: the terms that it was opened on, and each purchase since.
+//
+// The account isn't saved. It's worked out again from the purchases, so that any old receipt can be
+// printed or explained.
+import json { Json }
+import time { Date }
+import ./account { Account }
+import ./amounts { Cents }
+import ./curve { Sale }
+import ./language
+
+data Record {
+  tariff: Text,  // A copy of the source, so that editing the tariff's file can't rewrite history.
+  opened: Date,
+  debts_in_cents: Map<Text, Cents>,  // By the name of the clause that recovers each.
+  purchases: List<Purchase>,
+}
+
+Record is Json { is_saved = true }
+
+// The units are kept so that a replay which disagrees with an issued receipt is noticed.
+pub data Purchase { date: Date, cents: Cents, units: i128 }
+
+pub type Meter {
+  record: Record,
+  pub readonly opening: Account,
+  pub readonly account: Account,  // As it stands after every purchase.
+}
+
+pub data NoSuchDebt { name: Text }
+pub data Damaged { reason: Text }
+
+pub fn Meter.open(source: Str, opened: Date, debts: Map<Text, Cents>) -> Meter {
+  tariff = language.parse(source)
+  for name, _ in debts {
+    if not tariff.debt_names().has(name) { fail NoSuchDebt { name } }
+  }
+
+  // A customer needn't have every kind of debt that the tariff can recover.
+  opening_debts: List<Cents> = tariff.deductions.map(deduction => debts.get(deduction.name) else 0)
+  opening = Account(tariff, opening_debts, opened)
+  Meter {
+    record: Record { tariff: source, opened, debts_in_cents: debts, purchases: [] },
+    opening,
+    account: opening,
+  }
+}
+
+pub fn Meter.decode(contents: [u8]) -> Meter {
+  record = json.decode_saved<Record>(contents) catch e { fail Damaged { reason: "{e}" } }
+  var meter = Meter.open(record.tariff, record.opened, record.debts_in_cents) catch e {
+    fail match e {
+      language.Mistake(mistake) => Damaged { reason: "in its tariff, {mistake.message}" }
+      NoSuchDebt(debt) => Damaged { reason: "its tariff has no debt named \"{debt.name}\"" }
+    }
+  }
+
+  for index, purchase in record.purchases {
+    sale = meter.buy(purchase.date, purchase.cents) catch _ {
+      fail Damaged { reason: "purchase {index + 1} is out of order" }
+    }
+
+    if sale.units != purchase.units {
+      fail Damaged { reason: "the units of purchase {index + 1} don't match its payment" }
+    }
+  }
+
+  meter
+}
+
+pub fn Meter.encode(self) -> Text { json.pretty(json.encode(@record)) + "\n" }
+
+pub fn Meter.purchases(self) -> [Purchase] { @record.purchases }
+
+pub fn Meter.buy(edit self, date: Date, payment: Cents) -> Sale {
+  claim if succeeds {
+    @record.purchases
+      == old @record.purchases + [Purchase { date, cents: payment, units: result.units }]
+  }
+
+  sale = @account.buy(date, payment)
+  @record.purchases.push(Purchase { date, cents: payment, units: sale.units })
+  sale
+}
