@@ -4,8 +4,8 @@ import io
 import system
 import time { Date }
 import zone
-import ./account
-import ./amounts { Cents }
+import ./account { Account }
+import ./amounts { Cents, cents_text }
 import ./language
 import ./meter { Meter }
 import ./receipt
@@ -14,6 +14,8 @@ import ./receipt
 type Command =
   | open(meter: cli.File, tariff: cli.File, Opening)  // start a meter's file on a tariff
   | buy(meter: cli.File, amount: Text, Dated)         // record a payment, and print its receipt
+  | quote(meter: cli.File, amount: Text, Dated)       // show what a payment would buy
+  | price(meter: cli.File, kwh: Text, Dated)          // show the least payment that buys some kWh
 
 data Opening {
   on: Date?,         // the first day of charges, if it isn't today
@@ -67,6 +69,9 @@ fn run(command: Command) -> Text {
   match command {
     :open(file, tariff_file, opening) => open(file, tariff_file, opening)
     :buy(file, amount, dated) => buy(file, read_amount(amount), dated.on)
+    :quote(file, amount, dated) =>
+      quote(load(file).account, read_amount(amount), dated.on else today())
+    :price(file, kwh, dated) => price(load(file).account, kwh, dated.on else today())
   }
 }
 
@@ -103,7 +108,23 @@ fn buy(file: cli.File, payment: Cents, on: Date?) -> Text {
   printed
 }
 
+fn quote(take customer: Account, payment: Cents, date: Date) -> Text {
+  sale = customer.buy(date, payment)
+  receipt.text("quote", sale, customer)
+}
+
+fn price(customer: Account, kwh: Str, date: Date) -> Text {
+  energy = amounts.read_kwh(kwh) else fail refusal("\"{kwh}\" isn't {amounts.kwh_wanted}")
+  units = energy.ceil_div(customer.tariff.unit)
+  wanted = customer.tariff.kwh_text(units)
+  payment = customer.curve_on(date).price(units)
+    else fail refusal("{wanted} would cost more than {cents_text(amounts.max_cents)}")
+  "The least payment that buys {wanted} is {cents_text(payment)}.\n\n{quote(customer, payment, date)}"
+}
+
 fn today() -> Date { zone.local(system.time_zone()).to_local(Clock.now()).date }
+
+fn load(file: cli.File) -> Meter { decode(file, io.read(file.path())) }
 
 fn decode(file: cli.File, contents: [u8]) -> Meter {
   Meter.decode(contents) catch e { fail refusal("{file} isn't a sound meter file: {e.reason}") }

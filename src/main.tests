@@ -94,10 +94,39 @@ test "a refused opening makes no file, and never replaces one" with scenarios {
   })
 }
 
+test "a quote is the receipt that the purchase would get, and records nothing" with scenarios {
+  with_meter(() => {
+    before = read_file("m")
+    quoted = printed("quote m 200 --on 2020-04-09")
+    expect read_file("m") == before
+    expect quoted.replace("quote", "purchase 1") == printed("buy m 200 --on 2020-04-09")
+  })
+}
+
+test "a price buys its units, and a cent less doesn't" with scenarios {
+  with_meter(() => {
+    // 50 kWh at 1.852 and the charges come to 140.80, which is what 187.73 leaves after 25%.
+    expect printed("price m 100 --on 2020-03-01")
+      == "The least payment that buys 100.0 kWh is 187.73.\n\n"
+        + printed("quote m 187.73 --on 2020-03-01")
+    expect printed("quote m 187.73 --on 2020-03-01").contains("\nUnits: 100.0 kWh\n")
+    expect printed("quote m 187.72 --on 2020-03-01").contains("\nUnits: 99.9 kWh\n")
+  })
+}
+
+test "a price is for whole meter units, and has to be payable" with scenarios {
+  with_meter(() => {
+    expect printed("price m 0.01").starts_with("The least payment that buys 0.1 kWh is 0.00.")
+    expect_refusal("price m 1000000000", "1000000000.0 kWh would cost more than 1000000000.00")
+    expect_refusal("price m lots", "\"lots\" isn't {amounts.kwh_wanted}")
+  })
+}
+
 table Concurrent | arguments: Str {
   small_purchase | "buy m 50 --on 2020-03-02"
   large_purchase | "buy m 500 --on 2020-03-02"
   next_month     | "buy m 500 --on 2020-04-01"
+  quotation      | "quote m 500 --on 2020-04-01"
   opening        | "open n t --on 2020-03-01"
 }
 
