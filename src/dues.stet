@@ -93,6 +93,16 @@ fn Due.least_leaving(self, wanted: Cents) -> Cents? {
   Cents.of(min(by_clearing, by_sharing))
 }
 
+// The least money that leaves nothing owed under this due.
+pub fn Due.least_clearing(self) -> Cents? {
+  claim every money: Cents {
+    (taken(self, money) == @owed()) == (result is some(least) and money >= least)
+  }
+
+  owed = try Cents.of(@owed())
+  if owed == 0 { 0 } else { Cents.of((owed * whole - @carry).ceil_div(@share)) }
+}
+
 pub spec fn taken(due: Due, money: Int) -> Int {
   claim if money >= 0 { 0 <= result <= money }
 

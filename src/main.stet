@@ -8,14 +8,17 @@ import ./account { Account }
 import ./amounts { Cents, cents_text }
 import ./language
 import ./meter { Meter }
+import ./pieces
 import ./receipt
 
 // Runs a prepaid electricity tariff backward, from a payment to the units that it buys.
 type Command =
+  | check(tariff: cli.File)  // look for mistakes in a tariff, and show its curve
   | open(meter: cli.File, tariff: cli.File, Opening)  // start a meter's file on a tariff
-  | buy(meter: cli.File, amount: Text, Dated)         // record a payment, and print its receipt
-  | quote(meter: cli.File, amount: Text, Dated)       // show what a payment would buy
-  | price(meter: cli.File, kwh: Text, Dated)          // show the least payment that buys some kWh
+  | buy(meter: cli.File, amount: Text, Dated)  // record a payment, and print its receipt
+  | quote(meter: cli.File, amount: Text, Dated)  // show what a payment would buy
+  | price(meter: cli.File, kwh: Text, Dated)  // show the least payment that buys some kWh
+  | curve(meter: cli.File, Dated)  // show each piece of the function from payments to units
 
 data Opening {
   on: Date?,         // the first day of charges, if it isn't today
@@ -67,25 +70,35 @@ fn report(exit_code: u8, message: Str) -> u8 {
 // Returns what to print.
 fn run(command: Command) -> Text {
   match command {
+    :check(tariff_file) => check(tariff_file)
     :open(file, tariff_file, opening) => open(file, tariff_file, opening)
     :buy(file, amount, dated) => buy(file, read_amount(amount), dated.on)
     :quote(file, amount, dated) =>
       quote(load(file).account, read_amount(amount), dated.on else today())
     :price(file, kwh, dated) => price(load(file).account, kwh, dated.on else today())
+    :curve(file, dated) => show_curve(load(file).account, dated.on else today())
   }
 }
 
-fn open(file: cli.File, tariff_file: cli.File, opening: Opening) -> Text {
+fn check(tariff_file: cli.File) -> Text {
+  customer = new_meter(tariff_file, today(), Map()).account
+  corners = pieces.text(customer.tariff, customer.curve)
+  "{customer.tariff.name} is valid. On the first day of a meter with no debt:\n\n{corners}"
+}
+
+fn new_meter(tariff_file: cli.File, date: Date, debts: Map<Text, Cents>) -> Meter {
   source = io.read_text(tariff_file.path())
-  date = opening.on else today()
-  debts = read_debts(opening.debt)
-  opened = Meter.open(source, date, debts) catch failure {
+  Meter.open(source, date, debts) catch failure {
     fail match failure {
       language.Mistake(mistake) => locate(tariff_file, mistake)
       meter.NoSuchDebt(debt) => refusal("the tariff has no debt named \"{debt.name}\"")
     }
   }
+}
 
+fn open(file: cli.File, tariff_file: cli.File, opening: Opening) -> Text {
+  date = opening.on else today()
+  opened = new_meter(tariff_file, date, read_debts(opening.debt))
   io.save_new(file.path(), opened.encode())
   "Opened on {date}, on the tariff {opened.account.tariff.name}.\n{receipt.still_owed(opened.account)}"
 }
@@ -120,6 +133,10 @@ fn price(customer: Account, kwh: Str, date: Date) -> Text {
   payment = customer.curve_on(date).price(units)
     else fail refusal("{wanted} would cost more than {cents_text(amounts.max_cents)}")
   "The least payment that buys {wanted} is {cents_text(payment)}.\n\n{quote(customer, payment, date)}"
+}
+
+fn show_curve(customer: Account, date: Date) -> Text {
+  "{customer.tariff.name} on {date}:\n\n{pieces.text(customer.tariff, customer.curve_on(date))}"
 }
 
 fn today() -> Date { zone.local(system.time_zone()).to_local(Clock.now()).date }

@@ -122,6 +122,40 @@ test "a price is for whole meter units, and has to be payable" with scenarios {
   })
 }
 
+test "check shows a new customer's curve, or the tariff's first mistake" with scenarios {
+  with_meter(() => {
+    expect printed("check t") == """
+      Home Lifeline is valid. On the first day of a meter with no debt:
+
+       Paying       buys  and further money goes to
+         0.00   50.0 kWh  Service charge
+         3.20   50.0 kWh  Network charge
+        48.20   50.0 kWh  Block 1 at 1.852
+       326.00  200.0 kWh  Block 2 at 2.641
+      1382.40  600.0 kWh  Block 3 at 3.10
+
+      """
+    write_file("empty", "")
+    expect_refusal("check empty", `empty: the tariff needs its name, such as: tariff "Home"`)
+  })
+}
+
+test "a meter's curve starts from where its month has got to" with scenarios {
+  with_meter(() => {
+    _ = printed("buy m 1000 --on 2020-03-01")
+    expect printed("curve m --on 2020-03-02") == """
+      Home Lifeline on 2020-03-02:
+
+       Paying       buys  and further money goes to
+         0.00    0.0 kWh  25% Arrears, then Service charge
+         4.26    0.0 kWh  25% Arrears, then Block 2 at 2.641
+       847.46  239.5 kWh  25% Arrears, then Block 3 at 3.10
+      1000.00  276.4 kWh  Block 3 at 3.10
+
+      """
+  })
+}
+
 table Concurrent | arguments: Str {
   small_purchase | "buy m 50 --on 2020-03-02"
   large_purchase | "buy m 500 --on 2020-03-02"
