@@ -3,6 +3,7 @@ import cli
 import io
 import system
 import time { Date }
+import unicode
 import zone
 import ./account { Account }
 import ./amounts { Cents, cents_text }
@@ -19,6 +20,8 @@ type Command =
   | quote(meter: cli.File, amount: Text, Dated)  // show what a payment would buy
   | price(meter: cli.File, kwh: Text, Dated)  // show the least payment that buys some kWh
   | curve(meter: cli.File, Dated)  // show each piece of the function from payments to units
+  | history(meter: cli.File)  // list the purchases
+  | receipt(meter: cli.File, purchase: Int?)  // print a receipt again, by default the latest
 
 data Opening {
   on: Date?,         // the first day of charges, if it isn't today
@@ -77,6 +80,8 @@ fn run(command: Command) -> Text {
       quote(load(file).account, read_amount(amount), dated.on else today())
     :price(file, kwh, dated) => price(load(file).account, kwh, dated.on else today())
     :curve(file, dated) => show_curve(load(file).account, dated.on else today())
+    :history(file) => history(load(file))
+    :receipt(file, number) => reprint(load(file), number)
   }
 }
 
@@ -137,6 +142,35 @@ fn price(customer: Account, kwh: Str, date: Date) -> Text {
 
 fn show_curve(customer: Account, date: Date) -> Text {
   "{customer.tariff.name} on {date}:\n\n{pieces.text(customer.tariff, customer.curve_on(date))}"
+}
+
+fn history(loaded: Meter) -> Text {
+  customer = loaded.account
+  var rows: List<List<Text>> = [["Purchase", "Date", "Paid", "Units"]]
+  for index, purchase in loaded.purchases() {
+    rows.push([
+      "{index + 1}",
+      "{purchase.date}",
+      cents_text(purchase.cents),
+      customer.tariff.kwh_text(purchase.units),
+    ])
+  }
+
+  listing = unicode.format_table(rows, [:right, :left, :right, :right])
+  "{customer.tariff.name}, opened on {customer.opened}\n\n{listing}"
+}
+
+fn reprint(loaded: Meter, number: Int?) -> Text {
+  past = find_purchase(loaded, number)
+  receipt.text("purchase {past.number}", past.sale, past.after)
+}
+
+// Returns the latest purchase if there's no number.
+fn find_purchase(loaded: Meter, number: Int?) -> meter.Replay {
+  count = loaded.purchases().size
+  if count == 0 { fail refusal("this meter has no purchases yet") }
+  loaded.replay(number else count)
+    else fail refusal("this meter's purchases are numbered 1 to {count}")
 }
 
 fn today() -> Date { zone.local(system.time_zone()).to_local(Clock.now()).date }

@@ -156,6 +156,26 @@ test "a meter's curve starts from where its month has got to" with scenarios {
   })
 }
 
+test "old purchases are listed, and their receipts never change" with scenarios {
+  with_meter(() => {
+    expect_refusal("receipt m", "this meter has no purchases yet")
+    first = printed("buy m 200 --on 2020-03-01")
+    second = printed("buy m 1000 --on 2020-04-02")
+    expect printed("receipt m 1") == first
+    expect printed("receipt m") == second
+    expect_refusal("receipt m 0", "this meter's purchases are numbered 1 to 2")
+    expect_refusal("receipt m 3", "this meter's purchases are numbered 1 to 2")
+    expect printed("history m") == """
+      Home Lifeline, opened on 2020-03-01
+
+      Purchase  Date           Paid      Units
+             1  2020-03-01   200.00  104.9 kWh
+             2  2020-04-02  1000.00  323.0 kWh
+
+      """
+  })
+}
+
 table Concurrent | arguments: Str {
   small_purchase | "buy m 50 --on 2020-03-02"
   large_purchase | "buy m 500 --on 2020-03-02"

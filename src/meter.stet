@@ -6,7 +6,7 @@ import json { Json }
 import time { Date }
 import ./account { Account }
 import ./amounts { Cents }
-import ./curve { Sale }
+import ./curve { Curve, Sale }
 import ./language
 
 data Record {
@@ -23,7 +23,7 @@ pub data Purchase { date: Date, cents: Cents, units: i128 }
 
 pub type Meter {
   record: Record,
-  pub readonly opening: Account,
+  opening: Account,
   pub readonly account: Account,  // As it stands after every purchase.
 }
 
@@ -81,4 +81,22 @@ pub fn Meter.buy(edit self, date: Date, payment: Cents) -> Sale {
   sale = @account.buy(date, payment)
   @record.purchases.push(Purchase { date, cents: payment, units: sale.units })
   sale
+}
+
+// A past purchase: the terms that it met, where its money went, and the account that it left.
+pub data Replay { number: Int, terms: Curve, sale: Sale, after: Account }
+
+// Purchases are numbered from 1.
+pub fn Meter.replay(self, number: Int) -> Replay? {
+  if not 1 <= number <= @record.purchases.size { return none }
+  var customer = copy @opening
+  {
+    for earlier in @record.purchases[..number - 1] { _ = customer.buy(earlier.date, earlier.cents) }
+    purchase = @record.purchases[number - 1]
+    terms = customer.curve_on(purchase.date)
+    sale = customer.buy(purchase.date, purchase.cents)
+    Replay { number, terms, sale, after: customer }
+  } catch _ {
+    panic("purchases are only recorded in order")
+  }
 }
