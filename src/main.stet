@@ -7,6 +7,7 @@ import unicode
 import zone
 import ./account { Account }
 import ./amounts { Cents, cents_text }
+import ./comparison
 import ./language
 import ./meter { Meter }
 import ./pieces
@@ -22,6 +23,7 @@ type Command =
   | curve(meter: cli.File, Dated)  // show each piece of the function from payments to units
   | history(meter: cli.File)  // list the purchases
   | receipt(meter: cli.File, purchase: Int?)  // print a receipt again, by default the latest
+  | why(meter: cli.File, purchase: Int?, Comparing)  // explain a purchase's units against another's
 
 data Opening {
   on: Date?,         // the first day of charges, if it isn't today
@@ -32,7 +34,12 @@ data Dated {
   on: Date?,  // the day, if it isn't today
 }
 
+data Comparing {
+  against: Int?,  // the purchase to compare with, if it isn't the one before
+}
+
 Command is cli.Cli
+Comparing is cli.Cli { against as "--against PURCHASE" }
 Opening is cli.Cli { on as "--on YYYY-MM-DD", debt as "--debt NAME=AMOUNT" }
 Dated is cli.Cli { on as "--on YYYY-MM-DD" }
 
@@ -82,6 +89,7 @@ fn run(command: Command) -> Text {
     :curve(file, dated) => show_curve(load(file).account, dated.on else today())
     :history(file) => history(load(file))
     :receipt(file, number) => reprint(load(file), number)
+    :why(file, number, comparing) => explain(load(file), number, comparing.against)
   }
 }
 
@@ -163,6 +171,15 @@ fn history(loaded: Meter) -> Text {
 fn reprint(loaded: Meter, number: Int?) -> Text {
   past = find_purchase(loaded, number)
   receipt.text("purchase {past.number}", past.sale, past.after)
+}
+
+fn explain(loaded: Meter, number: Int?, against: Int?) -> Text {
+  subject = find_purchase(loaded, number)
+  if against is none and subject.number == 1 {
+    fail refusal("purchase 1 has none before it to compare with")
+  }
+
+  comparison.text(find_purchase(loaded, against else (subject.number - 1)), subject)
 }
 
 // Returns the latest purchase if there's no number.

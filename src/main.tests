@@ -176,6 +176,24 @@ test "old purchases are listed, and their receipts never change" with scenarios 
   })
 }
 
+// The numbers of the two purchases that an explanation compares.
+fn compared(arguments: Str) -> List<Text> {
+  printed(arguments).lines()[..2].map(line => "{line.words().get(1) else panic("a number")}")
+}
+
+test "why compares a purchase with the one before, unless it's told another" with scenarios {
+  with_meter(() => {
+    _ = printed("buy m 200 --on 2020-03-01")
+    expect_refusal("why m", "purchase 1 has none before it to compare with")
+    _ = printed("buy m 200 --on 2020-03-08")
+    _ = printed("buy m 200 --on 2020-03-15")
+    expect compared("why m") == ["2", "3"]
+    expect compared("why m 2") == ["1", "2"]
+    expect compared("why m --against 1") == ["1", "3"]
+    expect_refusal("why m --against 4", "this meter's purchases are numbered 1 to 3")
+  })
+}
+
 table Concurrent | arguments: Str {
   small_purchase | "buy m 50 --on 2020-03-02"
   large_purchase | "buy m 500 --on 2020-03-02"

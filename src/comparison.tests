@@ -1,0 +1,62 @@
+import time { Date }
+import ./meter { Meter }
+
+const lifeline: [u8] = embed "../examples/lifeline.tariff"
+
+// Makes these purchases, each a number of days after 2025-03-01 and a payment.
+fn meter_with(arrears: Cents, purchases: [(Int, Cents)]) -> Meter {
+  opened = Date { year: 2025, month: 3, day: 1 }
+  var made = Meter.open(lifeline.utf8_lossy(), opened, Map.of_pairs([("Arrears", arrears)]))
+  for (days, payment) in purchases {
+    _ = made.buy(opened.plus_days(days) else panic("a date"), payment)
+  }
+
+  made
+}
+
+fn Meter.past(self, number: Int) -> Replay { @replay(number) else panic("it was made") }
+
+test "the same money buys less later in the month" {
+  weekly = meter_with(0, [(0, 32_600), (7, 32_600)])
+
+  // 277.80 bought Block 1 exactly. The second time, 303.60 is left, and it all meets Block 2.
+  expect text(weekly.past(1), weekly.past(2)) == """
+    Purchase 1 on 2025-03-01 got 200.0 kWh for 326.00.
+    Purchase 2 on 2025-03-08 got 114.9 kWh for 326.00, which is 85.1 kWh less.
+
+    -10.4 kWh  Service charge          22.40 was owed, against 3.20
+    +20.1 kWh  Network charge          0.00 was owed, against 45.00
+    -50.0 kWh  Free basic electricity  50.0 kWh was already used that month, against 0.0 kWh
+    -44.8 kWh  Block 1                 150.0 kWh was already used that month, against 0.0 kWh
+
+    """
+}
+
+test "a new month gives the free units back" {
+  monthly = meter_with(0, [(0, 32_600), (30, 32_600), (31, 32_600)])
+  expect text(monthly.past(2), monthly.past(3))
+    .contains("\n+50.0 kWh  Free basic electricity  0.0 kWh was")
+}
+
+test "a cleared debt and a different payment are named" {
+  cleared = meter_with(5000, [(0, 20_000), (0, 10_000)])
+  explanation = text(cleared.past(1), cleared.past(2))
+  expect explanation.contains("  100.00 was paid, against 200.00\n")
+  expect explanation.contains("  0.00 was owed, against 50.00\n")
+  expect text(cleared.past(1), cleared.past(1)).ends_with("which is the same.\n")
+}
+
+test "the last step is left with no more than change can explain" (
+  arrears: u16,
+  payments: [u16; 3],
+  gaps: [u8; 3],
+) {
+  days = [gaps[0] % 20, gaps[0] % 20 + gaps[1] % 20, gaps[0] % 20 + gaps[1] % 20 + gaps[2] % 20]
+  made = meter_with(arrears, List.filled_by(3, i => (Int(days[i]), Cents(payments[i]))))
+  base = made.past(each(1..=3))
+  subject = made.past(each(1..=3))
+  steps = effects(base.terms, base.sale.payment, subject.terms, subject.sale.payment)
+
+  // The change is under 31 cents, rounding adds one, and no paid unit costs less than 18.
+  expect steps[steps.size - 1].units.abs() <= 2
+}
