@@ -1,0 +1,58 @@
+#!/bin/sh
+# Runs the built program, $PROGRAM, at the limits of its numbers and on a long history.
+set -eu
+
+# Ten of the largest payments at the lowest price come to more units than 64 bits can count.
+cat > cheap.tariff <<'END'
+tariff "Cheap"
+unit 0.001 kWh
+block "All" 0.000001 per kWh
+END
+"$PROGRAM" open cheap cheap.tariff --on 2025-03-01 > /dev/null
+for _ in $(seq 10); do "$PROGRAM" buy cheap 1000000000 --on 2025-03-01 > out; done
+grep -qx 'Units: 1000000000000000.000 kWh' out
+grep -qx 'This month so far: 10000000000000000.000 kWh' out
+"$PROGRAM" why cheap | grep -q 'which is the same'
+
+# The largest of everything else, over the whole calendar.
+cat > dear.tariff <<'END'
+tariff "Dear"
+unit 1000 kWh
+debt "Share" 99.99% of each payment
+charge "Daily" 1000000000 a day
+debt "Instalment" 1000000000 a day
+free "Free" 1000000000 kWh a month
+block "All" 1000000 per kWh
+END
+"$PROGRAM" open dear dear.tariff --on 0000-01-01 --debt Share=1000000000 --debt Instalment=1000000000 > /dev/null
+"$PROGRAM" quote dear 1000000000 --on 9999-12-31 > out
+grep -qx 'Still owed for Daily: 3652424999900000.00' out
+"$PROGRAM" price dear 1000000000 --on 9999-12-31 | grep -q 'kWh is 0.00'
+"$PROGRAM" curve dear --on 9999-12-31 | grep -q '99.99% Share, then Daily'
+
+# A hundred thousand purchases, each of which buys one unit.
+awk 'BEGIN {
+  printf "{\"tariff\": \"tariff \\\"Flat\\\"\\nunit 1 kWh\\nblock \\\"All\\\" 1 per kWh\","
+  printf "\"opened\": \"2025-03-01\", \"debts_in_cents\": {}, \"purchases\": ["
+  for (i = 0; i < 100000; i++) {
+    printf "%s{\"date\": \"2025-03-01\", \"cents\": 100, \"units\": \"1\"}", i ? "," : ""
+  }
+  print "]}"
+}' > long
+"$PROGRAM" buy long 5 --on 2025-03-02 | grep -qx 'This month so far: 100005 kWh'
+"$PROGRAM" why long | grep -q 'which is 4 kWh more'
+test "$("$PROGRAM" history long | wc -l)" = 100004
+
+# A thousand charges and a thousand blocks.
+{
+  printf 'tariff "Wide"\nunit 1 kWh\n'
+  for i in $(seq 1000); do
+    printf 'charge "C%s" 1 a month\nblock "B%s" 1 per kWh up to %s kWh\n' "$i" "$i" "$i"
+  done
+  echo 'block "Top" 2 per kWh'
+} > wide.tariff
+"$PROGRAM" check wide.tariff | tail -n 1 | grep -q '2000.00  1000 kWh  Top at 2.00'
+"$PROGRAM" open wide wide.tariff --on 2025-03-01 > /dev/null
+"$PROGRAM" buy wide 3000 --on 2025-03-01 | grep -qx 'Units: 1500 kWh'
+"$PROGRAM" buy wide 3000 --on 2025-03-01 | grep -qx 'Units: 1500 kWh'
+"$PROGRAM" why wide | grep -q 'which is the same'
