@@ -46,6 +46,9 @@ Dated is cli.Cli { on as "--on YYYY-MM-DD" }
 // A request that was understood but can't be met.
 data Refusal { message: Text }
 
+// A save can fail after the new file is already in place.
+data UncertainSave { cause: io.Error }
+
 fn refusal(message: Str) -> Refusal { Refusal { message } }
 
 fn main() -> u8 {
@@ -55,6 +58,8 @@ fn main() -> u8 {
       Refusal(refused) => report(1, refused.message)
       account.TooEarly(e) => report(1, "this meter's history already runs to {e.earliest}")
       io.Error(e) => report(2, "{e}")
+      UncertainSave(e) =>
+        report(2, "{e.cause}. Before you pay again, see if the history has this purchase")
       zone.UnknownZone(e) => report(2, "{e}")
     }
   }
@@ -129,7 +134,10 @@ fn buy(file: cli.File, payment: Cents, on: Date?) -> Text {
     sale = loaded.buy(date, payment)
     printed = receipt.text("purchase {loaded.purchases().size}", sale, loaded.account)
     loaded.encode().into_bytes()
-  })
+  }) catch io.Error(cause) {
+    if printed.is_empty() { fail cause }
+    fail UncertainSave { cause }
+  }
 
   printed
 }

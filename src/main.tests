@@ -1,7 +1,7 @@
 // These tests run the real main on a simulated machine.
 import server/scenarios {
-  CommandResult, check_all_or_nothing, check_concurrent, read_file, run_command, start_command,
-  write_file,
+  CommandResult, check_all_or_nothing, check_concurrent, main_host, read_file, run_command,
+  start_command, write_file,
 }
 
 const lifeline: [u8] = embed "../examples/lifeline.tariff"
@@ -223,5 +223,17 @@ test "a purchase whose receipt can't be printed says that it was recorded" with 
     process.close_output()
     expect process.wait_for_exit(1m) == 3
     expect printed("buy m 1 --on 2020-03-01").starts_with("Home Lifeline: purchase 2 ")
+  })
+}
+
+test "a purchase that can't be saved gets no receipt, and a warning not to pay twice"
+    with scenarios {
+  with_meter(() => {
+    main_host().edit_disk(disk => disk.free_bytes = 0)
+    expect_refusal(
+      "buy m 200 --on 2020-03-01",
+      `"m": the disk is full. Before you pay again, see if the history has this purchase`,
+      2,
+    )
   })
 }
