@@ -18,3 +18,17 @@ The spec is a brief, so these were decided here. The owner may want them otherwi
 5. The price that I'm told for some units is the least payment that buys them.
 6. No clause takes more from me than I owe under it.
 7. A purchase that I have a receipt for is never lost, and never changes.
+
+## Other rules that a user would notice
+- Charges run from the day that the meter is opened through the day of the purchase, both included. Months are calendar months.
+- A purchase can't be dated before the meter's opening or its latest purchase, or after today. A quote, a price or a curve can be for a later day.
+- A debt's share is rounded down, and the fraction of a cent is carried to the next payment.
+- The cost of units is never rounded. Change keeps its fraction of a cent, and carries into later months. A receipt shows only whole cents, so a block's line can be less than a cent either side of its exact cost.
+- A receipt leaves out the clauses that took no money and gave no units.
+- A debt clause that `open` isn't given a debt for takes nothing.
+- `price` rounds its kWh up to whole meter units.
+- `why` changes one thing at a time: the payment, each deduction, each allowance and block, and then the change. Where they interact, that order decides which one a unit is put down to.
+- Clauses need different names. A block's price is above 0, and allowances and limits are whole numbers of meter units. The `unit` line comes before any of those kWh.
+- Numbers are plain digits with an optional point. One with too many decimal places is refused, and never rounded.
+- Each `buy` is a new payment, even if it repeats the last one.
+- `open` never replaces a file.
