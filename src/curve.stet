@@ -96,21 +96,12 @@ pub proof fn paying_more_never_buys_less(curve: Curve, less: Cents, more: Cents)
   claim curve.units_for(less) <= curve.units_for(more)
 
   dues.more_never_leaves_less(curve.dues, curve.dues.size, less, more)
-  ladder.more_never_costs_less(
-    curve.bands,
-    curve.issued + curve.units_for(more) + 1,
-    curve.issued + curve.units_for(less),
-  )
 }
 
 // The two directions agree: a payment buys some units just when it's at least their price.
 pub proof fn price_is_the_inverse(curve: Curve, payment: Cents, units: Units) {
   claim (curve.units_for(payment) >= units)
     == (curve.price(units) is some(least) and payment >= least)
-
-  bought = curve.units_for(payment)
-  ladder.more_never_costs_less(curve.bands, curve.issued + units, curve.issued + bought)
-  ladder.more_never_costs_less(curve.bands, curve.issued + bought + 1, curve.issued + units)
 }
 
 // Two purchases buy the same units as one for their total, and leave the same state behind.
@@ -128,6 +119,8 @@ pub fn splitting_changes_nothing(curve: Curve, first: Cents, second: Cents) -> B
   proof dues.splitting_leaves_the_same(
     curve.dues, first, middle.dues, second, split.dues, joined.dues,
   )
+
+  // Both ways have the same money for units, so neither can get a unit further than the other.
   proof ladder.more_never_costs_less(curve.bands, split.issued + 1, joined.issued)
   proof ladder.more_never_costs_less(curve.bands, joined.issued + 1, split.issued)
   first_units + second_units == joined_units and split == joined

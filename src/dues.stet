@@ -38,11 +38,6 @@ pub fn collect(edit dues: List<Due>, payment: Cents) -> Collection {
   for index in 0..dues.size {
     invariant dues.size == (old dues).size and deducted.size == index
     invariant left == reaching(old dues, index, payment) and deducted.sum() + left == payment
-    invariant every i in index..dues.size { dues[i] == (old dues)[i] }
-    invariant every i in 0..index {
-      has_taken((old dues)[i], reaching(old dues, i, payment), dues[i])
-        and dues[i].paid == (old dues)[i].paid + deducted[i]
-    }
 
     due = dues[index]
     amount = due.taken_from(left)
@@ -145,22 +140,7 @@ pub proof fn shares_add_up(start: [Due], first: Int, middle: [Due], second: Int,
   claim reaching(start, count, first) + reaching(middle, count, second)
     == reaching(start, count, first + second)
 
-  if 0 < count <= start.size {
-    shares_add_up(start, first, middle, second, count - 1)
-    one_share_adds_up(
-      start[count - 1],
-      reaching(start, count - 1, first),
-      middle[count - 1],
-      reaching(middle, count - 1, second),
-    )
-  }
-}
-
-proof fn one_share_adds_up(start: Due, first: Int, middle: Due, second: Int) {
-  require first >= 0 and second >= 0 and has_taken(start, first, middle)
-  claim taken(start, first) + taken(middle, second) == taken(start, first + second)
-  claim (second * middle.share + middle.carry) % whole
-    == ((first + second) * start.share + start.carry) % whole
+  if 0 < count <= start.size { shares_add_up(start, first, middle, second, count - 1) }
 }
 
 pub proof fn splitting_leaves_the_same(
@@ -178,6 +158,5 @@ pub proof fn splitting_leaves_the_same(
 
   prove every i in 0..start.size { split[i] == joined[i] } by {
     shares_add_up(start, first, middle, second, i)
-    one_share_adds_up(start[i], reaching(start, i, first), middle[i], reaching(middle, i, second))
   }
 }

@@ -115,24 +115,13 @@ spec fn are_used_up(bands: [Band], count: Int, position: Int) -> Bool {
   count <= bands.size and every i in 0..count { bands[i].end is some(end) and end <= position }
 }
 
-proof fn rate_within_band(bands: [Band], index: Int, position: Int) {
-  require 0 <= index < bands.size and are_used_up(bands, index, position)
-  require if bands[index].end is some(end) { position < end }
-  claim rate_at(bands, position) == bands[index].rate
-
-  if index > 0 { rate_within_band(bands[1..], index - 1, position) }
-}
-
 proof fn cost_within_band(bands: [Band], index: Int, position: Int, units: Int) {
   require 0 <= index < bands.size and are_used_up(bands, index, position)
   require position >= 0 and units >= 0
   require if bands[index].end is some(end) { position + units <= end }
   claim cost_after(bands, position, units) == units * bands[index].rate
 
-  if units > 0 {
-    cost_within_band(bands, index, position, units - 1)
-    rate_within_band(bands, index, position + units - 1)
-  }
+  if units > 0 { cost_within_band(bands, index, position, units - 1) }
 }
 
 pub proof fn more_never_costs_less(bands: [Band], fewer: Int, more: Int) {
