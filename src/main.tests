@@ -176,6 +176,26 @@ test "old purchases are listed, and their receipts never change" with scenarios 
   })
 }
 
+// A meter with every kind of clause, as the first release saved it, and the receipts that it
+// printed. Customers hold files like this one, so if a change breaks these tests, mend it and not
+// the samples.
+const first_release: [u8] = embed "golden/first_release.json"
+const issued_receipts: [u8] = embed "golden/receipts.txt"
+
+fn reprinted(file: Str, count: Int) -> Text {
+  List.filled_by(count, i => printed("receipt {file} {i + 1}")).join("")
+}
+
+test "a file from the first release prints the same receipts, even after more purchases"
+    with scenarios {
+  with_meter(() => {
+    write_file("old", first_release)
+    expect reprinted("old", 5) == issued_receipts.utf8_lossy()
+    _ = printed("buy old 50 --on 2024-03-02")
+    expect reprinted("old", 5) == issued_receipts.utf8_lossy()
+  })
+}
+
 // The numbers of the two purchases that an explanation compares.
 fn compared(arguments: Str) -> List<Text> {
   printed(arguments).lines()[..2].map(line => "{line.words().get(1) else panic("a number")}")
