@@ -32,3 +32,5 @@ The spec is a brief, so these were decided here. The owner may want them otherwi
 - Numbers are plain digits with an optional point. One with too many decimal places is refused, and never rounded.
 - Each `buy` is a new payment, even if it repeats the last one.
 - `open` never replaces a file.
+- A meter's file can't be edited by hand, even to mend a name or take back the latest purchase. If its terms or purchases no longer give the receipts that were issued, every command refuses it.
+- A file from the first release has no checksum, so only its units are checked. Its next purchase adds one, for the receipts as they then are. The first release can't read a file that has one.

@@ -101,4 +101,4 @@ These are only tested:
 - The printed text, the corners that `curve` lists, and which clause `why` puts each step down to.
 - The meter's file, including purchases at the same moment, a kill, a power loss and a failing disk.
 
-Overflow is checked at run time, and tested at the largest amounts. Each time that a meter's file is read, its purchases are worked out again, and it's refused if their units come out differently.
+Overflow is checked at run time, and tested at the largest amounts. Each time that a meter's file is read, its purchases are worked out again, and it's refused unless its terms and every figure of its receipts match the checksum that was saved with them.

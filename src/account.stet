@@ -94,5 +94,9 @@ pub fn Account.buy(edit self, date: Date, payment: Cents) -> Sale {
   sale
 }
 
-// What's left of the debt under this deduction, whether or not it has fallen due.
-pub fn Account.debt_left(self, index: Size) -> Int { @debts[index] - @curve.dues[index].paid }
+// What later payments have to clear under this deduction. For a debt, that's all that's left of it,
+// whether or not it has fallen due.
+pub fn Account.still_owed(self, index: Size) -> Int {
+  due = @curve.dues[index]
+  if @tariff.deductions[index].rule.is_debt() { @debts[index] - due.paid } else { due.owed() }
+}

@@ -36,7 +36,7 @@ test "a debt stops taking its share once it's cleared" {
   expect account.buy(day("2025-03-01"), 10_000).taken[0] == 2500
   expect account.buy(day("2025-03-01"), 10_000).taken[0] == 500
   expect account.buy(day("2025-04-01"), 10_000).taken[0] == 0
-  expect account.debt_left(0) == 0
+  expect account.still_owed(0) == 0
 }
 
 test "a purchase can't go back to an earlier month for its free units" {

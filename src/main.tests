@@ -180,6 +180,7 @@ test "old purchases are listed, and their receipts never change" with scenarios 
 // printed. Customers hold files like this one, so if a change breaks these tests, mend it and not
 // the samples.
 const first_release: [u8] = embed "golden/first_release.json"
+const with_checksum: [u8] = embed "golden/with_checksum.json"  // The same, one purchase later.
 const issued_receipts: [u8] = embed "golden/receipts.txt"
 
 fn reprinted(file: Str, count: Int) -> Text {
@@ -193,6 +194,34 @@ test "a file from the first release prints the same receipts, even after more pu
     expect reprinted("old", 5) == issued_receipts.utf8_lossy()
     _ = printed("buy old 50 --on 2024-03-02")
     expect reprinted("old", 5) == issued_receipts.utf8_lossy()
+  })
+}
+
+test "a file gets its checksum with its next purchase, and later releases agree with it"
+    with scenarios {
+  with_meter(() => {
+    write_file("old", first_release)
+    issued = printed("buy old 50 --on 2024-03-02")
+    expect read_file("old") == with_checksum.utf8_lossy()
+    expect printed("receipt old") == issued
+  })
+}
+
+test "a file whose old receipt would change is refused by every command" with scenarios {
+  with_meter(() => {
+    _ = printed("buy m 300 --on 2020-03-01")
+
+    // The payment still buys 145.4 kWh, but with other deductions, change and debt.
+    saved = read_file("m") else panic("it was opened")
+    write_file("m", saved.replace("50000", "10000").replace("45.00", "44.95"))
+    for command in [
+      "receipt m", "history m", "why m", "buy m 5", "quote m 5", "price m 5", "curve m",
+    ] {
+      expect_refusal(
+        command,
+        "m isn't a sound meter file: its terms and purchases no longer give the receipts that were issued",
+      )
+    }
   })
 }
 

@@ -6,6 +6,7 @@ import json { Json }
 import time { Date }
 import ./account { Account }
 import ./amounts { Cents }
+import ./checksum
 import ./curve { Curve, Sale }
 import ./language
 
@@ -14,11 +15,15 @@ data Record {
   opened: Date,
   debts_in_cents: Map<Text, Cents>,  // By the name of the clause that recovers each.
   purchases: List<Purchase>,
+
+  // Of the opening and of every receipt. A file from the first release has none until it's saved
+  // again.
+  checksum: u32? = none,
 }
 
 Record is Json { is_saved = true }
 
-// The units are kept so that a replay which disagrees with an issued receipt is noticed.
+// The units are kept so that a replay which disagrees with them can name the purchase.
 pub data Purchase { date: Date, cents: Cents, units: i128 }
 
 pub type Meter {
@@ -39,11 +44,15 @@ pub fn Meter.open(source: Str, opened: Date, debts: Map<Text, Cents>) -> Meter {
   // A customer needn't have every kind of debt that the tariff can recover.
   opening_debts: List<Cents> = tariff.deductions.map(deduction => debts.get(deduction.name) else 0)
   opening = Account(tariff, opening_debts, opened)
-  Meter {
-    record: Record { tariff: source, opened, debts_in_cents: debts, purchases: [] },
-    opening,
-    account: opening,
+  record = Record {
+    tariff: source,
+    opened,
+    debts_in_cents: debts,
+    purchases: [],
+    checksum: checksum.of_opening(source, opening),
   }
+
+  Meter { record, opening, account: opening }
 }
 
 pub fn Meter.decode(contents: [u8]) -> Meter {
@@ -65,6 +74,10 @@ pub fn Meter.decode(contents: [u8]) -> Meter {
     }
   }
 
+  if record.checksum is not none and record.checksum != meter.record.checksum {
+    fail Damaged { reason: "its terms and purchases no longer give the receipts that were issued" }
+  }
+
   meter
 }
 
@@ -80,6 +93,7 @@ pub fn Meter.buy(edit self, date: Date, payment: Cents) -> Sale {
 
   sale = @account.buy(date, payment)
   @record.purchases.push(Purchase { date, cents: payment, units: sale.units })
+  @record.checksum = @record.checksum.map(earlier => checksum.with_receipt(earlier, sale, @account))
   sale
 }
 

@@ -33,6 +33,48 @@ test "a file that no longer agrees with its receipts is refused" {
   expect reason_after_edit("20000", "-1").contains("purchases[0].cents")
 }
 
+test "an edit that leaves the units alone is still refused" {
+  (from, to) = each(
+    ("50000", "50001"),
+    ("45.00", "44.99"),
+    ("1.852", "1.852001"),
+    ("20000", "20001"),
+    ("Block 1", "Block A"),
+    ("Home Lifeline", "Home"),
+  )
+  expect reason_after_edit(from, to) == changed_receipts
+}
+
+const changed_receipts = "its terms and purchases no longer give the receipts that were issued"
+
+test "a purchase can't be dropped from a file, or moved to another day" {
+  flat = "tariff \"Flat\"\nunit 1 kWh\nblock \"All\" 1 per kWh"
+  var meter = Meter.open(flat, march(1), Map())
+  for day in 1..=3 { _ = meter.buy(march(day), 100) }
+  var edited = copy meter.record
+  match each(0..5) {
+    0 => edited.purchases.truncate(2)
+    1 => edited.purchases.remove_range(0, 1)
+    2 => edited.purchases.clear()
+    3 => edited.purchases[1].date = march(3)
+    else => edited.opened.month = 2
+  }
+
+  expect Meter.decode(json.encode(edited)) fails Damaged { reason: changed_receipts }
+}
+
+test "no digit of a saved file can be changed unnoticed" {
+  var meter = with_debt("Arrears")
+  for day in [1, 8] { _ = meter.buy(march(day), 30_000) }
+  saved = meter.encode().into_bytes()
+  for index, byte in saved {
+    if not byte.is_digit() { continue }
+    var edited = copy saved
+    edited[index] = if byte == '9' { '8' } else { byte + 1 }
+    expect Meter.decode(edited) fails Damaged { .. }
+  }
+}
+
 // The rest of this file compares a meter with a slow model of README.md's rules, which lives one
 // day, one cent and one unit at a time. Its meter unit is 0.1 kWh.
 

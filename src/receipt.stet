@@ -44,12 +44,7 @@ pub fn text(title: Str, sale: Sale, after: Account) -> Text {
 pub fn still_owed(account: Account) -> Text {
   var lines = ""
   for index, deduction in account.tariff.deductions {
-    cents = if deduction.rule.is_debt() {
-      account.debt_left(index)
-    } else {
-      account.curve.dues[index].owed()
-    }
-
+    cents = account.still_owed(index)
     if cents > 0 {
       lines.add("Still owed for {deduction.name}: {cents_text(cents)}\n")
     }
