@@ -1,3 +1,6 @@
+import ./model { Gap, ModelMeter, ModelTariff, Payment, billionths_per_cent, decimal }
+import ./tariff
+
 const lifeline: [u8] = embed "../examples/lifeline.tariff"
 
 fn march(day: time.Day) -> Date { Date { year: 2025, month: 3, day } }
@@ -75,138 +78,38 @@ test "no digit of a saved file can be changed unnoticed" {
   }
 }
 
-// The rest of this file compares a meter with a slow model of README.md's rules, which lives one
-// day, one cent and one unit at a time. Its meter unit is 0.1 kWh.
-
-type Small = Int where 1 <= it <= 40
-type Percent = Int where 1 <= it <= 100
-type Kind = daily_charge | monthly_charge | daily_instalment | monthly_instalment | share
-type Payment = Int where 0 <= it <= 400
-type Gap = Int where 0 <= it <= 45
-type Thousandths = Int where 1 <= it <= 999
-
-data ModelClause { kind: Kind, number: Percent, debt: u8 }
-data ModelBlock { units: Small, price: Thousandths }
-
-data ModelTariff {
-  clauses: List<ModelClause>,
-  free: Small?,
-  blocks: List<ModelBlock>,
-  top_price: Thousandths,
-}
-
-fn tenths(units: Int) -> Text { "{units / 10}.{units % 10} kWh" }
-
-fn ModelTariff.source(self) -> Text {
-  var lines: List<Text> = [`tariff "Model"`, "unit 0.1 kWh"]
-  for index, clause in @clauses {
-    amount = "{clause.number / 100}.{(clause.number % 100).zero_pad(2)}"
-    lines.push(match clause.kind {
-      :daily_charge => "charge \"{index}\" {amount} a day"
-      :monthly_charge => "charge \"{index}\" {amount} a month"
-      :daily_instalment => "debt \"{index}\" {amount} a day"
-      :monthly_instalment => "debt \"{index}\" {amount} a month"
-      :share => "debt \"{index}\" {clause.number}% of {if index == 0 { "each payment" } else { "the rest" }}"
-    })
-  }
-
-  var end: Int = @free else 0
-  if end > 0 { lines.push("free \"Free\" {tenths(end)} a month") }
-  for index, block in @blocks {
-    end += block.units
-    lines.push("block \"B{index}\" 0.{block.price.zero_pad(3)} per kWh up to {tenths(end)}")
-  }
-
-  lines.push("block \"Top\" 0.{@top_price.zero_pad(3)} per kWh")
-  lines.join("\n")
-}
-
-// Which tier a unit of the month is in, and its price in hundredths of a cent.
-fn ModelTariff.unit_at(self, position: Int) -> (Int, Int) {
-  var end: Int = @free else 0
-  if position < end { return (0, 0) }
-  first_block = if @free is none { 0 } else { 1 }
-  for index, block in @blocks {
-    end += block.units
-    if position < end { return (first_block + index, block.price) }
-  }
-
-  (first_block + @blocks.size, @top_price)
-}
-
-data ModelDue { clause: ModelClause, owed: Int = 0, debt_not_due: Int, cents_seen: Int = 0 }
-
-fn ModelDue.start_day(edit self, is_new_month: Bool) {
-  amount: Int = match @clause.kind {
-    :daily_charge | :daily_instalment => @clause.number
-    :monthly_charge | :monthly_instalment => if is_new_month { @clause.number } else { 0 }
-    :share => @debt_not_due
-  }
-
-  if @clause.kind is :daily_charge | :monthly_charge {
-    @owed += amount
-  } else {
-    @owed += min(amount, @debt_not_due)
-    @debt_not_due -= min(amount, @debt_not_due)
-  }
-}
-
-// Offers the clause one cent. A share takes it if that keeps it within its percentage.
-fn ModelDue.takes_cent(edit self) -> Bool {
-  @cents_seen += 1
-  is_due = @clause.kind != :share
-    or @cents_seen * @clause.number / 100 > (@cents_seen - 1) * @clause.number / 100
-  if @owed == 0 or not is_due { return false }
-  @owed -= 1
-  true
-}
-
 test "a meter agrees with the slow model" (terms: ModelTariff, purchases: List<(Gap, Payment)>) {
-  var date = Date { year: 2023, month: 12, day: 20 }
-  var debts = Map<Text, Cents>()
-  for index, clause in terms.clauses {
-    if clause.kind is not :daily_charge | :monthly_charge { debts["{index}"] = clause.debt }
-  }
-
-  var meter = Meter.open(terms.source(), date, debts)
-  var model_dues = terms.clauses.map(clause => ModelDue { clause, debt_not_due: clause.debt })
-  var month_units = 0, purse = 0  // The purse is in hundredths of a cent.
-  for edit due in model_dues { due.start_day(true) }
-
+  var slow = ModelMeter(terms)
+  var meter = Meter.open(terms.source(), slow.date, terms.debts())
+  tiers = copy meter.account.tariff.tiers
   for (gap, payment) in purchases {
-    for _ in 0..gap {
-      date = date.plus_days(1) else panic("a date")
-      if date.day == 1 { month_units = 0 }
-      for edit due in model_dues { due.start_day(date.day == 1) }
-    }
-
-    var taken = List.filled(model_dues.size, 0)
-    for _ in 0..payment {
-      var index = 0
-      while index < model_dues.size and not model_dues[index].takes_cent() { index += 1 }
-      if index < model_dues.size { taken[index] += 1 } else { purse += 100 }
-    }
-
-    var units = Map<Int, Int>(), costs = Map<Int, Int>()
-    loop {
-      (tier, price) = terms.unit_at(month_units)
-      if price > purse { break }
-      purse -= price
-      month_units += 1
-      units.increment(tier)
-      costs.get_or_insert(tier, 0) += price
-    }
-
-    sale = meter.buy(date, payment)
-    expect sale.taken.map(cents => Int(cents)) == taken
-    expect sale.units == units.values().sum()
-    expect Map.of(sale.portions, portion => (Int(portion.band), Int(portion.units))) == units
-    expect sale.change_after == purse / 100
+    slow.wait(gap)
+    expected = slow.buy(payment)
+    sale = meter.buy(slow.date, payment)
+    expect sale.taken.map(cents => Int(cents)) == expected.taken
+    expect sale.units == expected.units.values().sum()
+    expect Map.of(sale.portions, portion => (tiers[portion.band].name, Int(portion.units)))
+      == expected.units
+    expect sale.change_after == slow.purse / billionths_per_cent
     for portion in sale.portions {
-      exact = costs.get(portion.band) else panic("it has units")
-      expect (portion.cents * 100 - exact).abs() < 100
+      exact = expected.costs.get(tiers[portion.band].name) else panic("it has units")
+      expect (portion.cents * billionths_per_cent - exact).abs() < billionths_per_cent
     }
   }
 
   expect Meter.decode(meter.encode()) == meter
+}
+
+test "a flat price is exact at sizes that the model can't count" (
+  unit: tariff.MeterUnit,
+  price: amounts.Price,
+  payment: Cents,
+) {
+  source = """
+    tariff "Flat"
+    unit {decimal(unit, 3)} kWh
+    block "All" {decimal(price, 6)} per kWh
+    """
+  var meter = Meter.open(source, march(1), Map())
+  expect meter.buy(march(1), payment).units == payment * billionths_per_cent / (price * unit)
 }

@@ -1,5 +1,7 @@
 import time { Date }
 import ./language
+import ./meter { Meter }
+import ./model { Gap, ModelMeter, ModelTariff, Payment, billionths_per_cent, decimal }
 
 const lifeline: [u8] = embed "../examples/lifeline.tariff"
 
@@ -64,5 +66,55 @@ test "the printed parts add up to the printed payment and old change" (payments:
   for printed in receipts(payments.map(payment => Int(payment))) {
     parts = printed.split_text("\n\n").list()
     expect column_total(parts[1]) == column_total(parts[2])
+  }
+}
+
+// A printed line's first word and last word, which for a clause are its name and its amount.
+fn name_and_amount(line: Str) -> Text {
+  words = line.words().list()
+  "{words[0]} {words[words.size - 1]}"
+}
+
+// The watt-hours of the first amount in kWh on the line that begins this way.
+fn energy_on(printed: Str, start: Str) -> Int {
+  line = printed.lines().first_where(line => line.starts_with(start)) else panic("no {start}")
+  number = line.cut_text(" kWh").0.cut_last(' ').1 else panic("{line}")
+  amounts.read_kwh(number) else panic("{line}")
+}
+
+test "a printed receipt agrees with the slow model" (
+  terms: ModelTariff,
+  purchases: List<(Gap, Payment)>,
+) {
+  var slow = ModelMeter(terms)
+  var made = Meter.open(terms.source(), slow.date, terms.debts())
+  for (gap, payment) in purchases {
+    slow.wait(gap)
+    old_change = slow.purse / billionths_per_cent
+    expected = slow.buy(payment)
+    sale = made.buy(slow.date, payment)
+    printed = text("purchase", sale, made.account)
+
+    var rows: List<Text> = ["Paid {decimal(payment, 2)}"], owed = List<Text>()
+    if old_change > 0 { rows.push("Change {decimal(old_change, 2)}") }
+    for index, due in slow.dues {
+      if expected.taken[index] > 0 { rows.push("Due{index} {decimal(expected.taken[index], 2)}") }
+      left = due.owed + due.debt_not_due
+      if left > 0 { owed.push("Still owed for Due{index}: {decimal(left, 2)}") }
+    }
+
+    // The model doesn't round a tier's cost, so meter.tests checks these cents against it.
+    for index, tier in expected.units.entry_list() {
+      rows.push("{tier.key} {decimal(Int(sale.portions[index].cents), 2)}")
+      expect energy_on(printed, "{tier.key} ") == tier.value * terms.unit
+    }
+
+    rows.push("Change {decimal(slow.purse / billionths_per_cent, 2)}")
+    parts = printed.split_text("\n\n").list()
+    expect parts[0] == "Model: purchase on {slow.date}"
+    expect "{parts[1]}\n{parts[2]}".lines().map(name_and_amount) == rows
+    expect energy_on(printed, "Units:") == expected.units.values().sum() * terms.unit
+    expect energy_on(printed, "This month") == slow.month_units * terms.unit
+    expect parts[3].lines()[2..].join("\n") == owed.join("\n")
   }
 }

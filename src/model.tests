@@ -1,0 +1,179 @@
+// A slow model of README.md's rules, which lives one day, one cent and one unit at a time. It
+// shares no code with the program, and meets it only through the text of a tariff.
+import time { Date }
+import ./amounts
+
+type Small = Int where 1 <= it <= 40
+type UnitWattHours = Int where 1 <= it <= 1_000_000
+type Kind = daily_charge | monthly_charge | daily_instalment | monthly_instalment | share
+type Debt = Int where 0 <= it <= 1000
+pub type Payment = Int where 0 <= it <= 400
+pub type Gap = Int where 0 <= it <= 45
+
+// Generated numbers lean toward 0, so these are drawn in two parts to make them uneven.
+type WholePercent = Int where 0 <= it <= 99
+type Hundredths = Int where 1 <= it <= 100
+type TenthsOfCent = Int where 1 <= it <= 999
+type Remainder = Int where 0 <= it <= 999_999
+
+// A price has six decimal places and a kWh has three, so the purse counts billionths.
+pub const billionths_per_cent = 1_000_000_000 / 100
+
+// `number` is the cents of a charge or an instalment, or the hundredths that a share adds to
+// `percent`.
+data ModelClause { kind: Kind, number: Hundredths, percent: WholePercent, debt: Debt }
+
+// About what one meter unit costs. Whatever the unit, a payment then buys few enough to count.
+data ModelPrice { tenths_of_cent: TenthsOfCent, remainder: Remainder }
+
+data ModelBlock { units: Small, price: ModelPrice }
+
+pub data ModelTariff {
+  unit: UnitWattHours,
+  clauses: List<ModelClause>,
+  allowances: List<Small>,
+  blocks: List<ModelBlock>,
+  top_price: ModelPrice,
+}
+
+// Writes a count of steps with this many decimal places.
+pub fn decimal(steps: Int, places: Size) -> Text {
+  "{steps / 10.pow(places)}.{(steps % 10.pow(places)).zero_pad(places)}"
+}
+
+fn ModelClause.is_debt(self) -> Bool { @kind is not :daily_charge | :monthly_charge }
+fn ModelClause.hundredths_of_percent(self) -> Int { @percent * 100 + @number }
+
+fn ModelTariff.millionths_per_kwh(self, price: ModelPrice) -> Int {
+  (price.tenths_of_cent * 1_000_000 + price.remainder) / @unit
+}
+
+pub fn ModelTariff.source(self) -> Text {
+  var lines: List<Text> = [`tariff "Model"`, "unit {decimal(@unit, 3)} kWh"]
+  for index, clause in @clauses {
+    start = "{if clause.is_debt() { "debt" } else { "charge" }} \"Due{index}\""
+    base = if index == 0 { "each payment" } else { "the rest" }
+    lines.push(match clause.kind {
+      :daily_charge | :daily_instalment => "{start} {decimal(clause.number, 2)} a day"
+      :monthly_charge | :monthly_instalment => "{start} {decimal(clause.number, 2)} a month"
+      :share => "{start} {decimal(clause.hundredths_of_percent(), 2)}% of {base}"
+    })
+  }
+
+  var end = 0
+  for index, units in @allowances {
+    end += units
+    lines.push("free \"Free{index}\" {decimal(units * @unit, 3)} kWh a month")
+  }
+
+  for index, block in @blocks {
+    end += block.units
+    price = decimal(@millionths_per_kwh(block.price), 6)
+    lines.push("block \"Block{index}\" {price} per kWh up to {decimal(end * @unit, 3)} kWh")
+  }
+
+  lines.push("block \"Top\" {decimal(@millionths_per_kwh(@top_price), 6)} per kWh")
+  lines.join("\n")
+}
+
+// The name of the tier that a unit of the month is in, and its price in billionths.
+pub fn ModelTariff.unit_at(self, position: Int) -> (Text, Int) {
+  var end = 0
+  for index, units in @allowances {
+    end += units
+    if position < end { return ("Free{index}", 0) }
+  }
+
+  for index, block in @blocks {
+    end += block.units
+    if position < end {
+      return ("Block{index}", @millionths_per_kwh(block.price) * @unit)
+    }
+  }
+
+  ("Top", @millionths_per_kwh(@top_price) * @unit)
+}
+
+pub data ModelDue { clause: ModelClause, owed: Int = 0, debt_not_due: Int, cents_seen: Int = 0 }
+
+fn ModelDue.start_day(edit self, is_new_month: Bool) {
+  amount: Int = match @clause.kind {
+    :daily_charge | :daily_instalment => @clause.number
+    :monthly_charge | :monthly_instalment => if is_new_month { @clause.number } else { 0 }
+    :share => @debt_not_due
+  }
+
+  if @clause.is_debt() {
+    @owed += min(amount, @debt_not_due)
+    @debt_not_due -= min(amount, @debt_not_due)
+  } else {
+    @owed += amount
+  }
+}
+
+// Offers the clause one cent. A share takes it if that keeps it within its percentage.
+fn ModelDue.takes_cent(edit self) -> Bool {
+  @cents_seen += 1
+  share = @clause.hundredths_of_percent()
+  is_due =
+    @clause.kind != :share or @cents_seen * share / 10_000 > (@cents_seen - 1) * share / 10_000
+  if @owed == 0 or not is_due { return false }
+  @owed -= 1
+  true
+}
+
+pub data ModelMeter {
+  tariff: ModelTariff,
+  date: Date,
+  dues: List<ModelDue>,
+  month_units: Int = 0,
+  purse: Int = 0,
+}
+
+// The units and their exact costs are by the name of the tier, in the order that they were issued.
+pub data ModelSale { taken: List<Int>, units: Map<Text, Int>, costs: Map<Text, Int> }
+
+// It opens shortly before a new year and a leap day.
+pub fn ModelMeter.new(tariff: ModelTariff) -> ModelMeter {
+  var dues = tariff.clauses.map(clause => {
+    ModelDue { clause, debt_not_due: if clause.is_debt() { clause.debt } else { 0 } }
+  })
+
+  for edit due in dues { due.start_day(true) }
+  ModelMeter { tariff, date: Date { year: 2023, month: 12, day: 20 }, dues }
+}
+
+pub fn ModelTariff.debts(self) -> Map<Text, amounts.Cents> {
+  var debts = Map<Text, amounts.Cents>()
+  for index, clause in @clauses {
+    if clause.is_debt() { debts["Due{index}"] = clause.debt }
+  }
+
+  debts
+}
+
+pub fn ModelMeter.wait(edit self, days: Gap) {
+  for _ in 0..days {
+    @date = @date.plus_days(1) else panic("a date")
+    if @date.day == 1 { @month_units = 0 }
+    for edit due in @dues { due.start_day(@date.day == 1) }
+  }
+}
+
+pub fn ModelMeter.buy(edit self, payment: Payment) -> ModelSale {
+  var sale = ModelSale { taken: List.filled(@dues.size, 0), units: Map(), costs: Map() }
+  for _ in 0..payment {
+    var index = 0
+    while index < @dues.size and not @dues[index].takes_cent() { index += 1 }
+    if index < @dues.size { sale.taken[index] += 1 } else { @purse += billionths_per_cent }
+  }
+
+  loop {
+    (tier, price) = @tariff.unit_at(@month_units)
+    if price > @purse { return sale }
+    @purse -= price
+    @month_units += 1
+    sale.units.increment(tier)
+    sale.costs.get_or_insert(tier, 0) += price
+  }
+}
