@@ -14,11 +14,11 @@ pub type Account {
 }
   claim @opened <= @today
   claim @debts.size == @tariff.deductions.size and @curve.dues.size == @debts.size
-  claim @curve.bands == @tariff.ladder()
+  claim @tariff.is_priced_by(@curve.bands)
 
   // However the purchases fell, no clause has taken more than the calendar has levied under it.
   claim every i in 0..@debts.size {
-    @curve.dues[i].levied == @tariff.deductions[i].rule.levied(@debts[i], @opened, @today)
+    @curve.dues[i].levied == @tariff.deductions[i].rule.due_by(@debts[i], @opened, @today)
       and @curve.dues[i].paid <= @curve.dues[i].levied
       and @curve.dues[i].share == @tariff.deductions[i].rule.share()
   }
@@ -27,8 +27,10 @@ pub data TooEarly { earliest: Date }
 
 pub fn Account.new(take tariff: Tariff, take debts: List<Cents>, opened: Date) -> Account {
   require debts.size == tariff.deductions.size
+  claim result.tariff == old tariff and result.debts == old debts
+  claim result.opened == opened and result.today == opened
   claim result.curve.issued == 0 and result.curve.change == 0
-  claim every due in result.curve.dues { due.paid == 0 }
+  claim every due in result.curve.dues { due.paid == 0 and due.carry == 0 }
 
   opening_dues = List.filled_by(debts.size, i => {
     rule = tariff.deductions[i].rule
@@ -62,7 +64,7 @@ spec fn is_carried_to(account: Account, date: Date, later: Curve) -> Bool {
     and later.dues.size == account.curve.dues.size
     and every i in 0..later.dues.size {
       later.dues[i].levied
-          == account.tariff.deductions[i].rule.levied(account.debts[i], account.opened, date)
+          == account.tariff.deductions[i].rule.due_by(account.debts[i], account.opened, date)
         and later.dues[i].paid == account.curve.dues[i].paid
         and later.dues[i].share == account.curve.dues[i].share
         and later.dues[i].carry == account.curve.dues[i].carry
@@ -97,6 +99,13 @@ pub fn Account.buy(edit self, date: Date, payment: Cents) -> Sale {
 // What later payments have to clear under this deduction. For a debt, that's all that's left of it,
 // whether or not it has fallen due.
 pub fn Account.still_owed(self, index: Size) -> Int {
+  require index < @debts.size
+  claim result >= 0
+  claim result + @curve.dues[index].paid == match @tariff.deductions[index].rule {
+    :charge(..) => @tariff.deductions[index].rule.due_by(0, @opened, @today)
+    :debt_instalment(..) | :debt_share(_) => @debts[index]
+  }
+
   due = @curve.dues[index]
   if @tariff.deductions[index].rule.is_debt() { @debts[index] - due.paid } else { due.owed() }
 }

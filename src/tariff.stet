@@ -1,7 +1,7 @@
 // A tariff's clauses, and what they mean.
 import time { Date }
 import ./amounts { Cents, Price, Share, WattHours }
-import ./ladder { Band, Ladder, Units }
+import ./ladder { Band, Ladder, Units, exact_per_cent }
 
 pub type MeterUnit = WattHours where 0 < it <= 1_000_000
 
@@ -24,7 +24,19 @@ pub data Tier { name: Text, price: Price?, end: Units? } where end is not none o
 
 pub type Tiers = List<Tier> where it.size > 0 and it[it.size - 1].end is none
 
+// Whether each band is its tier, with a rate that is just what one meter unit costs at its price.
+pub spec fn Tariff.is_priced_by(self, bands: [Band]) -> Bool {
+  bands.size == @tiers.size and every i in 0..bands.size {
+    // In cents, rate / exact_per_cent == 100 * (price / 1_000_000) * (unit / 1000).
+    bands[i].end == @tiers[i].end
+      and bands[i].rate * 1_000_000 * 1000
+        == 100 * (@tiers[i].price else 0) * @unit * exact_per_cent
+  }
+}
+
 pub fn Tariff.ladder(self) -> Ladder {
+  claim @is_priced_by(result)
+
   // A millionth of the currency per kWh is one ten-millionth of a cent per Wh.
   @tiers.map(tier => Band { end: tier.end, rate: i128(tier.price else 0) * @unit })
 }
@@ -62,9 +74,24 @@ pub fn Rule.is_debt(self) -> Bool {
 
 // The share of what reaches the clause that it takes, while anything is owed under it.
 pub fn Rule.share(self) -> Share {
+  claim result == if self is :debt_share(share) { share } else { 100 * 100 }
+
   match self {
     :charge(_, _) | :debt_instalment(_, _) => amounts.whole
     :debt_share(share) => share
+  }
+}
+
+// What README.md says that a customer has come to owe under the clause, in all.
+pub spec fn Rule.due_by(self, debt: Int, opened: Date, today: Date) -> Int {
+  days = time.days_between(opened, today) + 1
+  months = (today.year - opened.year) * 12 + today.month - opened.month + 1
+  match self {
+    :charge(amount, :day) => amount * days
+    :charge(amount, :month) => amount * months
+    :debt_instalment(amount, :day) => min(amount * days, debt)
+    :debt_instalment(amount, :month) => min(amount * months, debt)
+    :debt_share(_) => debt
   }
 }
 
@@ -73,14 +100,8 @@ pub fn Rule.share(self) -> Share {
 pub fn Rule.levied(self, debt: Cents, opened: Date, today: Date) -> Int {
   require opened <= today
   claim result >= 0
-  claim if @is_debt() { result <= debt }
-  claim if self is :charge(amount, :day) {
-    result == amount * (time.days_between(opened, today) + 1)
-  }
-
-  claim if self is :charge(amount, :month) {
-    result == amount * ((today.year - opened.year) * 12 + today.month - opened.month + 1)
-  }
+  claim if self is not :charge(..) { result <= debt }
+  claim result == @due_by(debt, opened, today)
 
   match self {
     :charge(amount, period) => amount * period.count(opened, today)
