@@ -80,6 +80,7 @@ pub fn Account.buy(edit self, date: Date, payment: Cents) -> Sale {
       and curve.is_sold((old self).curve_on(date), payment, result.units, @curve)
       and result.payment == payment
       and curve.adds_up(result)
+      and curve.is_itemized((old self).curve_on(date), result, @curve)
   }
 
   // Each receipt's deductions count toward what has been paid under their clauses.

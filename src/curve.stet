@@ -48,13 +48,28 @@ pub spec fn is_sold(before: Curve, payment: Int, units: Int, after: Curve) -> Bo
       == before.change + dues.net(before.dues, payment) * exact_per_cent
 }
 
+// Whether the sale says truly what each due took, what each band gave, and what the change was.
+pub spec fn is_itemized(before: Curve, sale: Sale, after: Curve) -> Bool {
+  sale.change_before == before.change / exact_per_cent
+    and sale.change_after == after.change / exact_per_cent
+    and ladder.is_itemized(before.bands, before.issued, after.issued, sale.portions)
+    and sale.taken.size == before.dues.size
+    and every i in 0..sale.taken.size {
+      sale.taken[i] == dues.taken(before.dues[i], sale.reaching(i))
+        and sale.reaching(i) == dues.reaching(before.dues, i, sale.payment)
+    }
+}
+
+// What's left of the payment below the first `count` deductions on its receipt.
+pub spec fn Sale.reaching(self, count: Int) -> Int {
+  @payment - @taken[..count.clamp(0, @taken.size)].sum()
+}
+
 // Runs backward, from a payment to units, and moves the curve on past the purchase.
 pub fn Curve.sell(edit self, payment: Cents) -> Sale {
   claim is_sold(old self, payment, result.units, self)
   claim result.payment == payment and adds_up(result)
-  claim result.change_before == old @change / exact_per_cent
-  claim result.change_after == @change / exact_per_cent
-  claim result.taken.size == @dues.size
+  claim is_itemized(old self, result, self)
   claim every i in 0..@dues.size { @dues[i].paid == (old @dues)[i].paid + result.taken[i] }
 
   change_before = @change / exact_per_cent

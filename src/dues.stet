@@ -33,11 +33,17 @@ pub fn collect(edit dues: List<Due>, payment: Cents) -> Collection {
   claim is_collected(old dues, payment, dues)
   claim result.taken.size == dues.size
   claim every i in 0..dues.size { dues[i].paid == (old dues)[i].paid + result.taken[i] }
+  claim every i in 0..dues.size {
+    result.taken[..i].sum() + reaching(old dues, i, payment) == payment
+  }
 
   var left = payment, deducted = List<Cents>()
   for index in 0..dues.size {
     invariant dues.size == (old dues).size and deducted.size == index
     invariant left == reaching(old dues, index, payment) and deducted.sum() + left == payment
+    invariant every i in 0..index {
+      deducted[..i].sum() + reaching(old dues, i, payment) == payment
+    }
 
     due = dues[index]
     amount = due.taken_from(left)

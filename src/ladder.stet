@@ -14,7 +14,15 @@ pub const exact_per_cent = 10_000_000
 // costs `rate`. A band with no end can't be free, or a payment would buy endless units.
 pub data Band { end: Units?, rate: Exact } where end is not none or rate > 0
 
-pub type Ladder = List<Band> where it.size > 0 and it[it.size - 1].end is none
+// Each band ends after the one before, and only the last has no end.
+pub type Ladder = List<Band>
+  where it.size > 0
+    and it[it.size - 1].end is none
+    and every i in 1..it.size { is_before(it[i - 1].end, it[i].end) }
+
+pub fn is_before(end: Units?, next_end: Units?) -> Bool {
+  end is some(first) and if next_end is some(second) { first < second } else { true }
+}
 
 // The units that a purchase got from the band with this index, and their cost to the cent.
 pub data Portion { band: Size, units: Units, cents: i128 }
@@ -43,6 +51,35 @@ pub spec fn total_cost(bands: [Band], units: Int) -> Int {
 // What `units` more cost, once `issued` have been issued.
 pub spec fn cost_after(bands: [Band], issued: Int, units: Int) -> Int {
   total_cost(bands, issued + units) - total_cost(bands, issued)
+}
+
+// The position of a band's first unit.
+pub spec fn start_of(bands: [Band], index: Int) -> Int { bands.get(index - 1)?.end else 0 }
+
+// How many of the month's first `issued` units are in this band.
+pub spec fn units_in(bands: [Band], index: Int, issued: Int) -> Int {
+  max(min(issued, bands.get(index)?.end else issued) - start_of(bands, index), 0)
+}
+
+// How many units these portions say came from this band.
+pub spec fn units_from(portions: [Portion], index: Int) -> Int {
+  portions.sum(portion => if portion.band == index { portion.units } else { 0 })
+}
+
+// Whether a portion shows its units' exact cost, to within a cent. If they're free, that's 0.
+pub spec fn is_fairly_priced(bands: [Band], portion: Portion) -> Bool {
+  bands.get(portion.band) is some(band)
+    and -exact_per_cent
+      < portion.cents * exact_per_cent - portion.units * band.rate
+      < exact_per_cent
+}
+
+// Whether the portions put each unit between these positions down to its own band.
+pub spec fn is_itemized(bands: [Band], from: Int, to: Int, portions: [Portion]) -> Bool {
+  (every portion in portions { is_fairly_priced(bands, portion) })
+    and every index in 0..bands.size {
+      units_from(portions, index) == units_in(bands, index, to) - units_in(bands, index, from)
+    }
 }
 
 // Runs the ladder forward, from units to their cost.
@@ -75,6 +112,7 @@ pub fn spend(bands: Ladder, issued: Units, money: Exact) -> Spending {
   claim result.portions.sum(portion => portion.cents)
     == money / exact_per_cent - result.change / exact_per_cent
   claim every portion in result.portions { portion.cents >= 0 }
+  claim is_itemized(bands, issued, issued + result.units, result.portions)
 
   var position = issued, left = money, portions = List<Portion>()
   for index, band in bands {
@@ -84,10 +122,12 @@ pub fn spend(bands: Ladder, issued: Units, money: Exact) -> Spending {
     invariant portions.sum(portion => portion.cents)
       == money / exact_per_cent - left / exact_per_cent
     invariant every portion in portions { portion.cents >= 0 }
+    invariant is_itemized(bands, issued, position, portions)
 
     if band.is_used_up(position) { continue }
     units = band.most_units(position, left)
     proof cost_within_band(bands, index, position, units)
+    proof only_one_band_moves(bands, index, position, units)
     rest = left - units * band.rate
 
     // A portion shows the fall in the whole cents that are left, so the portions always add up.
@@ -122,6 +162,28 @@ proof fn cost_within_band(bands: [Band], index: Int, position: Int, units: Int) 
   claim cost_after(bands, position, units) == units * bands[index].rate
 
   if units > 0 { cost_within_band(bands, index, position, units - 1) }
+}
+
+pub proof fn ends_rise(bands: Ladder, early: Int, late: Int) {
+  require 0 <= early < late < bands.size
+  claim bands[early].end is some(end) and end <= start_of(bands, late)
+  decreases late - early
+
+  if early + 1 < late { ends_rise(bands, early, late - 1) }
+}
+
+proof fn only_one_band_moves(bands: Ladder, index: Int, position: Int, units: Int) {
+  require 0 <= index < bands.size and are_used_up(bands, index, position)
+  require position >= 0 and units >= 0
+  require if bands[index].end is some(end) { position + units <= end }
+  claim every other in 0..bands.size {
+    units_in(bands, other, position + units)
+      == units_in(bands, other, position) + if other == index { units } else { 0 }
+  }
+
+  prove every later in index + 1..bands.size { position + units <= start_of(bands, later) } by {
+    ends_rise(bands, index, later)
+  }
 }
 
 pub proof fn more_never_costs_less(bands: [Band], fewer: Int, more: Int) {

@@ -21,6 +21,12 @@ test "money climbs the bands, and a fraction of a cent stays in the change" {
   }
 }
 
+test "a ladder's bands end in order" {
+  end: Units? = each(5, 4, none)
+  bands: List<Band> = [rising[0], Band { end, rate: 1 }, rising[2]]
+  expect Ladder.of(bands) is none
+}
+
 test "free units need no money" { expect spend(rising, 0, 0).units == 5 }
 
 test "a cheaper band can't be reached before a dearer one is used up" {

@@ -22,7 +22,10 @@ pub type Period = day | month
 // `end`.
 pub data Tier { name: Text, price: Price?, end: Units? } where end is not none or price is not none
 
-pub type Tiers = List<Tier> where it.size > 0 and it[it.size - 1].end is none
+pub type Tiers = List<Tier>
+  where it.size > 0
+    and it[it.size - 1].end is none
+    and every i in 1..it.size { ladder.is_before(it[i - 1].end, it[i].end) }
 
 // Whether each band is its tier, with a rate that is just what one meter unit costs at its price.
 pub spec fn Tariff.is_priced_by(self, bands: [Band]) -> Bool {
