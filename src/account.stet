@@ -97,6 +97,35 @@ pub fn Account.buy(edit self, date: Date, payment: Cents) -> Sale {
   sale
 }
 
+// A purchase: the terms that it met, where its money went, and the account that it left.
+pub data Outcome { terms: Curve, sale: Sale, after: Account }
+
+// What `buy` would do. It's none if the date is too early.
+pub fn Account.outcome(self, date: Date, payment: Cents) -> Outcome? {
+  claim (result is none) == (date < @today)
+  claim if result is some(outcome) { is_outcome(self, date, payment, outcome) }
+
+  terms = @curve_on(date) catch _ { return none }
+  var after = copy self
+  sale = after.buy(date, payment) catch _ { return none }
+  Outcome { terms, sale, after }
+}
+
+// Every rule about one purchase.
+pub spec fn is_outcome(before: Account, date: Date, payment: Int, outcome: Outcome) -> Bool {
+  (terms, sale, after) = (outcome.terms, outcome.sale, outcome.after)
+  before.today <= date
+    and after.today == date
+    and after.tariff == before.tariff
+    and after.debts == before.debts
+    and after.opened == before.opened
+    and is_carried_to(before, date, terms)
+    and sale.payment == payment
+    and curve.is_sold(terms, payment, sale.units, after.curve)
+    and curve.adds_up(sale)
+    and curve.is_itemized(terms, sale, after.curve)
+}
+
 // What later payments have to clear under this deduction. For a debt, that's all that's left of it,
 // whether or not it has fallen due.
 pub fn Account.still_owed(self, index: Size) -> Int {

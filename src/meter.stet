@@ -4,7 +4,7 @@
 // printed or explained.
 import json { Json }
 import time { Date }
-import ./account { Account }
+import ./account { Account, Outcome }
 import ./amounts { Cents }
 import ./checksum
 import ./curve { Curve, Sale }
@@ -31,6 +31,11 @@ pub type Meter {
   opening: Account,
   pub readonly account: Account,  // As it stands after every purchase.
 }
+  claim account_after(@opening, @record.purchases) == @account
+  claim every i in 0..@record.purchases.size {
+    latest_outcome(@opening, @record.purchases[..i + 1]) is some(outcome)
+      and outcome.sale.units == @record.purchases[i].units
+  }
 
 pub data NoSuchDebt { name: Text }
 pub data Damaged { reason: Text }
@@ -86,6 +91,15 @@ pub fn Meter.encode(self) -> Text { json.pretty(json.encode(@record)) + "\n" }
 pub fn Meter.purchases(self) -> [Purchase] { @record.purchases }
 
 pub fn Meter.buy(edit self, date: Date, payment: Cents) -> Sale {
+  claim fails == (date < old @account.today)
+  claim if fails { identical(self, old self) }
+  claim @opening == old @opening
+  claim if succeeds {
+    (old @account).outcome(date, payment) is some(outcome)
+      and result == outcome.sale
+      and @account == outcome.after
+  }
+
   claim if succeeds {
     @record.purchases
       == old @record.purchases + [Purchase { date, cents: payment, units: result.units }]
@@ -102,15 +116,40 @@ pub data Replay { number: Int, terms: Curve, sale: Sale, after: Account }
 
 // Purchases are numbered from 1.
 pub fn Meter.replay(self, number: Int) -> Replay? {
+  claim (result is not none) == (1 <= number <= @record.purchases.size)
+  claim if result is some(past) {
+    past.number == number
+      and latest_outcome(@opening, @record.purchases[..number])
+        == Outcome { terms: past.terms, sale: past.sale, after: past.after }
+  }
+
   if not 1 <= number <= @record.purchases.size { return none }
   var customer = copy @opening
-  {
-    for earlier in @record.purchases[..number - 1] { _ = customer.buy(earlier.date, earlier.cents) }
-    purchase = @record.purchases[number - 1]
-    terms = customer.curve_on(purchase.date)
-    sale = customer.buy(purchase.date, purchase.cents)
-    Replay { number, terms, sale, after: customer }
-  } catch _ {
-    panic("purchases are only recorded in order")
+  for index, earlier in @record.purchases[..number - 1] {
+    invariant account_after(@opening, @record.purchases[..index]) == customer
+
+    _ = customer.buy(earlier.date, earlier.cents) catch _ { panic(out_of_order) }
   }
+
+  purchase = @record.purchases[number - 1]
+  outcome = customer.outcome(purchase.date, purchase.cents) else panic(out_of_order)
+  Replay { number, terms: outcome.terms, sale: outcome.sale, after: outcome.after }
+}
+
+const out_of_order = "purchases are only recorded in order"
+
+// The outcome of the last of these purchases, if each was made in turn from this opening.
+spec fn latest_outcome(opening: Account, purchases: [Purchase]) -> Outcome? {
+  last = try purchases.last()
+  before = if purchases.size == 1 {
+    opening
+  } else {
+    (try latest_outcome(opening, purchases[..purchases.size - 1])).after
+  }
+
+  before.outcome(last.date, last.cents)
+}
+
+spec fn account_after(opening: Account, purchases: [Purchase]) -> Account? {
+  if purchases.size == 0 { opening } else { latest_outcome(opening, purchases)?.after }
 }
