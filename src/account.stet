@@ -25,12 +25,18 @@ pub type Account {
 
 pub data TooEarly { earliest: Date }
 
+// Whether nothing has happened since the account was opened.
+pub spec fn is_new(account: Account) -> Bool {
+  account.today == account.opened
+    and account.curve.issued == 0
+    and account.curve.change == 0
+    and every due in account.curve.dues { due.paid == 0 and due.carry == 0 }
+}
+
 pub fn Account.new(take tariff: Tariff, take debts: List<Cents>, opened: Date) -> Account {
   require debts.size == tariff.deductions.size
   claim result.tariff == old tariff and result.debts == old debts
-  claim result.opened == opened and result.today == opened
-  claim result.curve.issued == 0 and result.curve.change == 0
-  claim every due in result.curve.dues { due.paid == 0 and due.carry == 0 }
+  claim result.opened == opened and is_new(result)
 
   opening_dues = List.filled_by(debts.size, i => {
     rule = tariff.deductions[i].rule

@@ -9,6 +9,7 @@ import ./amounts { Cents }
 import ./checksum
 import ./curve { Curve, Sale }
 import ./language
+import ./tariff { Tariff }
 
 data Record {
   tariff: Text,  // A copy of the source, so that editing the tariff's file can't rewrite history.
@@ -31,6 +32,7 @@ pub type Meter {
   opening: Account,
   pub readonly account: Account,  // As it stands after every purchase.
 }
+  claim is_opening(@record, @opening)
   claim account_after(@opening, @record.purchases) == @account
   claim every i in 0..@record.purchases.size {
     latest_outcome(@opening, @record.purchases[..i + 1]) is some(outcome)
@@ -40,7 +42,38 @@ pub type Meter {
 pub data NoSuchDebt { name: Text }
 pub data Damaged { reason: Text }
 
+// The tariff that this text describes, in a form that a type's claim can call.
+fn parsed(source: Str) -> Tariff? {
+  language.parse(source) catch _ { return none }
+}
+
+spec fn recovers(terms: Tariff, debt_name: Str) -> Bool {
+  any deduction in terms.deductions {
+    deduction.name == debt_name and deduction.rule is not :charge(..)
+  }
+}
+
+// Whether this is a new account on the record's tariff and date, with each debt under its own name.
+spec fn is_opening(record: Record, opening: Account) -> Bool {
+  parsed(record.tariff) == opening.tariff
+    and opening.opened == record.opened
+    and account.is_new(opening)
+    and (every name, _ in record.debts_in_cents { recovers(opening.tariff, name) })
+    and every i in 0..opening.debts.size {
+      opening.debts[i] == (record.debts_in_cents.get(opening.tariff.deductions[i].name) else 0)
+    }
+}
+
 pub fn Meter.open(source: Str, opened: Date, debts: Map<Text, Cents>) -> Meter {
+  claim succeeds
+    == (parsed(source) is some(terms) and every name, _ in debts { recovers(terms, name) })
+  claim if succeeds {
+    result.record.tariff == source
+      and result.record.opened == opened
+      and identical(result.record.debts_in_cents, debts)
+      and result.record.purchases.size == 0
+  }
+
   tariff = language.parse(source)
   for name, _ in debts {
     if not tariff.debt_names().has(name) { fail NoSuchDebt { name } }
@@ -61,7 +94,25 @@ pub fn Meter.open(source: Str, opened: Date, debts: Map<Text, Cents>) -> Meter {
 }
 
 pub fn Meter.decode(contents: [u8]) -> Meter {
-  record = json.decode_saved<Record>(contents) catch e { fail Damaged { reason: "{e}" } }
+  claim if succeeds {
+    json.decode_saved<Record>(contents) returns saved and is_restored(saved, result.record)
+  }
+
+  restore(json.decode_saved<Record>(contents) catch e { fail Damaged { reason: "{e}" } })
+}
+
+// Nothing that was saved is lost or changed, though a missing checksum may be added.
+spec fn is_restored(saved: Record, record: Record) -> Bool {
+  record.tariff == saved.tariff
+    and record.opened == saved.opened
+    and record.debts_in_cents == saved.debts_in_cents
+    and record.purchases == saved.purchases
+    and (saved.checksum is none or record.checksum == saved.checksum)
+}
+
+fn restore(record: Record) -> Meter {
+  claim if succeeds { is_restored(record, result.record) }
+
   var meter = Meter.open(record.tariff, record.opened, record.debts_in_cents) catch e {
     fail match e {
       language.Mistake(mistake) => Damaged { reason: "in its tariff, {mistake.message}" }
@@ -70,6 +121,10 @@ pub fn Meter.decode(contents: [u8]) -> Meter {
   }
 
   for index, purchase in record.purchases {
+    invariant meter.record.purchases == record.purchases[..index]
+    invariant meter.record.tariff == record.tariff and meter.record.opened == record.opened
+    invariant meter.record.debts_in_cents == record.debts_in_cents
+
     sale = meter.buy(purchase.date, purchase.cents) catch _ {
       fail Damaged { reason: "purchase {index + 1} is out of order" }
     }
@@ -94,6 +149,12 @@ pub fn Meter.buy(edit self, date: Date, payment: Cents) -> Sale {
   claim fails == (date < old @account.today)
   claim if fails { identical(self, old self) }
   claim @opening == old @opening
+  claim identical(@record, Record {
+    ..old @record,
+    purchases: @record.purchases,
+    checksum: @record.checksum,
+  })
+
   claim if succeeds {
     (old @account).outcome(date, payment) is some(outcome)
       and result == outcome.sale
