@@ -2,6 +2,8 @@
 //
 // The account isn't saved. It's worked out again from the purchases, so that any old receipt can be
 // printed or explained.
+part meter_rules
+
 import json { Json }
 import time { Date }
 import ./account { Account, Outcome }
@@ -32,8 +34,11 @@ pub type Meter {
   opening: Account,
   pub readonly account: Account,  // As it stands after every purchase.
 }
+  // The rest of a meter is just what its record gives.
   claim is_opening(@record, @opening)
   claim account_after(@opening, @record.purchases) == @account
+  claim @record.checksum is not none
+  claim @record.checksum == checksum_after(@record.tariff, @opening, @record.purchases)
   claim every i in 0..@record.purchases.size {
     latest_outcome(@opening, @record.purchases[..i + 1]) is some(outcome)
       and outcome.sale.units == @record.purchases[i].units
@@ -41,28 +46,6 @@ pub type Meter {
 
 pub data NoSuchDebt { name: Text }
 pub data Damaged { reason: Text }
-
-// The tariff that this text describes, in a form that a type's claim can call.
-fn parsed(source: Str) -> Tariff? {
-  language.parse(source) catch _ { return none }
-}
-
-spec fn recovers(terms: Tariff, debt_name: Str) -> Bool {
-  any deduction in terms.deductions {
-    deduction.name == debt_name and deduction.rule is not :charge(..)
-  }
-}
-
-// Whether this is a new account on the record's tariff and date, with each debt under its own name.
-spec fn is_opening(record: Record, opening: Account) -> Bool {
-  parsed(record.tariff) == opening.tariff
-    and opening.opened == record.opened
-    and account.is_new(opening)
-    and (every name, _ in record.debts_in_cents { recovers(opening.tariff, name) })
-    and every i in 0..opening.debts.size {
-      opening.debts[i] == (record.debts_in_cents.get(opening.tariff.deductions[i].name) else 0)
-    }
-}
 
 pub fn Meter.open(source: Str, opened: Date, debts: Map<Text, Cents>) -> Meter {
   claim succeeds
@@ -98,20 +81,26 @@ pub fn Meter.decode(contents: [u8]) -> Meter {
     json.decode_saved<Record>(contents) returns saved and is_restored(saved, result.record)
   }
 
-  restore(json.decode_saved<Record>(contents) catch e { fail Damaged { reason: "{e}" } })
-}
+  claim every sound: Meter {
+    if spells(contents, sound.record) { succeeds and result == sound }
+  }
 
-// Nothing that was saved is lost or changed, though a missing checksum may be added.
-spec fn is_restored(saved: Record, record: Record) -> Bool {
-  record.tariff == saved.tariff
-    and record.opened == saved.opened
-    and record.debts_in_cents == saved.debts_in_cents
-    and record.purchases == saved.purchases
-    and (saved.checksum is none or record.checksum == saved.checksum)
+  record = json.decode_saved<Record>(contents) catch e { fail Damaged { reason: "{e}" } }
+  prove json.is_lossless<Record>()
+  prove every sound: Meter {
+    if spells(contents, sound.record) { record == sound.record }
+  }
+
+  restore(record)
 }
 
 fn restore(record: Record) -> Meter {
   claim if succeeds { is_restored(record, result.record) }
+
+  // The record of a real meter is never refused.
+  claim every sound: Meter {
+    if sound.record == record { succeeds and result == sound }
+  }
 
   var meter = Meter.open(record.tariff, record.opened, record.debts_in_cents) catch e {
     fail match e {
@@ -120,10 +109,18 @@ fn restore(record: Record) -> Meter {
     }
   }
 
+  spec opening = meter.opening
+  prove every sound: Meter {
+    if sound.record == record { sound.opening == opening }
+  } by {
+    one_opening(sound.record, sound.opening, meter.record, opening)
+  }
+
   for index, purchase in record.purchases {
     invariant meter.record.purchases == record.purchases[..index]
     invariant meter.record.tariff == record.tariff and meter.record.opened == record.opened
     invariant meter.record.debts_in_cents == record.debts_in_cents
+    invariant meter.opening == opening
 
     sale = meter.buy(purchase.date, purchase.cents) catch _ {
       fail Damaged { reason: "purchase {index + 1} is out of order" }
@@ -141,7 +138,16 @@ fn restore(record: Record) -> Meter {
   meter
 }
 
-pub fn Meter.encode(self) -> Text { json.pretty(json.encode(@record)) + "\n" }
+pub fn Meter.encode(self) -> Text {
+  claim spells(result, @record)
+
+  compact = json.encode(@record)
+  prove json.means_as_saved(compact, @record)
+  text = json.pretty(compact) + "\n"
+  prove json.means_as_saved(text, @record)
+  prove json.unmarked(text) == text.bytes
+  text
+}
 
 pub fn Meter.purchases(self) -> [Purchase] { @record.purchases }
 
@@ -198,19 +204,3 @@ pub fn Meter.replay(self, number: Int) -> Replay? {
 }
 
 const out_of_order = "purchases are only recorded in order"
-
-// The outcome of the last of these purchases, if each was made in turn from this opening.
-spec fn latest_outcome(opening: Account, purchases: [Purchase]) -> Outcome? {
-  last = try purchases.last()
-  before = if purchases.size == 1 {
-    opening
-  } else {
-    (try latest_outcome(opening, purchases[..purchases.size - 1])).after
-  }
-
-  before.outcome(last.date, last.cents)
-}
-
-spec fn account_after(opening: Account, purchases: [Purchase]) -> Account? {
-  if purchases.size == 0 { opening } else { latest_outcome(opening, purchases)?.after }
-}

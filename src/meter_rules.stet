@@ -1,0 +1,97 @@
+// The rules about a meter that span several calls, and the terms that meter.stet's claims use.
+// No command runs any of this.
+part of meter
+
+// A saved meter is always accepted, and is the same meter, so it replays the same receipts.
+pub fn saving_loses_nothing(meter: Meter) -> Bool {
+  claim succeeds and result
+
+  Meter.decode(meter.encode()) == meter
+}
+
+// A purchase replays as it was sold, and leaves every earlier one as it was.
+pub fn buying_changes_no_receipt(meter: Meter, date: Date, payment: Cents, number: Int) -> Bool {
+  require meter.account.today <= date
+  claim succeeds and result
+
+  var later = copy meter
+  sale = later.buy(date, payment)
+  if number != meter.purchases().size + 1 { return later.replay(number) == meter.replay(number) }
+  later.replay(number) is some(past) and past.sale == sale and past.after == later.account
+}
+
+// The tariff that this text describes, in a form that a type's claim can call.
+fn parsed(source: Str) -> Tariff? {
+  language.parse(source) catch _ { return none }
+}
+
+spec fn recovers(terms: Tariff, debt_name: Str) -> Bool {
+  any deduction in terms.deductions {
+    deduction.name == debt_name and deduction.rule is not :charge(..)
+  }
+}
+
+// Whether this is a new account on the record's tariff and date, with each debt under its own name.
+spec fn is_opening(record: Record, opening: Account) -> Bool {
+  parsed(record.tariff) == opening.tariff
+    and opening.opened == record.opened
+    and account.is_new(opening)
+    and (every name, _ in record.debts_in_cents { recovers(opening.tariff, name) })
+    and every i in 0..opening.debts.size {
+      opening.debts[i] == (record.debts_in_cents.get(opening.tariff.deductions[i].name) else 0)
+    }
+}
+
+// Whether a file with these contents reads as this record.
+spec fn spells(contents: [u8], record: Record) -> Bool {
+  is_utf8(json.unmarked(contents)) and json.means_as_saved(json.unmarked(contents), record)
+}
+
+// Nothing that was saved is lost or changed, though a missing checksum may be added.
+spec fn is_restored(saved: Record, record: Record) -> Bool {
+  record.tariff == saved.tariff
+    and record.opened == saved.opened
+    and record.debts_in_cents == saved.debts_in_cents
+    and record.purchases == saved.purchases
+    and (saved.checksum is none or record.checksum == saved.checksum)
+}
+
+// The outcome of the last of these purchases, if each was made in turn from this opening.
+spec fn latest_outcome(opening: Account, purchases: [Purchase]) -> Outcome? {
+  last = try purchases.last()
+  before = if purchases.size == 1 {
+    opening
+  } else {
+    (try latest_outcome(opening, purchases[..purchases.size - 1])).after
+  }
+
+  before.outcome(last.date, last.cents)
+}
+
+spec fn account_after(opening: Account, purchases: [Purchase]) -> Account? {
+  if purchases.size == 0 { opening } else { latest_outcome(opening, purchases)?.after }
+}
+
+spec fn checksum_after(source: Str, opening: Account, purchases: [Purchase]) -> u32? {
+  if purchases.size == 0 { return opening_checksum(source, opening) }
+  earlier = try checksum_after(source, opening, purchases[..purchases.size - 1])
+  next_checksum(earlier, try latest_outcome(opening, purchases))
+}
+
+// These have optional results so that a proof needn't know that they return.
+fn opening_checksum(source: Str, opening: Account) -> u32? { checksum.of_opening(source, opening) }
+
+fn next_checksum(earlier: u32, outcome: Outcome) -> u32? {
+  checksum.with_receipt(earlier, outcome.sale, outcome.after)
+}
+
+// The same terms always give the same opening account.
+proof fn one_opening(record: Record, opening: Account, other_record: Record, other: Account) {
+  claim if is_opening(record, opening)
+      and is_opening(other_record, other)
+      and record.tariff == other_record.tariff
+      and record.opened == other_record.opened
+      and record.debts_in_cents == other_record.debts_in_cents {
+    opening == other
+  }
+}
