@@ -186,6 +186,17 @@ proof fn only_one_band_moves(bands: Ladder, index: Int, position: Int, units: In
   }
 }
 
+// Until the free bands at the bottom are used up, one more unit costs nothing.
+pub proof fn free_units_are_covered(bands: [Band], index: Int, position: Int) {
+  require 0 <= index < bands.size and position >= 0
+  require every i in 0..=index { bands[i].rate == 0 }
+  claim if bands[index].end is some(end) and position < end {
+    total_cost(bands, position + 1) == total_cost(bands, position)
+  }
+
+  if index > 0 { free_units_are_covered(bands[1..], index - 1, position) }
+}
+
 pub proof fn more_never_costs_less(bands: [Band], fewer: Int, more: Int) {
   claim if fewer <= more { total_cost(bands, fewer) <= total_cost(bands, more) }
   decreases more - fewer

@@ -10,6 +10,7 @@ import ./account { Account, Outcome }
 import ./amounts { Cents }
 import ./checksum
 import ./curve { Curve, Sale }
+import ./history
 import ./language
 import ./tariff { Tariff }
 

@@ -20,6 +20,18 @@ pub fn buying_changes_no_receipt(meter: Meter, date: Date, payment: Cents, numbe
   later.replay(number) is some(past) and past.sale == sale and past.after == later.account
 }
 
+// The purchases that a meter replays are a history, so the rules in history.stet hold of them.
+pub proof fn replays_are_a_history(meter: Meter, replays: [Outcome]) {
+  require replays.size <= meter.record.purchases.size
+  require every i in 0..replays.size {
+    latest_outcome(meter.opening, meter.record.purchases[..i + 1]) == replays[i]
+  }
+
+  claim history.is_history(meter.opening, replays)
+
+  if replays.size > 0 { replays_are_a_history(meter, replays[..replays.size - 1]) }
+}
+
 // The tariff that this text describes, in a form that a type's claim can call.
 fn parsed(source: Str) -> Tariff? {
   language.parse(source) catch _ { return none }

@@ -22,10 +22,12 @@ pub type Period = day | month
 // `end`.
 pub data Tier { name: Text, price: Price?, end: Units? } where end is not none or price is not none
 
+// The free allowances come first, and each tier ends after the one before.
 pub type Tiers = List<Tier>
   where it.size > 0
     and it[it.size - 1].end is none
     and every i in 1..it.size { ladder.is_before(it[i - 1].end, it[i].end) }
+    and every i in 1..it.size { it[i].price is not none or it[i - 1].price is none }
 
 // Whether each band is its tier, with a rate that is just what one meter unit costs at its price.
 pub spec fn Tariff.is_priced_by(self, bands: [Band]) -> Bool {
@@ -130,4 +132,11 @@ pub proof fn time_never_lowers_a_levy(
 ) {
   require opened <= early <= late
   claim rule.levied(debt, opened, early) <= rule.levied(debt, opened, late)
+}
+
+pub proof fn allowances_come_first(tiers: Tiers, index: Size) {
+  require index < tiers.size and tiers[index].price is none
+  claim every i in 0..=index { tiers[i].price is none }
+
+  if index > 0 { allowances_come_first(tiers, index - 1) }
 }
