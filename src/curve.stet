@@ -113,6 +113,27 @@ pub proof fn paying_more_never_buys_less(curve: Curve, less: Cents, more: Cents)
   dues.more_never_leaves_less(curve.dues, curve.dues.size, less, more)
 }
 
+pub proof fn owing_more_never_buys_more(
+  lighter: Curve,
+  heavier: Curve,
+  payment: Cents,
+  lighter_units: Units,
+  heavier_units: Units,
+) {
+  require lighter == Curve { ..heavier, dues: lighter.dues }
+  require is_most(lighter, payment, lighter_units) and is_most(heavier, payment, heavier_units)
+  claim if dues.owes_no_more(lighter.dues, heavier.dues) { heavier_units <= lighter_units }
+
+  if dues.owes_no_more(lighter.dues, heavier.dues) {
+    dues.owing_more_never_leaves_more(lighter.dues, heavier.dues, lighter.dues.size, payment)
+    ladder.more_never_costs_less(
+      lighter.bands,
+      lighter.issued + lighter_units + 1,
+      lighter.issued + heavier_units,
+    )
+  }
+}
+
 // The two directions agree: a payment buys some units just when it's at least their price.
 pub proof fn price_is_the_inverse(curve: Curve, payment: Cents, units: Units) {
   claim (curve.units_for(payment) >= units)

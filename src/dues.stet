@@ -140,6 +140,29 @@ pub proof fn more_never_leaves_less(dues: [Due], count: Int, less: Int, more: In
   if count > 0 { more_never_leaves_less(dues, count - 1, less, more) }
 }
 
+// Whether the dues are the same, except that less may be owed under the lighter ones.
+pub spec fn owes_no_more(lighter: [Due], heavier: [Due]) -> Bool {
+  lighter.size == heavier.size and every i in 0..lighter.size {
+    lighter[i].share == heavier[i].share
+      and lighter[i].carry == heavier[i].carry
+      and lighter[i].owed() <= heavier[i].owed()
+  }
+}
+
+pub proof fn owing_more_never_leaves_more(
+  lighter: [Due],
+  heavier: [Due],
+  count: Int,
+  payment: Int,
+) {
+  require owes_no_more(lighter, heavier) and payment >= 0
+  claim reaching(heavier, count, payment) <= reaching(lighter, count, payment)
+
+  if count > 0 {
+    owing_more_never_leaves_more(lighter, heavier, count - 1, payment)
+  }
+}
+
 // What two payments leave after the first `count` dues is what one for their total leaves.
 pub proof fn shares_add_up(start: [Due], first: Int, middle: [Due], second: Int, count: Int) {
   require first >= 0 and second >= 0 and is_collected(start, first, middle)

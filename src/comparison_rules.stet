@@ -1,0 +1,108 @@
+// What each step of a comparison has to be. No command runs any of this.
+part of comparison
+
+// Owing more under a clause is never shown as a gain, nor owing less as a loss. So a clause under
+// which the same was owed gets no blame.
+pub proof fn a_deduction_is_blamed_fairly(
+  base: Curve,
+  base_payment: Cents,
+  subject: Curve,
+  payment: Cents,
+  index: Size,
+) {
+  require index < base.dues.size == subject.dues.size and base.bands == subject.bands
+  require base.dues[index].share == subject.dues[index].share
+  claim if effects(base, base_payment, subject, payment) returns steps {
+    (was, now) = (base.dues[index].owed(), subject.dues[index].owed())
+    (if now >= was { steps[1 + index].units <= 0 })
+      and (if now <= was { steps[1 + index].units >= 0 })
+  }
+
+  pair = Pair { base, subject, payment }
+  before = pair.blend(index, base.issued)
+  after = pair.blend(index + 1, base.issued)
+  if known_units(before, payment) is some(from) and known_units(after, payment) is some(to) {
+    curve.owing_more_never_buys_more(before, after, payment, from, to)
+    curve.owing_more_never_buys_more(after, before, payment, to, from)
+  }
+}
+
+// An allowance or a block of which as much had been used both times gets no blame.
+pub proof fn a_tier_is_blamed_fairly(
+  base: Curve,
+  base_payment: Cents,
+  subject: Curve,
+  payment: Cents,
+  step: Size,
+) {
+  require base.dues.size == subject.dues.size and base.bands == subject.bands
+  require step < base.bands.size
+  claim if effects(base, base_payment, subject, payment) returns steps {
+    effect = steps[1 + base.dues.size + step]
+    effect.cause is :tier(index)
+      and if ladder.units_in(base.bands, index, base.issued)
+          == ladder.units_in(base.bands, index, subject.issued) {
+            effect.units == 0
+          }
+  }
+}
+
+// Two purchases on one meter, and the payment that every step after the first is tried with.
+spec data Pair { base: Curve, subject: Curve, payment: Cents }
+
+// The base's terms, with the subject's debts under the first `changed` dues, and this many of the
+// month's units gone. The fractions of a cent are still the base's.
+spec fn Pair.blend(self, changed: Int, issued: Units) -> Curve {
+  blended = range_list(0, @base.dues.size).map(i => {
+    own = @base.dues[i]
+    if i < changed and @subject.dues.get(i) is some(due) {
+      Due { ..due, carry: own.carry }
+    } else {
+      own
+    }
+  })
+
+  Curve { ..@base, dues: blended, issued }
+}
+
+// The month's count once it has moved from the base's toward the subject's through this many tiers.
+spec fn Pair.issued_after(self, steps: Int) -> Units {
+  (from, to, tiers) = (@base.issued, @subject.issued, @base.bands.size)
+  if steps <= 0 { return from }
+  if steps >= tiers { return to }
+  if from <= to {
+    min(max(from, ladder.start_of(@base.bands, steps)), to)
+  } else {
+    max(min(from, ladder.start_of(@base.bands, tiers - steps)), to)
+  }
+}
+
+spec fn Pair.units_after(self, changed_dues: Int, changed_tiers: Int) -> Units? {
+  known_units(@blend(changed_dues, @issued_after(changed_tiers)), @payment)
+}
+
+// This has an optional result so that a proof needn't know that it returns.
+fn known_units(terms: Curve, payment: Cents) -> Units? {
+  claim if result is some(units) { curve.is_most(terms, payment, units) }
+
+  terms.units_for(payment)
+}
+
+spec fn is_gain(units: Int, before: Units?, after: Units?) -> Bool {
+  before is some(from) and after is some(to) and units == to - from
+}
+
+// A deduction's step is what changing that one clause's debt gains or loses.
+spec fn Pair.is_deduction_step(self, index: Int, effect: Effect) -> Bool {
+  effect.cause is :deduction(named)
+    and named == index
+    and is_gain(effect.units, @units_after(index, 0), @units_after(index + 1, 0))
+}
+
+// A tier's step is what moving the month's count through that one tier gains or loses.
+spec fn Pair.is_tier_step(self, step: Int, effect: Effect) -> Bool {
+  all = @base.dues.size
+  effect.cause is :tier(named)
+    and named == (if @base.issued <= @subject.issued { step } else { @base.bands.size - 1 - step })
+    and is_gain(effect.units, @units_after(all, step), @units_after(all, step + 1))
+}
