@@ -1,5 +1,6 @@
 import time { Date }
 import ./meter { Meter }
+import ./model { Gap, ModelMeter, ModelTariff, Payment, billionths_per_cent, decimal }
 
 const lifeline: [u8] = embed "../examples/lifeline.tariff"
 
@@ -59,4 +60,93 @@ test "the last step is left with no more than change can explain" (
 
   // The change is under 31 cents, rounding adds one, and no paid unit costs less than 18.
   expect steps[steps.size - 1].units.abs() <= 2
+}
+
+// A purchase in the slow model, just before it's made.
+data Trial { meter: ModelMeter, payment: Payment }
+
+fn Trial.units(self) -> Int {
+  var meter = copy @meter
+  meter.buy(@payment).units.values().sum()
+}
+
+fn Trial.kwh(self, units: Int) -> Text { amounts.kwh_text(units, @meter.tariff.unit) }
+fn Trial.tier_at(self, position: Int) -> Text { @meter.tariff.unit_at(position).0 }
+
+fn Trial.used(self, tier: Str) -> Text {
+  var count = 0
+  for position in 0..@meter.month_units {
+    if @tier_at(position) == tier { count += 1 }
+  }
+
+  @kwh(count)
+}
+
+// The rows that `why` should print, with single spaces, by NOTES.md's order of changes.
+fn model_rows(base: Trial, subject: Trial) -> List<Text> {
+  var trial = Trial { ..base, payment: subject.payment }
+  paid = "{decimal(subject.payment, 2)} was paid, against {decimal(base.payment, 2)}"
+  var steps: List<(Int, Text)> = [(trial.units(), "Payment {paid}")]
+
+  for index, due in subject.meter.dues {
+    was = replace(edit trial.meter.dues[index].owed, due.owed)
+    steps.push(
+      (trial.units(), "Due{index} {decimal(due.owed, 2)} was owed, against {decimal(was, 2)}")
+    )
+  }
+
+  // The count moves one unit at a time, and each tier answers for its own units.
+  target = subject.meter.month_units
+  (direction, offset) = if trial.meter.month_units < target { (1, 0) } else { (-1, -1) }
+  while trial.meter.month_units != target {
+    tier = trial.tier_at(trial.meter.month_units + offset)
+    while trial.meter.month_units != target
+        and trial.tier_at(trial.meter.month_units + offset) == tier {
+      trial.meter.month_units += direction
+    }
+
+    gone = "{subject.used(tier)} was already used that month, against {base.used(tier)}"
+    steps.push((trial.units(), "{tier} {gone}"))
+  }
+
+  kept = decimal(subject.meter.purse / billionths_per_cent, 2)
+  kept_before = decimal(base.meter.purse / billionths_per_cent, 2)
+  steps.push(
+    (subject.units(), "Change and rounding {kept} was brought forward, against {kept_before}")
+  )
+
+  var rows = List<Text>(), before = base.units()
+  for (after, reason) in steps {
+    sign = if after > before { "+" } else { "" }
+    if after != before { rows.push("{sign}{base.kwh(after - before)} {reason}") }
+    before = after
+  }
+
+  rows
+}
+
+test "a printed explanation agrees with the slow model" (
+  terms: ModelTariff,
+  purchases: [(Gap, Payment); 3],
+) {
+  var slow = ModelMeter(terms), trials = List<Trial>()
+  var made = Meter.open(terms.source(), slow.date, terms.debts())
+  for (gap, payment) in purchases {
+    slow.wait(gap)
+    trials.push(Trial { meter: slow, payment })
+    _ = slow.buy(payment)
+    _ = made.buy(slow.date, payment)
+  }
+
+  for i, base in trials {
+    for j, subject in trials {
+      lines =
+        text(made.past(i + 1), made.past(j + 1)).lines().map(line => line.words().list().join(" "))
+      expect lines[min(3, lines.size)..] == model_rows(base, subject)
+
+      gain = subject.units() - base.units()
+      verdict = "{base.kwh(gain.abs())} {if gain < 0 { "less" } else { "more" }}"
+      expect lines[1].ends_with("which is {if gain == 0 { "the same" } else { verdict }}.")
+    }
+  }
 }
