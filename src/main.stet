@@ -13,6 +13,10 @@ import ./meter { Meter }
 import ./pieces
 import ./receipt
 
+// Only `buy` replaces a file, and nothing removes one, so no other command can lose a purchase.
+claim never uses files except [files.read, io.save_new, io.update]
+claim never uses io.update except [buy]
+
 // Runs a prepaid electricity tariff backward, from a payment to the units that it buys.
 type Command =
   | check(tariff: cli.File)  // look for mistakes in a tariff, and show its curve
@@ -122,6 +126,10 @@ fn open(file: cli.File, tariff_file: cli.File, opening: Opening) -> Text {
 }
 
 fn buy(file: cli.File, payment: Cents, on: Date?) -> Text {
+  // There's no receipt unless the file was saved.
+  claim if succeeds { io.update returned _ }
+  claim io.update.calls.size <= 1
+
   var printed = ""
   io.update(file.path(), contents => {
     var loaded = decode(file, contents else fail io.error(file.path(), :missing))
