@@ -126,11 +126,10 @@ pub proof fn owing_more_never_buys_more(
 
   if dues.owes_no_more(lighter.dues, heavier.dues) {
     dues.owing_more_never_leaves_more(lighter.dues, heavier.dues, lighter.dues.size, payment)
-    ladder.more_never_costs_less(
-      lighter.bands,
-      lighter.issued + lighter_units + 1,
-      lighter.issued + heavier_units,
-    )
+
+    // The heavier has no more money for units, so it can't reach a unit that the lighter can't.
+    next = lighter.issued + lighter_units + 1
+    ladder.more_never_costs_less(lighter.bands, next, lighter.issued + heavier_units)
   }
 }
 

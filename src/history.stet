@@ -98,15 +98,6 @@ spec fn total_reaching(history: [Outcome], clause: Int) -> Int {
   history.sum(outcome => outcome.sale.reaching(clause))
 }
 
-proof fn terms_are_kept(opening: Account, history: [Outcome]) {
-  require is_history(opening, history)
-
-  now = latest(opening, history)
-  claim now.tariff == opening.tariff and now.debts == opening.debts and now.opened == opening.opened
-
-  if history.size > 0 { terms_are_kept(opening, history[..history.size - 1]) }
-}
-
 // The account's count of the month's units is the total of that month's receipts.
 proof fn month_is_counted(opening: Account, history: [Outcome], tier: Size, month: Int) {
   require is_history(opening, history) and tier < opening.tariff.tiers.size
@@ -121,7 +112,6 @@ proof fn month_is_counted(opening: Account, history: [Outcome], tier: Size, mont
 
   claim if size_of(opening, tier) is some(size) { total <= size }
 
-  terms_are_kept(opening, history)
   if history.size > 0 {
     month_is_counted(opening, history[..history.size - 1], tier, month)
   }

@@ -164,14 +164,6 @@ proof fn cost_within_band(bands: [Band], index: Int, position: Int, units: Int) 
   if units > 0 { cost_within_band(bands, index, position, units - 1) }
 }
 
-pub proof fn ends_rise(bands: Ladder, early: Int, late: Int) {
-  require 0 <= early < late < bands.size
-  claim bands[early].end is some(end) and end <= start_of(bands, late)
-  decreases late - early
-
-  if early + 1 < late { ends_rise(bands, early, late - 1) }
-}
-
 proof fn only_one_band_moves(bands: Ladder, index: Int, position: Int, units: Int) {
   require 0 <= index < bands.size and are_used_up(bands, index, position)
   require position >= 0 and units >= 0
@@ -179,10 +171,6 @@ proof fn only_one_band_moves(bands: Ladder, index: Int, position: Int, units: In
   claim every other in 0..bands.size {
     units_in(bands, other, position + units)
       == units_in(bands, other, position) + if other == index { units } else { 0 }
-  }
-
-  prove every later in index + 1..bands.size { position + units <= start_of(bands, later) } by {
-    ends_rise(bands, index, later)
   }
 }
 
