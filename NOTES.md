@@ -9,6 +9,7 @@ The spec is a brief, so these were decided here. The owner may want them otherwi
 4. **Is the first month pro rata?** No. It has the whole monthly charge and the whole allowance.
 5. **What happens to money that's too little for one more unit?** It's kept as change, and goes toward the units of the next purchase. No deduction is taken from it again.
 6. **How does a customer move to a new tariff?** The spec doesn't say that tariffs change, so a meter keeps the tariff that it was opened with. Open a new meter file, with what's still owed as its debt.
+7. **Can a purchase that was entered by mistake be taken back?** No. It has a receipt, so it stands, and a file that it's been cut from is refused.
 
 ## Rules that must always hold
 1. My payment buys the most whole meter units that it can cover.
@@ -32,5 +33,5 @@ The spec is a brief, so these were decided here. The owner may want them otherwi
 - Numbers are plain digits with an optional point. One with too many decimal places is refused, and never rounded.
 - Each `buy` is a new payment, even if it repeats the last one.
 - `open` never replaces a file.
-- A meter's file can't be edited by hand, even to mend a name or take back the latest purchase. If its terms or purchases no longer give the receipts that were issued, every command refuses it.
+- A meter's file can't be edited by hand, even to mend a name. If its terms or purchases no longer give the receipts that were issued, every command refuses it.
 - A file from the first release has no checksum, so only its units are checked. Its next purchase adds one, for the receipts as they then are. The first release can't read a file that has one.

@@ -85,20 +85,38 @@ There's one statement on each line, and `#` starts a comment. [examples/lifeline
 A payment meets the charges and debts in the order that they're written, and what's left buys units. Money has up to 2 decimal places, a price 6 and kWh 3. An amount of money or kWh can be up to a billion, a price up to a million, and a unit up to 1,000 kWh.
 
 ## What's proved, and what's tested
-These are proved of the calculation, for every tariff, account and payment:
-- A payment buys the most whole meter units whose exact cost it covers, after the deductions and with the old change.
+The proofs start from a tariff that has been read, and end at the figures that are to be printed. They cover every tariff, date and payment, but don't rule out a run that stops with a panic, as on an overflow.
+
+Proved of each purchase on a meter:
+- A payment buys the most whole meter units whose exact cost it covers, at the tariff's prices per kWh, after the deductions and with the old change.
 - The payment and the old change equal the deductions, the cost of the units and the new change, to the cent, and no part is negative.
+- Each deduction takes its share of what reaches it, up to what's owed under it. Each allowance or block gives just the units that fall in it, at their exact cost to within a cent.
 - Paying more never buys less.
 - A payment buys some units exactly when it's at least their price.
 - Two purchases on one day's terms buy the same units, and leave the same state, as one for their total.
-- However the purchases fall, a charge never takes more in all than its amount for each day or month so far, and a debt's clause never takes more than the debt.
-- Each unit is priced by its place in the month's count, which starts again only in a new month. So free units come once a month.
-- The steps that `why` works out add up to the difference in units.
 
-These are only tested:
-- Reading a tariff, and turning its prices per kWh into rates per meter unit. Generated tariffs and purchases are compared with a model that counts every day, cent and unit.
-- The schedule of a debt's instalments, and that each block's line on a receipt is within a cent of its exact cost.
-- The printed text, the corners that `curve` lists, and which clause `why` puts each step down to.
-- The meter's file, including purchases at the same moment, a kill, a power loss and a failing disk.
+Proved of all of a meter's receipts, however the purchases fall (src/history.stet):
+- A month with any purchase gets each free allowance exactly once, and never more units from a block than it holds.
+- A charge or an instalment never takes more in all than its amount for each day or month so far.
+- A debt's clause never takes more than the debt, and a share never more than its percentage of the money that reached it.
 
-Overflow is checked at run time, and tested at the largest amounts. Each time that a meter's file is read, its purchases are worked out again, and it's refused unless its terms and every figure of its receipts match the checksum that was saved with them.
+Proved of keeping a meter (src/meter.stet and src/meter_rules.stet):
+- A meter opens with the tariff, date and debts that it was given. A debt that no clause recovers is refused.
+- A meter refuses a purchase only if it's dated before the opening or the latest purchase, and then nothing changes. The command also refuses a date after today, which is only tested.
+- A purchase replays with the figures that it was sold with, whatever is bought later.
+- What's saved for a meter is always accepted by the same release, and reads back as the same meter. Reading a file never drops or alters a purchase that's in it.
+- Only `buy` replaces a file, no command removes one, and `buy` succeeds only if its save did.
+
+Proved of `why` (src/comparison_rules.stet):
+- Its steps add up to the difference in units. Each is just what changing the payment, or the one clause that it's put down to, gains or loses. The last has only the change and the carried fractions of a cent.
+- Owing more under a clause is never shown as a gain, and a clause that stood the same both times gets no blame.
+
+Checked at run time:
+- Each time that a meter's file is read, its purchases are worked out again. It's refused unless their units match, and its terms and every figure of its receipts give the 32-bit checksum that was saved with them. That catches an edit, or a later release that calculates differently. It doesn't catch someone who removes or recomputes the checksum, or puts back an older copy of the file.
+- Overflow, which is also tested at the largest amounts.
+
+Only tested:
+- Reading a tariff's text, and printing receipts and `why`'s rows. Generated tariffs and purchases are compared with a model that counts every day, cent and unit (src/model.tests). It has any meter unit, prices to six places, fractional percentages and several allowances, but payments of only up to 4.00. Larger ones are checked on a flat tariff.
+- That the checksum covers each figure, and that a file from an earlier release prints the receipts that it did then (src/golden).
+- The command line, today's date, the rest of the printed text, and the corners that `curve` lists.
+- That `buy` saves the meter with its new purchase, including purchases at the same moment, a kill, a power loss and a failing disk.
