@@ -207,6 +207,20 @@ test "a file gets its checksum with its next purchase, and later releases agree 
   })
 }
 
+// Its tariff has numbers with extra zeros, a clause inside a comment, a blank name and two names
+// that look the same. The release that saved it accepted all of those.
+const loose_tariff: [u8] = embed "golden/loose_tariff.json"
+const loose_receipt: [u8] = embed "golden/loose_receipt.txt"
+
+test "a meter on a loosely written tariff keeps its receipts, and can still buy" with scenarios {
+  with_meter(() => {
+    write_file("old", loose_tariff)
+    expect printed("receipt old") == loose_receipt.utf8_lossy()
+    expect printed("buy old 4 --on 2025-03-02").contains("\nUnits: 1.0 kWh\n")
+    expect printed("receipt old 1") == loose_receipt.utf8_lossy()
+  })
+}
+
 test "a file whose old receipt would change is refused by every command" with scenarios {
   with_meter(() => {
     _ = printed("buy m 300 --on 2020-03-01")
