@@ -79,6 +79,17 @@ test "a refused purchase changes nothing" with scenarios {
   })
 }
 
+test "1.500 isn't taken for 1.50, since it may mean 1500" with scenarios {
+  with_meter(() => {
+    complaint = "\"1.500\" isn't {amounts.cents_wanted}"
+    expect_refusal("buy m 1.500", complaint)
+    expect_refusal("open n t --debt Arrears=1.500", complaint)
+
+    write_file("t", lifeline.replace("45.00", "1.500"))
+    expect_refusal(each("check t", "open n t"), "t:8: expected {amounts.cents_wanted}")
+  })
+}
+
 test "a refused opening makes no file, and never replaces one" with scenarios {
   with_meter(() => {
     write_file("bad", "tariff \"T\"\nunit 1 MWh\n")
