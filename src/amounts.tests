@@ -40,3 +40,40 @@ test "what's shown reads back" (cents: Cents, price: Price, energy: WattHours) {
   expect read_price(price_text(price)) == price
   expect read_kwh(kwh_text(energy, 1).trim_suffix(" kWh")) == energy
 }
+
+type Digit = Int where 0 <= it <= 9
+
+table Reader | places: Size | least: Int | most: Int {
+  cents      | 2            | 0          | 100_000_000_000
+  kwh        | 3            | 0          | 1_000_000_000_000
+  price      | 6            | 1          | 1_000_000_000_000
+  share      | 2            | 1          | 10_000
+}
+
+fn Reader.read(self, text: Str) -> Int? {
+  match self {
+    :cents => Int(try read_cents(text))
+    :kwh => Int(try read_kwh(text))
+    :price => Int(try read_price(text))
+    :share => Int(try read_share(text))
+  }
+}
+
+test "a number is read exactly if its size and its places fit, and otherwise refused" (
+  reader: Reader,
+  integer: u32,
+  digits: [Digit; 8],
+) {
+  // The fraction is every length up to 8 digits, and ends in every number of zeros.
+  for length in 0..=8 {
+    for zeros_from in 0..=length {
+      fraction = List.filled_by(length, i => if i < zeros_from { Int(digits[i]) } else { 0 })
+      var steps = Int(integer)
+      for i in 0..reader.places { steps = steps * 10 + (fraction.get(i) else 0) }
+
+      fits = length <= reader.places and reader.least <= steps <= reader.most
+      text = "{integer}.{fraction.map(digit => "{digit}").join("")}"
+      expect reader.read(text) == if fits { steps } else { none }
+    }
+  }
+}

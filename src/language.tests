@@ -69,6 +69,21 @@ test "a badly worded line is refused" {
   expect about(`charge "A" 1 a day;debt "B" 5% of each payment`) == `4: expected "of the rest"`
 }
 
+test "each number in a tariff has a limit on its places, even if they're zeros" {
+  (template, places, wanted) = each(
+    (`charge "A" N a day`, 2, amounts.cents_wanted),
+    (`debt "A" N a month`, 2, amounts.cents_wanted),
+    (`debt "A" N% of each payment`, 2, amounts.share_wanted),
+    (`free "A" N kWh a month`, 3, amounts.kwh_wanted),
+    (`block "A" 1 per kWh up to N kWh`, 3, amounts.kwh_wanted),
+    (`block "A" N per kWh up to 5 kWh`, 6, amounts.price_wanted),
+  )
+  zeros = each(1..=8)
+  clause = template.replace("N", "1." + "0".repeat(zeros))
+  expect about(clause + `;block "B" 1 per kWh`)
+    == if zeros <= places { "accepted" } else { "3: expected {wanted}" }
+}
+
 test "each clause needs a name of its own" {
   expect about("charge A 1 a day") == "3: expected a name in double quotes"
   expect about(`charge "A 1 a day`) == "3: the name has no closing quote"
