@@ -30,7 +30,8 @@ The spec is a brief, so these were decided here. The owner may want them otherwi
 - `price` rounds its kWh up to whole meter units.
 - `why` changes one thing at a time: the payment, each deduction, each allowance and block, and then the change. Where they interact, that order decides which one a unit is put down to.
 - Clauses need different names. A block's price is above 0, and allowances and limits are whole numbers of meter units. The `unit` line comes before any of those kWh.
-- Numbers are plain digits with an optional point. One with too many decimal places is refused, and never rounded.
+- Numbers are plain digits with an optional point. One with too many decimal places is refused, even if they're zeros, and is never rounded.
+- `check` and `open` are stricter about a tariff's text than earlier releases were. A meter that's already open keeps its tariff, and reads it as it always did.
 - Each `buy` is a new payment, even if it repeats the last one.
 - `open` never replaces a file.
 - A meter's file can't be edited by hand, even to mend a name. If its terms or purchases no longer give the receipts that were issued, every command refuses it.

@@ -25,14 +25,31 @@ type Hundredths = Decimal(2)
 type Thousandths = Decimal(3)
 type Millionths = Decimal(6)
 
-pub fn read_cents(text: Str) -> Cents? { Cents.of(try read_steps<Hundredths>(text)) }
-pub fn read_kwh(text: Str) -> WattHours? { WattHours.of(try read_steps<Thousandths>(text)) }
-pub fn read_price(text: Str) -> Price? { Price.of(try read_steps<Millionths>(text)) }
-pub fn read_share(text: Str) -> Share? { Share.of(try read_steps<Hundredths>(text)) }
+// What to make of zeros past a number's last decimal place. They're refused in anything that a
+// person has just written, since 1.500 may mean 1500.
+pub type ExtraZeros = refused | ignored
+
+pub fn read_cents(text: Str, zeros: ExtraZeros = :refused) -> Cents? {
+  Cents.of(try read_steps<Hundredths>(text, zeros))
+}
+
+pub fn read_kwh(text: Str, zeros: ExtraZeros = :refused) -> WattHours? {
+  WattHours.of(try read_steps<Thousandths>(text, zeros))
+}
+
+pub fn read_price(text: Str, zeros: ExtraZeros = :refused) -> Price? {
+  Price.of(try read_steps<Millionths>(text, zeros))
+}
+
+pub fn read_share(text: Str, zeros: ExtraZeros = :refused) -> Share? {
+  Share.of(try read_steps<Hundredths>(text, zeros))
+}
 
 // A sign or an exponent is more likely a slip than what was meant, so neither is accepted.
-fn read_steps<D: Decimal>(text: Str) -> Int? {
+fn read_steps<D: Decimal>(text: Str, zeros: ExtraZeros) -> Int? {
   if not text.bytes.all(byte => byte.is_digit() or byte == '.') { return none }
+  (_, fraction) = text.cut('.')
+  if zeros == :refused and (fraction?.size else 0) > D.places { return none }
   (try D.read(text)).units
 }
 

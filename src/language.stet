@@ -12,6 +12,7 @@ data BadLine { message: Text }
 
 // What the lines so far have said.
 type Draft {
+  is_vetting: Bool,
   name: Text? = none,
   unit: MeterUnit? = none,
   deductions: List<Deduction> = [],
@@ -24,8 +25,16 @@ const letters = ascii_set_where(c => c is 'a'..='z' | 'A'..='Z')
 // Signs and commas are read along with a number, so that the message is about the whole of it.
 const number_characters = ascii_set("0123456789.,+-")
 
-pub fn parse(source: Str) -> Tariff {
-  var draft = Draft {}
+// What a tariff's text means. Each meter's file holds such a text, so this has to go on accepting
+// all that it ever has, with the same meaning. A stricter rule belongs to `vet` alone.
+pub fn parse(source: Str) -> Tariff { read_tariff(source, is_vetting: false) }
+
+// Fails unless the text is fit for a new meter. It refuses all that `parse` does, and also whatever
+// a person could read differently.
+pub fn vet(source: Str) { _ = read_tariff(source, is_vetting: true) }
+
+fn read_tariff(source: Str, is_vetting: Bool) -> Tariff {
+  var draft = Draft { is_vetting }
   for index, text in source.trim_prefix("\u{feff}").lines() {
     var line = scan.new(text, scan.Comments { line: "#" })
     if line.skip_to_token() is none { continue }
@@ -61,12 +70,13 @@ fn Draft.read_statement(edit self, edit line: Scanner) {
 
 fn Draft.read_unit(edit self, edit line: Scanner) {
   if @unit is not none { fail mistake("the tariff already has a unit") }
-  @unit = MeterUnit.of(read_energy(edit line)) else fail mistake("a unit is from 0.001 to 1000 kWh")
+  @unit =
+    MeterUnit.of(@read_energy(edit line)) else fail mistake("a unit is from 0.001 to 1000 kWh")
 }
 
 fn Draft.read_charge(edit self, edit line: Scanner) {
   name = @read_clause_name(edit line)
-  amount = to_cents(line.eat_word(number_characters))
+  amount = @to_cents(line.eat_word(number_characters))
   @deductions.push(Deduction { name, rule: :charge(amount, read_period(edit line)) })
 }
 
@@ -74,11 +84,12 @@ fn Draft.read_debt(edit self, edit line: Scanner) {
   name = @read_clause_name(edit line)
   number = line.eat_word(number_characters)
   rule = if line.eat_token("%") {
-    share = amounts.read_share(number) else fail mistake("expected {amounts.share_wanted}")
+    share = amounts.read_share(number, @extra_zeros())
+      else fail mistake("expected {amounts.share_wanted}")
     expect_words(edit line, tariff.share_wording(@deductions.size))
     Rule.debt_share(share)
   } else {
-    Rule.debt_instalment(to_cents(number), read_period(edit line))
+    Rule.debt_instalment(@to_cents(number), read_period(edit line))
   }
 
   @deductions.push(Deduction { name, rule })
@@ -96,7 +107,7 @@ fn Draft.read_allowance(edit self, edit line: Scanner) {
 fn Draft.read_block(edit self, edit line: Scanner) {
   name = @read_clause_name(edit line)
   start = @tiers_end()
-  price = amounts.read_price(line.eat_word(number_characters))
+  price = amounts.read_price(line.eat_word(number_characters), @extra_zeros())
     else fail mistake("expected {amounts.price_wanted}")
   expect_words(edit line, "per kWh")
 
@@ -130,7 +141,7 @@ fn Draft.read_clause_name(edit self, edit line: Scanner) -> Text {
 
 fn Draft.read_units(self, edit line: Scanner) -> Units {
   unit = @unit else fail mistake("the meter's unit has to come first, such as: unit 0.1 kWh")
-  energy = read_energy(edit line)
+  energy = @read_energy(edit line)
   if energy % unit != 0 {
     fail mistake("expected a whole number of meter units, which are {amounts.kwh_text(1, unit)}")
   }
@@ -150,8 +161,8 @@ fn read_name(edit line: Scanner) -> Text {
   name
 }
 
-fn read_energy(edit line: Scanner) -> amounts.WattHours {
-  energy = amounts.read_kwh(line.eat_word(number_characters))
+fn Draft.read_energy(self, edit line: Scanner) -> amounts.WattHours {
+  energy = amounts.read_kwh(line.eat_word(number_characters), @extra_zeros())
     else fail mistake("expected {amounts.kwh_wanted}")
   expect_words(edit line, "kWh")
   energy
@@ -165,8 +176,12 @@ fn read_period(edit line: Scanner) -> Period {
   fail mistake(`expected "a day" or "a month"`)
 }
 
-fn to_cents(number: Str) -> amounts.Cents {
-  amounts.read_cents(number) else fail mistake("expected {amounts.cents_wanted}")
+fn Draft.to_cents(self, number: Str) -> amounts.Cents {
+  amounts.read_cents(number, @extra_zeros()) else fail mistake("expected {amounts.cents_wanted}")
+}
+
+fn Draft.extra_zeros(self) -> amounts.ExtraZeros {
+  if @is_vetting { :refused } else { :ignored }
 }
 
 fn expect_words(edit line: Scanner, phrase: Str) {

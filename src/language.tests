@@ -31,12 +31,14 @@ test "every kind of clause is read" {
     ],
   }
 
-  expect parse(source) == expected
-  expect parse("\u{feff}" + source.replace("\n", "\r\n")) == expected
+  text = each(source, "\u{feff}" + source.replace("\n", "\r\n"))
+  vet(text)
+  expect parse(text) == expected
 }
 
 fn complaint(source: Str) -> Text {
-  _ = parse(source) catch e { return "{e.line else 0}: {e.message}" }
+  vet(source) catch e { return "{e.line else 0}: {e.message}" }
+  _ = parse(source)  // What passes has to be readable later.
   "accepted"
 }
 
@@ -109,4 +111,5 @@ test "a damaged tariff is read or refused, and never panics" (position: u16, new
   index = Int(position) % input.size
   if new_byte is some(byte) { input[index] = byte } else { input.truncate(index) }
   _ = complaint(input.utf8_lossy())
+  _ = parse(input.utf8_lossy()) catch _ {}  // A meter's file can be damaged too.
 }

@@ -110,7 +110,10 @@ fn check(tariff_file: cli.File) -> Text {
 
 fn new_meter(tariff_file: cli.File, date: Date, debts: Map<Text, Cents>) -> Meter {
   source = io.read_text(tariff_file.path())
-  Meter.open(source, date, debts) catch failure {
+  {
+    language.vet(source)
+    Meter.open(source, date, debts)
+  } catch failure {
     fail match failure {
       language.Mistake(mistake) => locate(tariff_file, mistake)
       meter.NoSuchDebt(debt) => refusal("the tariff has no debt named \"{debt.name}\"")
