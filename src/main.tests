@@ -90,6 +90,13 @@ test "1.500 isn't taken for 1.50, since it may mean 1500" with scenarios {
   })
 }
 
+test "a charge isn't lost in the comment above it, when that ends in a lone CR" with scenarios {
+  with_meter(() => {
+    write_file("t", lifeline.replace("payment\ncharge", "payment  # Agreed in May.\rcharge"))
+    expect_refusal(each("check t", "open n t"), "t:6: a line has to end with LF or CR LF")
+  })
+}
+
 test "a refused opening makes no file, and never replaces one" with scenarios {
   with_meter(() => {
     write_file("bad", "tariff \"T\"\nunit 1 MWh\n")
