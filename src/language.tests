@@ -106,6 +106,39 @@ test "a tier that could never apply is refused" {
     == `4: this is never reached, since the block above has no "up to"`
 }
 
+// Each way to end a line that Unicode has (UAX #14), apart from LF and CR LF.
+const other_line_ends: List<Text> = ["\r", "\u{b}", "\u{c}", "\u{85}", "\u{2028}", "\u{2029}"]
+
+// The lifeline tariff, with this in place of the end of one of its lines.
+fn with_line_end(index: Size, end: Str) -> Text {
+  var source = ""
+  for i, line in lifeline.utf8_lossy().lines() {
+    source.add("{line} {if i == index { end } else { "\n" }}")
+  }
+
+  source
+}
+
+test "however a line ends, no clause is lost without a word" {
+  whole = parse(lifeline.utf8_lossy())
+  comment = each("", "# A note.")
+  for index in 0..lifeline.utf8_lossy().lines().size {
+    for end in other_line_ends {
+      source = with_line_end(index, comment + end)
+      if complaint(source) == "accepted" { expect parse(source) == whole }
+    }
+  }
+}
+
+test "a comment can hold anything but the end of a line" (note: Text, index: u8) {
+  var one_line = note.replace("\n", "")
+  for end in other_line_ends { one_line = one_line.replace(end, "") }
+  line_count = lifeline.utf8_lossy().lines().size
+  source = with_line_end(Int(index) % line_count, "#{one_line}{each("\n", "\r\n")}")
+  expect complaint(source) == "accepted"
+  expect parse(source) == parse(lifeline.utf8_lossy())
+}
+
 test "a damaged tariff is read or refused, and never panics" (position: u16, new_byte: u8?) {
   var input = copy lifeline
   index = Int(position) % input.size
