@@ -36,9 +36,7 @@ pub fn vet(source: Str) { _ = read_tariff(source, is_vetting: true) }
 fn read_tariff(source: Str, is_vetting: Bool) -> Tariff {
   var draft = Draft { is_vetting }
   for index, text in source.trim_prefix("\u{feff}").lines() {
-    var line = scan.new(text, scan.Comments { line: "#" })
-    if line.skip_to_token() is none { continue }
-    draft.read_statement(edit line) catch e { fail Mistake { line: index + 1, message: e.message } }
+    draft.read_line(text) catch e { fail Mistake { line: index + 1, message: e.message } }
   }
 
   name = draft.name else fail lacking(`its name, such as: tariff "Home"`)
@@ -50,6 +48,20 @@ fn read_tariff(source: Str, is_vetting: Bool) -> Tariff {
 fn lacking(what: Str) -> Mistake { Mistake { line: none, message: "the tariff needs {what}" } }
 
 fn mistake(message: Str) -> BadLine { BadLine { message } }
+
+fn Draft.read_line(edit self, text: Str) {
+  if @is_vetting and text.chars.any(looks_like_line_end) {
+    fail mistake("a line has to end with LF or CR LF")
+  }
+
+  var line = scan.new(text, scan.Comments { line: "#" })
+  if line.skip_to_token() is not none { @read_statement(edit line) }
+}
+
+// An editor may start a new line at one of these, and show the rest of a comment as a clause.
+fn looks_like_line_end(c: Char) -> Bool {
+  c is '\r' | '\u{b}' | '\u{c}' | '\u{85}' | '\u{2028}' | '\u{2029}'
+}
 
 fn Draft.read_statement(edit self, edit line: Scanner) {
   match line.eat_word(letters) {
