@@ -119,13 +119,12 @@ fn with_line_end(index: Size, end: Str) -> Text {
   source
 }
 
-test "however a line ends, no clause is lost without a word" {
-  whole = parse(lifeline.utf8_lossy())
+test "a line that ends any other way is refused, so that no clause is lost in a comment" {
   comment = each("", "# A note.")
   for index in 0..lifeline.utf8_lossy().lines().size {
     for end in other_line_ends {
-      source = with_line_end(index, comment + end)
-      if complaint(source) == "accepted" { expect parse(source) == whole }
+      expect complaint(with_line_end(index, "{comment}{end} "))
+        == "{index + 1}: a line has to end with LF or CR LF"
     }
   }
 }
