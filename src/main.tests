@@ -97,6 +97,17 @@ test "a charge isn't lost in the comment above it, when that ends in a lone CR" 
   })
 }
 
+test "a no-break space doesn't let a charge in twice, or without a name" with scenarios {
+  with_meter(() => {
+    (name, complaint) = each(
+      ("Network charge\u{a0}", `there's already a clause named "Network charge"`),
+      ("\u{a0}", "a name can't be blank"),
+    )
+    write_file("t", concat([lifeline, "charge \"{name}\" 45.00 a month\n"]))
+    expect_refusal(each("check t", "open n t"), "t:15: {complaint}")
+  })
+}
+
 test "a refused opening makes no file, and never replaces one" with scenarios {
   with_meter(() => {
     write_file("bad", "tariff \"T\"\nunit 1 MWh\n")
