@@ -1,3 +1,5 @@
+import unicode
+
 const lifeline: [u8] = embed "../examples/lifeline.tariff"
 
 test "every kind of clause is read" {
@@ -92,6 +94,39 @@ test "each clause needs a name of its own" {
   expect about(`charge " " 1 a day`) == "3: a name can't be blank"
   expect about("charge \"\u{1b}[2J\" 1 a day") == "3: a name can't have control characters"
   expect about(`charge "A" 1 a day;block "A" 1 per kWh`) == `4: there's already a clause named "A"`
+}
+
+// Every character with this Unicode property, other than those that no name can have.
+fn printable_with(property: Str) -> List<Char> {
+  ranges = unicode.property_ranges(property) else panic("a property")
+  ranges.chunks(2)
+    .list()
+    .flat_map(range => List.filled_by(range[1] - range[0] + 1, i => range[0] + i))
+    .filter_map(code => Char.of(u32(code)))
+    .filter(c => not c.is_unsafe_to_print())
+}
+
+fn about_names(first: Str, second: Str) -> Text {
+  about("charge \"{first}\" 1 a day;block \"{second}\" 1 per kWh")
+}
+
+const taken = `4: there's already a clause named "Café levy"`
+
+test "a character that can't be seen doesn't make a name, or a different one" {
+  for c in printable_with(each("White_Space", "Default_Ignorable_Code_Point")) {
+    expect about_names("{c}", "B") == "3: a name can't be blank"
+    expect complaint("tariff \"{c}\"") == "1: a name can't be blank"
+    for disguise in ["{c}Café levy", "Café {c}levy", "Café levy{c}"] {
+      expect about_names("Café levy", disguise) == taken
+      expect about_names(disguise, "Café levy") == taken
+    }
+  }
+}
+
+test "names are the same just if they read the same" {
+  expect about_names("Café levy", each("Cafe\u{301} levy", "Café\u{a0}levy")) == taken
+  expect about_names("Café levy", each("Cafe levy", "café levy", "Cafélevy", "基本料金"))
+    == "accepted"
 }
 
 test "a tier that could never apply is refused" {
