@@ -29,7 +29,8 @@ The spec is a brief, so these were decided here. The owner may want them otherwi
 - A debt clause that `open` isn't given a debt for takes nothing.
 - `price` rounds its kWh up to whole meter units.
 - `why` changes one thing at a time: the payment, each deduction, each allowance and block, and then the change. Where they interact, that order decides which one a unit is put down to.
-- Clauses need different names. A block's price is above 0, and allowances and limits are whole numbers of meter units. The `unit` line comes before any of those kWh.
+- Clauses need different names. Extra spaces, invisible characters and the way that an accent is typed don't make a name different, but capitals do.
+- A block's price is above 0, and allowances and limits are whole numbers of meter units. The `unit` line comes before any of those kWh.
 - A tariff's lines end with LF or CR LF. Any other line break is refused, even in a comment.
 - Numbers are plain digits with an optional point. One with too many decimal places is refused, even if they're zeros, and is never rounded.
 - `check` and `open` are stricter about a tariff's text than earlier releases were. A meter that's already open keeps its tariff, and reads it as it always did.

@@ -1,5 +1,6 @@
 // Reads the tariff language, which has one statement on each line. README.md describes it.
 import scan { Scanner }
+import unicode
 import ./amounts
 import ./ladder { Units }
 import ./tariff { Deduction, MeterUnit, Period, Rule, Tariff, Tier, Tiers }
@@ -17,7 +18,7 @@ type Draft {
   unit: MeterUnit? = none,
   deductions: List<Deduction> = [],
   tiers: List<Tier> = [],
-  clause_names: Set<Text> = Set(),
+  clause_keys: Set<Text> = Set(),  // The `name_key` of each clause.
 }
 
 const letters = ascii_set_where(c => c is 'a'..='z' | 'A'..='Z')
@@ -67,7 +68,7 @@ fn Draft.read_statement(edit self, edit line: Scanner) {
   match line.eat_word(letters) {
     "tariff" => {
       if @name is not none { fail mistake("the tariff already has a name") }
-      @name = read_name(edit line)
+      @name = @read_name(edit line)
     }
     "unit" => @read_unit(edit line)
     "charge" => @read_charge(edit line)
@@ -145,9 +146,9 @@ fn Draft.tiers_end(self) -> Units {
 
 // A receipt names its clauses, so no two can have the same name.
 fn Draft.read_clause_name(edit self, edit line: Scanner) -> Text {
-  name = read_name(edit line)
-  if @clause_names.has(name) { fail mistake("there's already a clause named \"{name}\"") }
-  @clause_names.add(name)
+  name = @read_name(edit line)
+  key = @name_key(name)
+  if not @clause_keys.add(key) { fail mistake("there's already a clause named \"{key}\"") }
   name
 }
 
@@ -161,16 +162,28 @@ fn Draft.read_units(self, edit line: Scanner) -> Units {
   energy / unit
 }
 
-fn read_name(edit line: Scanner) -> Text {
+fn Draft.read_name(self, edit line: Scanner) -> Text {
   if not line.eat_token("\"") { fail mistake("expected a name in double quotes") }
   name = line.eat_until('"').trim()
   if not line.eat("\"") { fail mistake("the name has no closing quote") }
-  if name.is_empty() { fail mistake("a name can't be blank") }
+  if @name_key(name).is_empty() { fail mistake("a name can't be blank") }
   if name.chars.any(c => c.is_unsafe_to_print() or c == '\t') {
     fail mistake("a name can't have control characters")
   }
 
   name
+}
+
+// Vetting goes by how a name reads on a receipt, whatever its spacing, its invisible characters and
+// the way that its accents were typed.
+fn Draft.name_key(self, name: Str) -> Text {
+  if not @is_vetting { return name }
+  var visible = ""
+  for c in name.chars {
+    if not unicode.is_default_ignorable(c) { visible.push_char(c) }
+  }
+
+  unicode.nfc(unicode.words(visible).join(" "))
 }
 
 fn Draft.read_energy(self, edit line: Scanner) -> amounts.WattHours {
