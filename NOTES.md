@@ -5,11 +5,14 @@ The spec is a brief, so these were decided here. The owner may want them otherwi
 
 1. **Do free units count toward the blocks?** Yes. With 50 kWh free and a block "up to 300 kWh", the block sells 250 kWh.
 2. **Does a customer who owes charges still get the free units?** Yes, even for a payment of 0.
-3. **Do charges run in a month with no purchase?** Yes, and the next payments clear them. Free units that weren't collected in their month are lost.
+3. **Do charges run in a month with no purchase?** Yes, and the next payments clear them. Free units that weren't collected in their month are lost, unless a purchase is dated back to it (question 8).
 4. **Is the first month pro rata?** No. It has the whole monthly charge and the whole allowance.
 5. **What happens to money that's too little for one more unit?** It's kept as change, and goes toward the units of the next purchase. No deduction is taken from it again.
-6. **How does a customer move to a new tariff?** The spec doesn't say that tariffs change, so a meter keeps the tariff that it was opened with. Open a new meter file, with what's still owed as its debt.
+6. **How does a customer move to a new tariff?** The spec doesn't say that tariffs change, so a meter keeps the tariff that it was opened with. Open a new meter file, with what's still owed as its debt, and do it on the first of a month. The new file knows nothing of the old one, so in mid-month the customer gets the allowance and the first blocks again, and pays the monthly charges again. Their change is left behind, and unpaid charges carry over only if the new tariff has a debt clause for them. The alternative is a command that changes a meter's tariff.
 7. **Can a purchase that was entered by mistake be taken back?** No. It has a receipt, so it stands, and a file that it's been cut from is refused.
+8. **How far back can a purchase be dated?** To the meter's opening or its latest purchase, with no warning. So whoever runs `buy` can collect each missed month's free units with a payment of 0. The alternative is a limit on `--on`.
+9. **What if a meter has two files?** Each is a meter of its own, and gives the month's allowance. That happens with a copy, with a backup that's put back, and with a hard link, which parts from the file at the next purchase. A symbolic link is safe. Noticing it would take a record outside the file.
+10. **Should a file with no checksum still be accepted?** It is, since the first release wrote none. So anyone who can edit a file can delete its checksum, and then make any change that leaves the units alone, such as lowering a debt. Refusing such files would stop that, but not someone who recomputes the checksum.
 
 ## Rules that must always hold
 1. My payment buys the most whole meter units that it can cover.

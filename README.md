@@ -85,17 +85,17 @@ There's one statement on each line, and `#` starts a comment. [examples/lifeline
 A payment meets the charges and debts in the order that they're written, and what's left buys units. Money has up to 2 decimal places, a price 6 and kWh 3. An amount of money or kWh can be up to a billion, a price up to a million, and a unit up to 1,000 kWh.
 
 ## What's proved, and what's tested
-The proofs start from a tariff that has been read, and end at the figures that are to be printed. They cover every tariff, date and payment, but don't rule out a run that stops with a panic, as on an overflow.
+The proofs start from a tariff and amounts that have been read, and end at the figures that are to be printed. They cover every tariff, date and payment, but don't rule out a run that stops with a panic, as on an overflow.
 
 Proved of each purchase on a meter:
 - A payment buys the most whole meter units whose exact cost it covers, at the tariff's prices per kWh, after the deductions and with the old change.
 - The payment and the old change equal the deductions, the cost of the units and the new change, to the cent, and no part is negative.
 - Each deduction takes its share of what reaches it, up to what's owed under it. Each allowance or block gives just the units that fall in it, at their exact cost to within a cent.
 - Paying more never buys less.
-- A payment buys some units exactly when it's at least their price.
+- The price of a number of units is the least payment that buys that many.
 - Two purchases on one day's terms buy the same units, and leave the same state, as one for their total.
 
-Proved of all of a meter's receipts, however the purchases fall (src/history.stet):
+Proved of all the receipts from one meter file, however the purchases fall (src/history.stet):
 - A month with any purchase gets each free allowance exactly once, and never more units from a block than it holds.
 - A charge or an instalment never takes more in all than its amount for each day or month so far.
 - A debt's clause never takes more than the debt, and a share never more than its percentage of the money that reached it.
@@ -112,11 +112,11 @@ Proved of `why` (src/comparison_rules.stet):
 - Owing more under a clause is never shown as a gain, and a clause that stood the same both times gets no blame.
 
 Checked at run time:
-- Each time that a meter's file is read, its purchases are worked out again. It's refused unless their units match, and its terms and every figure of its receipts give the 32-bit checksum that was saved with them. That catches an edit, or a later release that calculates differently. It doesn't catch someone who removes or recomputes the checksum, or puts back an older copy of the file.
+- Each time that a meter's file is read, its purchases are worked out again. It's refused unless their units match, and its terms and every figure of its receipts give the 32-bit checksum that was saved with them. That catches an edit, or a later release that calculates differently. It doesn't catch someone who recomputes the checksum, or who uses a copy of the file or puts an older one back. If a file has no checksum, because it was removed or the first release saved the file, only the units are checked.
 - Overflow, which is also tested at the largest amounts.
 
 Only tested:
-- Reading a tariff's text, and printing receipts and `why`'s rows. Generated tariffs and purchases are compared with a model that counts every day, cent and unit (src/model.tests). It has any meter unit, prices to six places, fractional percentages and several allowances, but payments of only up to 4.00. Larger ones are checked on a flat tariff.
+- Reading amounts and a tariff's text, and printing receipts and `why`'s rows. Generated tariffs and purchases are compared with a model that counts every day, cent and unit (src/model.tests). It has any meter unit, prices to six places, fractional percentages and several allowances, but payments of only up to 4.00. Larger ones are checked on a flat tariff.
 - That the checksum covers each figure, and that a file from an earlier release prints the receipts that it did then (src/golden).
-- The command line, today's date, the rest of the printed text, and the corners that `curve` lists.
+- The command line, today's date, rounding `price`'s kWh up to whole units, the rest of the printed text, and the corners that `curve` lists.
 - That `buy` saves the meter with its new purchase, including purchases at the same moment, a kill, a power loss and a failing disk.
