@@ -1,18 +1,10 @@
 # Notes
 
 ## Open questions about the spec
-The spec is a brief, so these were decided here. The owner may want them otherwise.
+These came up with `switch`, and were decided here. The owner may want them otherwise.
 
-1. **Do free units count toward the blocks?** Yes. With 50 kWh free and a block "up to 300 kWh", the block sells 250 kWh.
-2. **Does a customer who owes charges still get the free units?** Yes, even for a payment of 0.
-3. **Do charges run in a month with no purchase?** Yes, and the next payments clear them. Free units that weren't collected in their month are lost, unless a purchase is dated back to it (question 8).
-4. **Is the first month pro rata?** No. It has the whole monthly charge and the whole allowance.
-5. **What happens to money that's too little for one more unit?** It's kept as change, and goes toward the units of the next purchase. No deduction is taken from it again.
-6. **How does a customer move to a new tariff?** The spec doesn't say that tariffs change, so a meter keeps the tariff that it was opened with. Open a new meter file, with what's still owed as its debt, and do it on the first of a month. The new file knows nothing of the old one, so in mid-month the customer gets the allowance and the first blocks again, and pays the monthly charges again. Their change is left behind, and unpaid charges carry over only if the new tariff has a debt clause for them. The alternative is a command that changes a meter's tariff.
-7. **Can a purchase that was entered by mistake be taken back?** No. It has a receipt, so it stands, and a file that it's been cut from is refused.
-8. **How far back can a purchase be dated?** To the meter's opening or its latest purchase, with no warning. So whoever runs `buy` can collect each missed month's free units with a payment of 0. The alternative is a limit on `--on`.
-9. **What if a meter has two files?** Each is a meter of its own, and gives the month's allowance. That happens with a copy, with a backup that's put back, and with a hard link, which parts from the file at the next purchase. A symbolic link is safe. Noticing it would take a record outside the file.
-10. **Should a file with no checksum still be accepted?** It is, since the first release wrote none. So anyone who can edit a file can delete its checksum, and then make any change that leaves the units alone, such as lowering a debt. Refusing such files would stop that, but not someone who recomputes the checksum.
+1. **For `why`, does a purchase still have a dropped charge that was paid off before it?** No. A purchase had a clause if its tariff did, or if something was still unpaid under it. So once a dropped charge is paid off, what it cost the other purchase counts in the Tariff row.
+2. **Is a file with a switch accepted if it has no checksum?** No. The first release wrote no switches, so such a file has been edited. Removing the switches too leaves a file that's checked by its units alone.
 
 ## Rules that must always hold
 1. My payment buys the most whole meter units that it can cover.
@@ -22,10 +14,17 @@ The spec is a brief, so these were decided here. The owner may want them otherwi
 5. The price that I'm told for some units is the least payment that buys them.
 6. No clause takes more from me than I owe under it.
 7. A purchase that I have a receipt for is never lost, and never changes.
+8. A switch never changes a receipt that I already have.
+9. A switch neither forgives anything that I owe nor charges it twice, and a month never gives more free units than its most generous tariff allows.
+10. Switching to the same tariff, with no added debt, changes nothing that I pay or get.
 
 ## Other rules that a user would notice
-- Charges run from the day that the meter is opened through the day of the purchase, both included. Months are calendar months.
-- A purchase can't be dated before the meter's opening or its latest purchase, or after today. A quote, a price or a curve can be for a later day.
+- Charges run from the day that the meter is opened through the day of the purchase, both included, even in a month with no purchase. Months are calendar months.
+- The first month isn't pro rata. It has the whole monthly charge and the whole allowance.
+- Free units count toward the blocks. With 50 kWh free and a block "up to 300 kWh", the block sells 250 kWh.
+- A customer who owes charges still gets the free units, even for a payment of 0. Those that aren't collected in their month are lost.
+- Money that's too little for one more unit is kept as change, and goes toward the units of the next purchase. No deduction is taken from it again.
+- A purchase can't be dated before the meter's opening or its latest purchase, or after today. There's no other limit, so a backdated purchase collects a missed month's free units. A quote, a price or a curve can be for a later day.
 - A debt's share is rounded down, and the fraction of a cent is carried to the next payment.
 - The cost of units is never rounded. Change keeps its fraction of a cent, and carries into later months. A receipt shows only whole cents, so a block's line can be less than a cent either side of its exact cost.
 - A receipt leaves out the clauses that took no money and gave no units.
@@ -36,8 +35,24 @@ The spec is a brief, so these were decided here. The owner may want them otherwi
 - A block's price is above 0, and allowances and limits are whole numbers of meter units. The `unit` line comes before any of those kWh.
 - A tariff's lines end with LF or CR LF. Any other line break is refused, even in a comment.
 - Numbers are plain digits with an optional point. One with too many decimal places is refused, even if they're zeros, and is never rounded.
-- `check` and `open` are stricter about a tariff's text than earlier releases were. A meter that's already open keeps its tariff, and reads it as it always did.
-- Each `buy` is a new payment, even if it repeats the last one.
+- `check`, `open` and `switch` are stricter about a tariff's text than earlier releases were. A meter that's already open keeps its tariff, and reads it as it always did.
+- Each `buy` is a new payment, even if it repeats the last one. One that was entered by mistake can't be taken back.
 - `open` never replaces a file.
-- A meter's file can't be edited by hand, even to mend a name. If its terms or purchases no longer give the receipts that were issued, every command refuses it.
-- A file from the first release has no checksum, so only its units are checked. Its next purchase adds one, for the receipts as they then are. The first release can't read a file that has one.
+- Each file is a meter of its own, and gives the month's allowance. That goes for a copy, a backup that's put back and a hard link, but not a symbolic link.
+- A meter's file can't be edited by hand, even to mend a name. If a switch is edited, or its terms or purchases no longer give the receipts that were issued, every command refuses it.
+- A file from the first release has no checksum, so only its units are checked, and the same goes for one whose checksum was deleted. Its next purchase or switch adds one, for the receipts as they then are. The first release can't read a file that has one.
+
+### Switching tariff
+- A switch applies from the start of its day, which may be past or future. `buy`, `quote`, `price` and `curve` use the tariff of their own day.
+- Charges and debts are matched by name, as names are told apart above. `--debt` takes the name just as the new tariff spells it.
+- Each day is charged at that day's tariff. Monthly charges and instalments fall due on the 1st, so a switch in mid-month levies none, even under a new name.
+- Unpaid charges, debts, change and carried fractions of a cent are kept. A debt continues on its new terms, and `--debt` adds to it from the switch's day.
+- Missed instalments stay due if the debt is still paid by instalments. A share that becomes instalments starts with none missed.
+- A dropped charge levies nothing more. What's unpaid is taken after the new tariff's charges and debts, in the order that it was taken before, and its terms read "from an earlier tariff". If a later tariff has the charge again, it's taken there.
+- The month's count of units carries on, and meets the new allowances and blocks where it stands.
+- A switch is refused if its day isn't after both the opening and the latest purchase, if the meter unit differs, or if `open` would refuse the tariff or a `--debt`.
+- It's refused if it drops a debt that isn't cleared, counting what earlier pending switches add.
+- It's refused if it gives another kind of clause a name that the meter has had for a charge or a debt. Earlier pending switches count, and cancelled ones don't.
+- A switch cancels any that's recorded for the same day or later, with its added debts. `history` lists only those that stand.
+- Across a switch, `why` has a Tariff row after Payment. It's what the explained purchase's prices, limits, allowances, shares and order of clauses gain or lose, with the other's amounts owed, month's count and change. A clause that only one purchase had, or that changed between a share and instalments, counts wholly there. Like any row, it's left out if it comes to nothing.
+- An earlier release refuses a file that has a switch.
