@@ -3,7 +3,7 @@ import time { Date }
 import ./amounts { Cents }
 import ./curve { Curve, Sale }
 import ./dues { Due }
-import ./tariff { Tariff }
+import ./tariff { Span, Tariff, opening_day }
 
 pub type Account {
   pub readonly tariff: Tariff,
@@ -40,7 +40,7 @@ pub fn Account.new(take tariff: Tariff, take debts: List<Cents>, opened: Date) -
 
   opening_dues = List.filled_by(debts.size, i => {
     rule = tariff.deductions[i].rule
-    Due { share: rule.share(), levied: rule.levied(debts[i], opened, opened) }
+    Due { share: rule.share(), levied: rule.levied(debts[i], 0, opening_day) }
   })
 
   opening_curve = Curve { dues: opening_dues, bands: tariff.ladder() }
@@ -53,12 +53,13 @@ pub fn Account.curve_on(self, date: Date) -> Curve {
   claim if succeeds { is_carried_to(self, date, result) }
 
   if date < @today { fail TooEarly { earliest: @today } }
+  span = Span.between(@today, date)
   dues_now = List.filled_by(@debts.size, i => {
-    Due { ..@curve.dues[i], levied: @tariff.deductions[i].rule.levied(@debts[i], @opened, date) }
+    due = @curve.dues[i]
+    Due { ..due, levied: @tariff.deductions[i].rule.levied(@debts[i], due.levied, span) }
   })
 
-  is_same_month = date.year_month() == @today.year_month()
-  Curve { ..@curve, dues: dues_now, issued: if is_same_month { @curve.issued } else { 0 } }
+  Curve { ..@curve, dues: dues_now, issued: if span.months == 0 { @curve.issued } else { 0 } }
 }
 
 // Time brings new charges, and a new month starts the count of units again. Nothing else changes.

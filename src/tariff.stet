@@ -100,26 +100,51 @@ pub spec fn Rule.due_by(self, debt: Int, opened: Date, today: Date) -> Int {
   }
 }
 
-// All that has fallen due under the clause by the end of `today`, for a meter that was opened with
-// this debt. It depends on the calendar alone, and not on when the customer buys.
-pub fn Rule.levied(self, debt: Cents, opened: Date, today: Date) -> Int {
-  require opened <= today
-  claim result >= 0
-  claim if self is not :charge(..) { result <= debt }
-  claim result == @due_by(debt, opened, today)
+// How many days and calendar months begin in some stretch of time.
+pub data Span { days: Size, months: Size }
 
+// A meter's first day counts as the start of a month, whatever its date.
+pub const opening_day = Span { days: 1, months: 1 }
+
+// From the end of one day to the end of another.
+pub fn Span.between(first: Date, last: Date) -> Span {
+  require first <= last
+  claim result.days == time.days_between(first, last)
+  claim result.months == (last.year - first.year) * 12 + last.month - first.month
+
+  Span {
+    days: time.days_between(first, last),
+    months: first.year_month().months_until(last.year_month()),
+  }
+}
+
+// What README.md says has fallen due under the clause in all, once this many more days and months
+// have begun.
+pub spec fn Rule.due_after(self, debt: Int, earlier: Int, days: Int, months: Int) -> Int {
   match self {
-    :charge(amount, period) => amount * period.count(opened, today)
-    :debt_instalment(amount, period) => min(debt, amount * period.count(opened, today))
+    :charge(amount, :day) => earlier + amount * days
+    :charge(amount, :month) => earlier + amount * months
+    :debt_instalment(amount, :day) => min(earlier + amount * days, debt)
+    :debt_instalment(amount, :month) => min(earlier + amount * months, debt)
     :debt_share(_) => debt
   }
 }
 
-// How many days or calendar months have begun, counting both the first and the last.
-fn Period.count(self, first: Date, last: Date) -> Int {
+// All that has fallen due under the clause by the end of a span, given what had before it.
+pub fn Rule.levied(self, debt: Int, earlier: Int, span: Span) -> Int {
+  claim result == @due_after(debt, earlier, span.days, span.months)
+
   match self {
-    :day => time.days_between(first, last) + 1
-    :month => first.year_month().months_until(last.year_month()) + 1
+    :charge(amount, period) => earlier + amount * span.count(period)
+    :debt_instalment(amount, period) => min(debt, earlier + amount * span.count(period))
+    :debt_share(_) => debt
+  }
+}
+
+fn Span.count(self, period: Period) -> Size {
+  match period {
+    :day => @days
+    :month => @months
   }
 }
 
@@ -131,7 +156,7 @@ pub proof fn time_never_lowers_a_levy(
   late: Date,
 ) {
   require opened <= early <= late
-  claim rule.levied(debt, opened, early) <= rule.levied(debt, opened, late)
+  claim rule.due_by(debt, opened, early) <= rule.due_by(debt, opened, late)
 }
 
 pub proof fn allowances_come_first(tiers: Tiers, index: Size) {

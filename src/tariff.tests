@@ -1,5 +1,6 @@
 fn levied(rule: Rule, opened: Str, today: Str) -> Int {
-  rule.levied(250, Date.read(opened) else panic("a date"), Date.read(today) else panic("a date"))
+  span = Span.between(Date.read(opened) else panic("a date"), Date.read(today) else panic("a date"))
+  rule.levied(250, rule.levied(250, 0, opening_day), span)
 }
 
 expect levied(:charge(100, :day), "2024-02-28", "2024-02-28") == 100
