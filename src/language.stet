@@ -90,7 +90,11 @@ fn Draft.read_unit(edit self, edit line: Scanner) {
 fn Draft.read_charge(edit self, edit line: Scanner) {
   name = @read_clause_name(edit line)
   amount = @to_cents(line.eat_word(number_characters))
-  @deductions.push(Deduction { name, rule: :charge(amount, read_period(edit line)) })
+  @deductions.push(Deduction {
+    name,
+    key: name_key(name),
+    rule: :charge(amount, read_period(edit line)),
+  })
 }
 
 fn Draft.read_debt(edit self, edit line: Scanner) {
@@ -105,7 +109,7 @@ fn Draft.read_debt(edit self, edit line: Scanner) {
     Rule.debt_instalment(@to_cents(number), read_period(edit line))
   }
 
-  @deductions.push(Deduction { name, rule })
+  @deductions.push(Deduction { name, key: name_key(name), rule })
 }
 
 fn Draft.read_allowance(edit self, edit line: Scanner) {
@@ -174,10 +178,13 @@ fn Draft.read_name(self, edit line: Scanner) -> Text {
   name
 }
 
-// Vetting goes by how a name reads on a receipt, whatever its spacing, its invisible characters and
-// the way that its accents were typed.
 fn Draft.name_key(self, name: Str) -> Text {
-  if not @is_vetting { return name }
+  if @is_vetting { name_key(name) } else { name }
+}
+
+// How a name reads on a receipt, whatever its spacing, its invisible characters and the way that
+// its accents were typed. Saved switches match their clauses by this, so it can't change.
+pub fn name_key(name: Str) -> Text {
   var visible = ""
   for c in name.chars {
     if not unicode.is_default_ignorable(c) { visible.push_char(c) }

@@ -20,10 +20,10 @@ test "every kind of clause is read" {
     name: "Home #1",
     unit: 500,
     deductions: [
-      Deduction { name: "Arrears", rule: :debt_share(1250) },
-      Deduction { name: "Service", rule: :charge(320, :day) },
-      Deduction { name: "Loan", rule: :debt_instalment(1500, :month) },
-      Deduction { name: "Fine", rule: :debt_share(1000) },
+      Deduction { name: "Arrears", key: "Arrears", rule: :debt_share(1250) },
+      Deduction { name: "Service", key: "Service", rule: :charge(320, :day) },
+      Deduction { name: "Loan", key: "Loan", rule: :debt_instalment(1500, :month) },
+      Deduction { name: "Fine", key: "Fine", rule: :debt_share(1000) },
     ],
     tiers: [
       Tier { name: "Basic", price: none, end: 100 },

@@ -12,7 +12,8 @@ pub data Tariff {
   tiers: Tiers,                 // In the order that a month's units are issued.
 }
 
-pub data Deduction { name: Text, rule: Rule }
+// Names that read the same have the same key, which is `language.name_key`.
+pub data Deduction { name: Text, key: Text, rule: Rule }
 
 pub type Rule = charge(Cents, Period) | debt_instalment(Cents, Period) | debt_share(Share)
 
