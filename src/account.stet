@@ -1,27 +1,56 @@
-// One customer's standing under a tariff, which each purchase carries forward.
+// One customer's standing under a tariff, which each purchase and each switch carries forward.
+part switching
+
 import time { Date }
 import ./amounts { Cents }
 import ./curve { Curve, Sale }
 import ./dues { Due }
-import ./tariff { Span, Tariff, opening_day }
+import ./matching
+import ./tariff { Deduction, Rule, Span, Tariff, opening_day }
+
+// All that a clause has been given to recover, paid or not. Switches can add to it without limit.
+pub type Debt = Int where it >= 0
 
 pub type Account {
   pub readonly tariff: Tariff,
-  pub readonly debts: List<Cents>,  // The opening debt of each deduction, which a charge ignores.
+
+  // The tariff's own, and then those that earlier tariffs had and it doesn't.
+  pub readonly deductions: List<Deduction>,
+  pub readonly debts: List<Debt>,  // One for each deduction, which a charge ignores.
   pub readonly opened: Date,
-  pub readonly today: Date,  // The day of the latest purchase, or else of the opening.
+  pub readonly since: Date,  // The tariff's first day.
+  pub readonly today: Date,  // The day of the latest purchase or switch, or else of the opening.
   pub readonly curve: Curve,
 }
-  claim @opened <= @today
-  claim @debts.size == @tariff.deductions.size and @curve.dues.size == @debts.size
+  claim @opened <= @since <= @today
+  claim @tariff.deductions.size <= @deductions.size
+  claim @debts.size == @deductions.size and @curve.dues.size == @debts.size
   claim @tariff.is_priced_by(@curve.bands)
+  claim every i in 0..@deductions.size {
+    if i < @tariff.deductions.size {
+      @deductions[i] == @tariff.deductions[i]
+    } else {
+      @deductions[i].rule == @deductions[i].rule.lapsed()
+    }
+  }
+
+  claim every i in 0..@debts.size { is_under(@curve.dues[i], @deductions[i].rule, @debts[i]) }
 
   // However the purchases fell, no clause has taken more than the calendar has levied under it.
-  claim every i in 0..@debts.size {
-    @curve.dues[i].levied == @tariff.deductions[i].rule.due_by(@debts[i], @opened, @today)
-      and @curve.dues[i].paid <= @curve.dues[i].levied
-      and @curve.dues[i].share == @tariff.deductions[i].rule.share()
+  claim if @since == @opened {
+    @deductions.size == @tariff.deductions.size and every i in 0..@debts.size {
+      @curve.dues[i].levied == @deductions[i].rule.due_by(@debts[i], @opened, @today)
+    }
   }
+
+// Whether the due takes the rule's share, and has levied no more of a debt than there is.
+spec fn is_under(due: Due, rule: Rule, debt: Int) -> Bool {
+  due.share == rule.share() and due.paid <= due.levied and match rule {
+    :charge(..) => true
+    :debt_instalment(..) => due.levied <= debt
+    :debt_share(_) => due.levied == debt
+  }
+}
 
 pub data TooEarly { earliest: Date }
 
@@ -33,7 +62,7 @@ pub spec fn is_new(account: Account) -> Bool {
     and every due in account.curve.dues { due.paid == 0 and due.carry == 0 }
 }
 
-pub fn Account.new(take tariff: Tariff, take debts: List<Cents>, opened: Date) -> Account {
+pub fn Account.new(take tariff: Tariff, take debts: List<Debt>, opened: Date) -> Account {
   require debts.size == tariff.deductions.size
   claim result.tariff == old tariff and result.debts == old debts
   claim result.opened == opened and is_new(result)
@@ -44,7 +73,8 @@ pub fn Account.new(take tariff: Tariff, take debts: List<Cents>, opened: Date) -
   })
 
   opening_curve = Curve { dues: opening_dues, bands: tariff.ladder() }
-  Account { tariff, debts, opened, today: opened, curve: opening_curve }
+  deductions = copy tariff.deductions
+  Account { tariff, deductions, debts, opened, since: opened, today: opened, curve: opening_curve }
 }
 
 // The terms that a purchase on this date would get.
@@ -56,7 +86,7 @@ pub fn Account.curve_on(self, date: Date) -> Curve {
   span = Span.between(@today, date)
   dues_now = List.filled_by(@debts.size, i => {
     due = @curve.dues[i]
-    Due { ..due, levied: @tariff.deductions[i].rule.levied(@debts[i], due.levied, span) }
+    Due { ..due, levied: @deductions[i].rule.levied(@debts[i], due.levied, span) }
   })
 
   Curve { ..@curve, dues: dues_now, issued: if span.months == 0 { @curve.issued } else { 0 } }
@@ -70,18 +100,36 @@ spec fn is_carried_to(account: Account, date: Date, later: Curve) -> Bool {
     and later.change == account.curve.change
     and later.dues.size == account.curve.dues.size
     and every i in 0..later.dues.size {
-      later.dues[i].levied
-          == account.tariff.deductions[i].rule.due_by(account.debts[i], account.opened, date)
+      later.dues[i].levied == account.levied_by(i, date)
         and later.dues[i].paid == account.curve.dues[i].paid
         and later.dues[i].share == account.curve.dues[i].share
         and later.dues[i].carry == account.curve.dues[i].carry
     }
 }
 
+// All that will have fallen due under a deduction by the end of this day, if the tariff stays.
+pub spec fn Account.levied_by(self, index: Int, date: Date) -> Int? {
+  (try @deductions.get(index)).rule.due_after(
+    try @debts.get(index),
+    (try @curve.dues.get(index)).levied,
+    time.days_between(@today, date),
+    (date.year - @today.year) * 12 + date.month - @today.month,
+  )
+}
+
+// Whether they have the same clauses and debts, from the same days.
+pub spec fn has_same_terms(one: Account, other: Account) -> Bool {
+  one.tariff == other.tariff
+    and one.deductions == other.deductions
+    and one.debts == other.debts
+    and one.opened == other.opened
+    and one.since == other.since
+}
+
 pub fn Account.buy(edit self, date: Date, payment: Cents) -> Sale {
   claim fails == (date < old @today)
   claim if fails { self == old self }
-  claim @tariff == old @tariff and @debts == old @debts and @opened == old @opened
+  claim has_same_terms(self, old self)
   claim if succeeds {
     @today == date
       and curve.is_sold((old self).curve_on(date), payment, result.units, @curve)
@@ -123,9 +171,7 @@ pub spec fn is_outcome(before: Account, date: Date, payment: Int, outcome: Outco
   (terms, sale, after) = (outcome.terms, outcome.sale, outcome.after)
   before.today <= date
     and after.today == date
-    and after.tariff == before.tariff
-    and after.debts == before.debts
-    and after.opened == before.opened
+    and has_same_terms(after, before)
     and is_carried_to(before, date, terms)
     and sale.payment == payment
     and curve.is_sold(terms, payment, sale.units, after.curve)
@@ -138,11 +184,11 @@ pub spec fn is_outcome(before: Account, date: Date, payment: Int, outcome: Outco
 pub fn Account.still_owed(self, index: Size) -> Int {
   require index < @debts.size
   claim result >= 0
-  claim result + @curve.dues[index].paid == match @tariff.deductions[index].rule {
-    :charge(..) => @tariff.deductions[index].rule.due_by(0, @opened, @today)
+  claim result + @curve.dues[index].paid == match @deductions[index].rule {
+    :charge(..) => @curve.dues[index].levied
     :debt_instalment(..) | :debt_share(_) => @debts[index]
   }
 
   due = @curve.dues[index]
-  if @tariff.deductions[index].rule.is_debt() { @debts[index] - due.paid } else { due.owed() }
+  if @deductions[index].rule.is_debt() { @debts[index] - due.paid } else { due.owed() }
 }

@@ -58,3 +58,93 @@ test "a month's payments buy the same, however they're split" (payments: List<u1
     == units
   expect split == joined
 }
+
+// A tariff with these clauses, whose units then cost 1.00 each.
+fn tariff_with(clauses: Str) -> Tariff {
+  language.parse("tariff \"T\"\nunit 1 kWh\n{clauses}\nblock \"Top\" 1 per kWh")
+}
+
+// An account that opens on 2025-03-01, with this debt under each debt clause.
+fn opened_with(clauses: Str, debt: Cents = 0) -> Account {
+  terms = tariff_with(clauses)
+  Account(
+    terms,
+    terms.deductions.map(d => if d.rule.is_debt() { debt } else { 0 }),
+    day("2025-03-01"),
+  )
+}
+
+fn Account.moved(self, date: Str, clauses: Str, added: Cents = 0) -> Account {
+  terms = tariff_with(clauses)
+  debts: List<Cents> = terms.deductions.map(d => if d.rule.is_debt() { added } else { 0 })
+  @switched(Switch { day: day(date), tariff: terms, added: debts }) else panic("it's later")
+}
+
+// What's due under each deduction on this day.
+fn Account.owed_on(self, date: Str) -> Text {
+  terms = @curve_on(day(date))
+  List.filled_by(@debts.size, i => "{@deductions[i].name} {terms.dues[i].owed()}").join(", ")
+}
+
+test "each day is charged at that day's tariff" {
+  moved = opened_with(`charge "A" 1 a day`).moved("2025-03-11", `charge "A" 3 a day`)
+  expect moved.owed_on("2025-03-11") == "A 1300"
+  expect moved.owed_on("2025-03-12") == "A 1600"
+}
+
+test "a monthly charge falls due on the 1st, at that day's tariff" {
+  first = opened_with(`charge "A" 1 a month`)
+  expect first.moved("2025-03-31", `charge "A" 5 a month`).owed_on("2025-03-31") == "A 100"
+  expect first.moved("2025-04-01", `charge "A" 5 a month`).owed_on("2025-04-01") == "A 600"
+  expect first.moved("2025-04-02", `charge "A" 5 a month`).owed_on("2025-05-01") == "A 700"
+  expect first.moved("2025-04-02", `charge "B" 5 a month`).owed_on("2025-04-30") == "B 0, A 200"
+}
+
+test "dropped charges levy nothing more, and come last in their old order" {
+  second = opened_with("charge \"A\" 1 a day\ncharge \"B\" 2 a day")
+    .moved("2025-03-02", `charge "C" 3 a day`)
+  third = second.moved("2025-03-03", `charge "D" 0 a day`)
+  expect third.owed_on("2026-01-01") == "D 0, C 300, A 100, B 200"
+  expect third.moved("2025-03-09", `charge "B" 7 a day`).owed_on("2025-03-09")
+    == "B 900, D 0, C 300, A 100"
+}
+
+test "missed instalments stay due, but a share has missed none" {
+  (daily, share) = (`debt "L" 1 a day`, `debt "L" 10% of each payment`)
+  expect opened_with(daily, 5000).moved("2025-03-11", `debt "L" 9 a month`).owed_on("2025-04-01")
+    == "L 1900"
+  expect opened_with(share, 5000).moved("2025-03-11", daily).owed_on("2025-03-11") == "L 100"
+  expect opened_with(daily, 5000).moved("2025-03-11", share).owed_on("2025-03-11") == "L 5000"
+}
+
+test "an added debt has no instalments for the days before it" {
+  daily = `debt "L" 1 a day`
+  moved = opened_with(daily, 250).moved("2025-03-21", daily, 1000)
+  expect moved.owed_on("2025-03-21") == "L 350"
+  expect moved.owed_on("2026-01-01") == "L 1250"
+}
+
+test "debts can add up to more than one amount can be" {
+  share = `debt "L" 10% of each payment`
+  moved = opened_with(share, amounts.max_cents).moved("2025-03-02", share, amounts.max_cents)
+  expect moved.still_owed(0) == 2 * amounts.max_cents
+}
+
+test "change and a share's fraction of a cent are kept, even through instalments" {
+  share = `debt "L" 50% of each payment`
+  var account = opened_with(share, 5000)
+  expect account.buy(day("2025-03-01"), 199).taken == [99]
+  _ = account.buy(day("2025-03-01"), 100)
+  account = account.moved("2025-03-02", `debt "L" 1 a month`).moved("2025-04-01", share)
+  sale = account.buy(day("2025-04-01"), 1)
+  expect (sale.change_before, sale.taken) == (50, [1])
+}
+
+test "the month's count meets a new allowance where it stands" {
+  var account = opened_with(`free "F" 50 kWh a month`)
+  expect account.buy(day("2025-03-01"), 1000).units == 60
+  (date, allowance, free) =
+    each(("2025-03-31", 100, 40), ("2025-03-31", 55, 0), ("2025-04-01", 55, 55))
+  account = account.moved(date, "free \"G\" {allowance} kWh a month")
+  expect account.buy(day(date), 0).units == free
+}

@@ -64,7 +64,8 @@ pub fn Meter.open(source: Str, opened: Date, debts: Map<Text, Cents>) -> Meter {
   }
 
   // A customer needn't have every kind of debt that the tariff can recover.
-  opening_debts: List<Cents> = tariff.deductions.map(deduction => debts.get(deduction.name) else 0)
+  opening_debts: List<account.Debt> =
+    tariff.deductions.map(deduction => debts.get(deduction.name) else 0)
   opening = Account(tariff, opening_debts, opened)
   record = Record {
     tariff: source,

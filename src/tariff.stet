@@ -78,6 +78,12 @@ pub fn Rule.is_debt(self) -> Bool {
   }
 }
 
+// What stands in for the rule once a tariff has dropped its clause. It's of the same kind, levies
+// nothing more, and takes whatever is unpaid.
+pub fn Rule.lapsed(self) -> Rule {
+  if @is_debt() { :debt_instalment(0, :month) } else { :charge(0, :month) }
+}
+
 // The share of what reaches the clause that it takes, while anything is owed under it.
 pub fn Rule.share(self) -> Share {
   claim result == if self is :debt_share(share) { share } else { 100 * 100 }
