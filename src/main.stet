@@ -104,7 +104,7 @@ fn run(command: Command) -> Text {
 
 fn check(tariff_file: cli.File) -> Text {
   customer = new_meter(tariff_file, today(), Map()).account
-  corners = pieces.text(customer.tariff, customer.curve)
+  corners = pieces.text(customer, customer.curve)
   "{customer.tariff.name} is valid. On the first day of a meter with no debt:\n\n{corners}"
 }
 
@@ -168,7 +168,7 @@ fn price(customer: Account, kwh: Str, date: Date) -> Text {
 }
 
 fn show_curve(customer: Account, date: Date) -> Text {
-  "{customer.tariff.name} on {date}:\n\n{pieces.text(customer.tariff, customer.curve_on(date))}"
+  "{customer.tariff.name} on {date}:\n\n{pieces.text(customer, customer.curve_on(date))}"
 }
 
 fn history(loaded: Meter) -> Text {

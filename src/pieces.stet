@@ -1,16 +1,16 @@
 // Shows a curve as a table of its pieces. Within a piece, money goes to the same clauses.
 import unicode
+import ./account { Account }
 import ./amounts { Cents, cents_text }
 import ./curve { Curve }
 import ./dues
-import ./tariff { Tariff }
 
-pub fn text(tariff: Tariff, terms: Curve) -> Text {
+pub fn text(customer: Account, terms: Curve) -> Text {
   var rows: List<List<Text>> = [["Paying", "buys", "and further money goes to"]]
   for payment in corners(terms) {
     var after = copy terms
     units = after.sell(payment).units
-    rows.push([cents_text(payment), tariff.kwh_text(units), next_takers(tariff, after)])
+    rows.push([cents_text(payment), customer.tariff.kwh_text(units), next_takers(customer, after)])
   }
 
   unicode.format_table(rows, [:right, :right, :left])
@@ -37,16 +37,17 @@ fn corners(terms: Curve) -> List<Cents> {
 }
 
 // The clauses that the next money would go to, in order.
-fn next_takers(tariff: Tariff, terms: Curve) -> Text {
+fn next_takers(customer: Account, terms: Curve) -> Text {
   var takers = ""
   for index, due in terms.dues {
     if due.owed() == 0 { continue }
-    name = tariff.deductions[index].name
+    name = customer.deductions[index].name
     if due.share == amounts.whole { return takers + name }
     takers.add("{amounts.share_text(due.share)} {name}, then ")
   }
 
   index = terms.bands.find_where(band => not band.is_used_up(terms.issued))
     else panic("the last band has no end")
-  "{takers}{tariff.tiers[index].name} {tariff.tiers[index].terms()}"
+  tier = customer.tariff.tiers[index]
+  "{takers}{tier.name} {tier.terms()}"
 }

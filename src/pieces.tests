@@ -1,5 +1,5 @@
 import time { Date }
-import ./account { Account }
+import ./account { Switch }
 import ./language
 
 const tangled = """
@@ -27,10 +27,23 @@ test "the corners are just the payments at which the takers change" (
   for payment in 0..1000 {
     var after = copy customer.curve
     _ = after.sell(payment)
-    takers = next_takers(customer.tariff, after)
+    takers = next_takers(customer, after)
     if takers != last { changes.push(payment) }
     last = takers
   }
 
   expect corners(customer.curve) == changes
+}
+
+test "a dropped charge is a piece of its own" {
+  flat = language.parse("tariff \"Flat\"\nunit 1 kWh\nblock \"All\" 1 per kWh")
+  customer = Account(language.parse(tangled), [0, 0, 0], Date { year: 2025, month: 3, day: 1 })
+      .switched(Switch { day: Date { year: 2025, month: 3, day: 3 }, tariff: flat, added: [] })
+    else panic("it's later")
+  expect text(customer, customer.curve) == """
+    Paying   buys  and further money goes to
+      0.00  0 kWh  Daily
+      0.14  0 kWh  All at 1.00
+
+    """
 }

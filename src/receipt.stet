@@ -16,7 +16,9 @@ pub fn text(title: Str, sale: Sale, after: Account) -> Text {
 
   for index, cents in sale.taken {
     if cents > 0 {
-      rows.push([tariff.deductions[index].name, tariff.deduction_terms(index), cents_text(cents)])
+      is_dropped = index >= tariff.deductions.size
+      terms = if is_dropped { "from an earlier tariff" } else { tariff.deduction_terms(index) }
+      rows.push([after.deductions[index].name, terms, cents_text(cents)])
     }
   }
 
@@ -43,7 +45,7 @@ pub fn text(title: Str, sale: Sale, after: Account) -> Text {
 // A line for each clause that later payments still have to clear.
 pub fn still_owed(account: Account) -> Text {
   var lines = ""
-  for index, deduction in account.tariff.deductions {
+  for index, deduction in account.deductions {
     cents = account.still_owed(index)
     if cents > 0 {
       lines.add("Still owed for {deduction.name}: {cents_text(cents)}\n")

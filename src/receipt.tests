@@ -1,4 +1,5 @@
 import time { Date }
+import ./account { Switch }
 import ./language
 import ./meter { Meter }
 import ./model { Gap, ModelMeter, ModelTariff, Payment, billionths_per_cent, decimal }
@@ -54,6 +55,32 @@ test "a receipt shows the units, and each clause that took money" {
 
 test "a payment that doesn't clear the charges says what's left of them" {
   expect receipts([1000])[0].ends_with("Still owed for Network charge: 40.70\n")
+}
+
+test "a dropped charge is taken last, as from an earlier tariff" {
+  source = lifeline.utf8_lossy()
+  date = Date { year: 2025, month: 3, day: 2 }
+  later = language.parse(source.replace("Service charge", "Daily charge"))
+  var customer = Account(language.parse(source), [0, 0, 0], date.with_day(1))
+      .switched(Switch { day: date, tariff: later, added: [0, 0, 0] })
+    else panic("it's later")
+  sale = customer.buy(date, 5000)
+  expect text("purchase", sale, customer) == """
+    Home Lifeline: purchase on 2025-03-02
+
+    Paid                                            50.00
+
+    Daily charge            3.20 a day               3.20
+    Network charge          45.00 a month           45.00
+    Service charge          from an earlier tariff   1.80
+    Free basic electricity  50.0 kWh free            0.00
+    Change for next time                             0.00
+
+    Units: 50.0 kWh
+    This month so far: 50.0 kWh
+    Still owed for Service charge: 1.40
+
+    """
 }
 
 // The total of the last column of a part of a receipt.
