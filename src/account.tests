@@ -148,3 +148,37 @@ test "the month's count meets a new allowance where it stands" {
   account = account.moved(date, "free \"G\" {allowance} kWh a month")
   expect account.buy(day(date), 0).units == free
 }
+
+test "the meter unit can't change" {
+  other = language.parse("tariff \"T\"\nunit 0.5 kWh\nblock \"Top\" 1 per kWh")
+  expect opened_with("").objection(other) == :other_unit
+}
+
+test "a debt can be dropped only once it's cleared, even if none of it is due" {
+  var account = opened_with("debt \"L\" 100% of each payment\ndebt \"M\" 0 a day", 100)
+  expect account.objection(tariff_with("")) == :drops_debts(["L", "M"])
+  _ = account.buy(day("2025-03-01"), 99)
+  expect account.objection(tariff_with(`debt "M" 1 a day`)) == :drops_debts(["L"])
+  _ = account.buy(day("2025-03-01"), 1)
+  expect account.objection(tariff_with(`debt "M" 1 a day`)) is none
+}
+
+test "the name of a charge or a debt never goes to another kind of clause" {
+  first = opened_with("charge \"C\" 1 a day\ndebt \"D\" 1 a day")
+  account = each(first, first.moved("2025-03-02", ""))
+  (name, clause) = each(
+    ("C", `debt "C" 1 a day`),
+    ("C", `free "C" 1 kWh a month`),
+    ("C", "block \"C\u{a0}\" 1 per kWh up to 1 kWh"),
+    ("D", "charge \"\u{a0}D\" 1 a day"),
+    ("D", `free "D" 1 kWh a month`),
+  )
+  expect account.objection(tariff_with(clause)) is some(:reuses_name(earlier))
+    and earlier.name == name
+}
+
+test "a clause can change its terms, and an allowance's name is free to be reused" {
+  account = opened_with("charge \"C\" 1 a day\ndebt \"D\" 1 a day\nfree \"F\" 1 kWh a month", 100)
+  later = "debt \"D\" 5% of each payment\ncharge \"C\" 1 a month\ncharge \"F\" 1 a day"
+  expect account.objection(tariff_with(later)) is none
+}
