@@ -77,7 +77,8 @@ fn opened_with(clauses: Str, debt: Cents = 0) -> Account {
 fn Account.moved(self, date: Str, clauses: Str, added: Cents = 0) -> Account {
   terms = tariff_with(clauses)
   debts: List<Cents> = terms.deductions.map(d => if d.rule.is_debt() { added } else { 0 })
-  @switched(Switch { day: day(date), tariff: terms, added: debts }) else panic("it's later")
+  @switched(Switch { day: day(date), source: clauses, tariff: terms, added: debts })
+    else panic("it's later")
 }
 
 // What's due under each deduction on this day.

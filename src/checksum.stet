@@ -5,7 +5,7 @@
 // not the printed text, which would be slow to lay out for every purchase in a long history. It has
 // 32 bits so that any JSON tool keeps it exact.
 import crc
-import ./account { Account }
+import ./account { Account, Switch }
 import ./curve { Sale }
 
 // Covers the terms that a meter was opened on, which give its receipts their names and prices.
@@ -14,6 +14,19 @@ pub fn of_opening(tariff_source: Str, opening: Account) -> u32 {
   put(edit figures, opening.opened.day_number())
   for debt in opening.debts { put(edit figures, debt) }
   crc.crc32(crc.crc32(0, tariff_source), figures)
+}
+
+// Covers every switch, even one that no receipt depends on yet. It's 0 if there are none.
+pub fn of_switches(switches: [Switch]) -> u32 {
+  var figures = List<u8>()
+  for switch in switches {
+    put(edit figures, switch.day.day_number())
+    put(edit figures, switch.source.size)
+    figures.extend(switch.source)
+    for cents in switch.added { put(edit figures, cents) }
+  }
+
+  crc.crc32(0, figures)
 }
 
 // Adds the date and every figure of one receipt. `after` is the account just after the sale.

@@ -1,4 +1,4 @@
-// A meter's file: the terms that it was opened on, and each purchase since.
+// A meter's file: the terms that it was opened on, and each purchase and switch since.
 //
 // The account isn't saved. It's worked out again from the purchases, so that any old receipt can be
 // printed or explained.
@@ -6,7 +6,7 @@ part meter_rules
 
 import json { Json }
 import time { Date }
-import ./account { Account, Outcome }
+import ./account { Account, Outcome, Switch }
 import ./amounts { Cents }
 import ./checksum
 import ./curve { Curve, Sale }
@@ -19,32 +19,46 @@ data Record {
   opened: Date,
   debts_in_cents: Map<Text, Cents>,  // By the name of the clause that recovers each.
   purchases: List<Purchase>,
+  switches: List<SavedSwitch> = [],  // Oldest first, without those that were cancelled.
 
-  // Of the opening and of every receipt. A file from the first release has none until it's saved
-  // again.
+  // Of the opening, the receipts and the switches. A file from the first release has none until
+  // it's saved again.
   checksum: u32? = none,
 }
 
-Record is Json { is_saved = true }
+Record is Json {
+  is_saved = true
+  omits_defaults = true
+}
+
+data SavedSwitch { date: Date, tariff: Text, debts_in_cents: Map<Text, Cents> }
 
 // The units are kept so that a replay which disagrees with them can name the purchase.
 pub data Purchase { date: Date, cents: Cents, units: i128 }
 
 pub type Meter {
   record: Record,
-  opening: Account,
-  pub readonly account: Account,  // As it stands after every purchase.
+  pub readonly opening: Account,
+  pub readonly switches: List<Switch>,
+  pub readonly account: Account,  // As the latest purchase left it, so before any pending switch.
+
+  // The record's checksum is made of these two, so a switch needn't go over the receipts again.
+  receipts_checksum: u32,
+  switches_checksum: u32,
 }
   // The rest of a meter is just what its record gives.
   claim is_opening(@record, @opening)
-  claim account_after(@opening, @record.purchases) == @account
-  claim @record.checksum is not none
-  claim @record.checksum == checksum_after(@record.tariff, @opening, @record.purchases)
+  claim are_read(@record.switches, @switches) and are_in_order(@record.opened, @switches)
+  claim account_after(@opening, @switches, @record.purchases) == @account
+  claim @record.checksum == (@receipts_checksum ^ @switches_checksum)
+  claim checksum_after(@record.tariff, @opening, @switches, @record.purchases) == @receipts_checksum
+  claim known_checksum(@switches) == @switches_checksum
   claim every i in 0..@record.purchases.size {
-    latest_outcome(@opening, @record.purchases[..i + 1]) is some(outcome)
+    latest_outcome(@opening, @switches, @record.purchases[..i + 1]) is some(outcome)
       and outcome.sale.units == @record.purchases[i].units
   }
 
+pub data TooEarlyToSwitch { latest: Date }
 pub data NoSuchDebt { name: Text }
 pub data Damaged { reason: Text }
 
@@ -59,23 +73,35 @@ pub fn Meter.open(source: Str, opened: Date, debts: Map<Text, Cents>) -> Meter {
   }
 
   tariff = language.parse(source)
-  for name, _ in debts {
-    if not tariff.debt_names().has(name) { fail NoSuchDebt { name } }
-  }
-
-  // A customer needn't have every kind of debt that the tariff can recover.
-  opening_debts: List<account.Debt> =
-    tariff.deductions.map(deduction => debts.get(deduction.name) else 0)
+  opening_debts: List<account.Debt> = debts_by_clause(tariff, debts).map(debt => debt)
   opening = Account(tariff, opening_debts, opened)
+  receipts_checksum = checksum.of_opening(source, opening)
+  switches_checksum = checksum.of_switches([])
   record = Record {
     tariff: source,
     opened,
     debts_in_cents: debts,
     purchases: [],
-    checksum: checksum.of_opening(source, opening),
+    switches: [],
+    checksum: receipts_checksum ^ switches_checksum,
   }
 
-  Meter { record, opening, account: opening }
+  Meter { record, opening, switches: [], account: opening, receipts_checksum, switches_checksum }
+}
+
+fn debts_by_clause(tariff: Tariff, debts: Map<Text, Cents>) -> List<Cents> {
+  for name, _ in debts {
+    if not tariff.debt_names().has(name) { fail NoSuchDebt { name } }
+  }
+
+  // A customer needn't have every kind of debt that the tariff can recover.
+  tariff.deductions.map(deduction => debts.get(deduction.name) else 0)
+}
+
+fn read_switch(saved: SavedSwitch) -> Switch {
+  tariff = language.parse(saved.tariff)
+  added = debts_by_clause(tariff, saved.debts_in_cents)
+  Switch { day: saved.date, source: saved.tariff, tariff, added }
 }
 
 pub fn Meter.decode(contents: [u8]) -> Meter {
@@ -118,6 +144,8 @@ fn restore(record: Record) -> Meter {
     one_opening(sound.record, sound.opening, meter.record, opening)
   }
 
+  meter.set_switches(record.switches, restore_switches(record))
+
   for index, purchase in record.purchases {
     invariant meter.record.purchases == record.purchases[..index]
     invariant meter.record.tariff == record.tariff and meter.record.opened == record.opened
@@ -138,6 +166,32 @@ fn restore(record: Record) -> Meter {
   meter
 }
 
+fn restore_switches(record: Record) -> List<Switch> {
+  if record.checksum is none and not record.switches.is_empty() {
+    fail Damaged { reason: "it has a switch, but no checksum" }
+  }
+
+  var switches = List<Switch>()
+  for index, saved in record.switches {
+    if saved.date <= (switches.last()?.day else record.opened) {
+      fail Damaged { reason: "switch {index + 1} is out of order" }
+    }
+
+    switch = read_switch(saved) catch e {
+      fail match e {
+        language.Mistake(mistake) => Damaged { reason: "in switch {index + 1}, {mistake.message}" }
+        NoSuchDebt(debt) => Damaged {
+          reason: "switch {index + 1} has no debt named \"{debt.name}\"",
+        }
+      }
+    }
+
+    switches.push(switch)
+  }
+
+  switches
+}
+
 pub fn Meter.encode(self) -> Text {
   claim spells(result, @record)
 
@@ -148,10 +202,40 @@ pub fn Meter.encode(self) -> Text {
 
 pub fn Meter.purchases(self) -> [Purchase] { @record.purchases }
 
+// The account that a purchase on this date would meet, which is on that day's tariff.
+pub fn Meter.account_on(self, date: Date) -> Account {
+  var customer = copy @account
+  customer.follow(@switches, date)
+  customer
+}
+
+// Records a move to this tariff from the start of this day. Returns the switches that it cancels.
+pub fn Meter.switch(edit self, source: Str, day: Date, debts: Map<Text, Cents>) -> List<Switch> {
+  saved = SavedSwitch { date: day, tariff: source, debts_in_cents: debts }
+  switch = read_switch(saved)
+  if day <= @account.today { fail TooEarlyToSwitch { latest: @account.today } }
+
+  kept = @switches.find_where(other => other.day >= day) else @switches.size
+  var before = copy @account
+  before.follow(@switches[..kept], day)
+  if before.objection(switch.tariff) is some(objection) { fail objection }
+
+  cancelled = copy @switches[kept..]
+  @set_switches(@record.switches[..kept] + [saved], @switches[..kept] + [switch])
+  cancelled
+}
+
+fn Meter.set_switches(edit self, take saved: List<SavedSwitch>, take switches: List<Switch>) {
+  @switches_checksum = checksum.of_switches(switches)
+  @record.checksum = @receipts_checksum ^ @switches_checksum
+  @record.switches = saved
+  @switches = switches
+}
+
 pub fn Meter.buy(edit self, date: Date, payment: Cents) -> Sale {
   claim fails == (date < old @account.today)
   claim if fails { identical(self, old self) }
-  claim @opening == old @opening
+  claim @opening == old @opening and @switches == old @switches
   claim identical(@record, Record {
     ..old @record,
     purchases: @record.purchases,
@@ -159,7 +243,7 @@ pub fn Meter.buy(edit self, date: Date, payment: Cents) -> Sale {
   })
 
   claim if succeeds {
-    (old @account).outcome(date, payment) is some(outcome)
+    next_outcome(old @account, @switches, date, payment) is some(outcome)
       and result == outcome.sale
       and @account == outcome.after
   }
@@ -169,9 +253,11 @@ pub fn Meter.buy(edit self, date: Date, payment: Cents) -> Sale {
       == old @record.purchases + [Purchase { date, cents: payment, units: result.units }]
   }
 
+  @account.follow(@switches, date)
   sale = @account.buy(date, payment)
   @record.purchases.push(Purchase { date, cents: payment, units: sale.units })
-  @record.checksum = @record.checksum.map(earlier => checksum.with_receipt(earlier, sale, @account))
+  @receipts_checksum = checksum.with_receipt(@receipts_checksum, sale, @account)
+  @record.checksum = @receipts_checksum ^ @switches_checksum
   sale
 }
 
@@ -183,19 +269,21 @@ pub fn Meter.replay(self, number: Int) -> Replay? {
   claim (result is not none) == (1 <= number <= @record.purchases.size)
   claim if result is some(past) {
     past.number == number
-      and latest_outcome(@opening, @record.purchases[..number])
+      and latest_outcome(@opening, @switches, @record.purchases[..number])
         == Outcome { terms: past.terms, sale: past.sale, after: past.after }
   }
 
   if not 1 <= number <= @record.purchases.size { return none }
   var customer = copy @opening
   for index, earlier in @record.purchases[..number - 1] {
-    invariant account_after(@opening, @record.purchases[..index]) == customer
+    invariant account_after(@opening, @switches, @record.purchases[..index]) == customer
 
+    customer.follow(@switches, earlier.date)
     _ = customer.buy(earlier.date, earlier.cents) catch _ { panic(out_of_order) }
   }
 
   purchase = @record.purchases[number - 1]
+  customer.follow(@switches, purchase.date)
   outcome = customer.outcome(purchase.date, purchase.cents) else panic(out_of_order)
   Replay { number, terms: outcome.terms, sale: outcome.sale, after: outcome.after }
 }

@@ -113,3 +113,120 @@ test "a flat price is exact at sizes that the model can't count" (
   var meter = Meter.open(source, march(1), Map())
   expect meter.buy(march(1), payment).units == payment * billionths_per_cent / (price * unit)
 }
+
+fn flat_at(price: Int, clauses: Str = "") -> Text {
+  "tariff \"At {price}\"\nunit 1 kWh\n{clauses}\nblock \"All\" {price} per kWh"
+}
+
+fn flat_meter() -> Meter { Meter.open(flat_at(1), march(1), Map()) }
+
+const loan = `debt "Loan" 100% of each payment`
+
+fn lent(cents: Cents) -> Map<Text, Cents> { Map.of_pairs([("Loan", cents)]) }
+
+test "a purchase is on the tariff of its own day, and replays on it" {
+  var meter = flat_meter()
+  for (day, price) in [(5, 2), (6, 3), (7, 4), (9, 6)] {
+    _ = meter.switch(flat_at(price), march(day), Map())
+  }
+
+  sales = [4, 5, 8, 9].map(day => meter.buy(march(day), 1200))
+  expect sales.map(sale => sale.units) == [12, 6, 3, 2]
+  for index, sale in sales { expect meter.replay(index + 1)?.sale == sale }
+  expect Meter.decode(meter.encode()) == meter
+}
+
+test "a switch has to come after the opening and the latest purchase" {
+  var meter = flat_meter()
+  expect meter.switch(flat_at(2), march(1), Map()) fails TooEarlyToSwitch { latest: march(1) }
+  _ = meter.buy(march(5), 0)
+  expect meter.switch(flat_at(2), march(each(4, 5)), Map()) fails TooEarlyToSwitch {
+    latest: march(5),
+  }
+
+  expect meter.switch(flat_at(2), march(6), Map()) == []
+}
+
+test "a switch cancels those on its day or later, as if they'd never been" {
+  var mended = flat_meter(), direct = flat_meter()
+  _ = mended.switch(flat_at(2), march(4), Map())
+  _ = mended.switch(flat_at(3, loan), march(5), lent(100))
+  _ = mended.switch(flat_at(4, loan), march(6), lent(100))
+  charged = flat_at(5, `charge "Loan" 1 a day`)
+  expect mended.switch(charged, march(5), Map()).map(switch => switch.tariff.name)
+    == ["At 3", "At 4"]
+
+  _ = direct.switch(flat_at(2), march(4), Map())
+  _ = direct.switch(charged, march(5), Map())
+  expect mended.encode() == direct.encode()
+}
+
+test "a pending switch's debt and names count, and a refusal cancels nothing" {
+  var meter = flat_meter()
+  _ = meter.switch(flat_at(2, "{loan}\ncharge \"Levy\" 0 a day"), march(5), lent(100))
+  _ = meter.switch(flat_at(3, loan), march(9), Map())
+  before = meter.encode()
+  expect meter.switch(flat_at(4), march(6), Map()) fails :drops_debts(["Loan"])
+  expect meter.switch(
+    flat_at(4, "{loan}\ndebt \"Levy\" 1 a day"),
+    march(10),
+    Map(),
+  ) fails :reuses_name(_)
+  expect meter.encode() == before
+
+  _ = meter.buy(march(5), 100)
+  expect meter.switch(flat_at(4), march(6), Map()).size == 1
+  expect Meter.decode(meter.encode()) == meter
+}
+
+// It has a purchase under one switch, and another switch to come.
+fn switched_meter() -> Meter {
+  var meter = flat_meter()
+  _ = meter.switch(flat_at(2, loan), march(5), lent(100))
+  _ = meter.buy(march(7), 1000)
+  _ = meter.switch(flat_at(3, loan), march(20), lent(250))
+  meter
+}
+
+test "a switch can't be edited, added or dropped by hand, even while it's pending" {
+  var edited = copy switched_meter().record
+  match each(0..7) {
+    0 => edited.switches.truncate(1)
+    1 => edited.switches.push(SavedSwitch { ..edited.switches[1], date: march(21) })
+    2 => edited.switches[0].date = march(6)
+    3 => edited.switches[1].date = march(21)
+    4 => edited.switches[1].debts_in_cents = Map()
+    5 => edited.switches[1].tariff = flat_at(1, loan)
+    else => edited.switches[1].tariff.add("  # A comment.")
+  }
+
+  expect Meter.decode(json.encode(edited)) fails Damaged { reason: changed_receipts }
+}
+
+test "a file with a switch that makes no sense, or with no checksum for it, is refused" {
+  var edited = copy switched_meter().record
+  reason = match each(0..5) {
+    0 => {
+      edited.checksum = none
+      "it has a switch, but no checksum"
+    }
+    1 => {
+      edited.switches[0].date = march(1)
+      "switch 1 is out of order"
+    }
+    2 => {
+      edited.switches[1].date = march(5)
+      "switch 2 is out of order"
+    }
+    3 => {
+      edited.switches[1].tariff = flat_at(3)
+      `switch 2 has no debt named "Loan"`
+    }
+    else => {
+      edited.switches[1].tariff.add("!")
+      `in switch 2, expected "up to"`
+    }
+  }
+
+  expect Meter.decode(json.encode(edited)) fails Damaged { reason }
+}

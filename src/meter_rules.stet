@@ -24,7 +24,7 @@ pub fn buying_changes_no_receipt(meter: Meter, date: Date, payment: Cents, numbe
 pub proof fn replays_are_a_history(meter: Meter, replays: [Outcome]) {
   require replays.size <= meter.record.purchases.size
   require every i in 0..replays.size {
-    latest_outcome(meter.opening, meter.record.purchases[..i + 1]) == replays[i]
+    latest_outcome(meter.opening, meter.switches, meter.record.purchases[..i + 1]) == replays[i]
   }
 
   claim history.is_history(meter.opening, replays)
@@ -54,6 +54,27 @@ spec fn is_opening(record: Record, opening: Account) -> Bool {
     }
 }
 
+// Whether this is the saved switch's day and tariff, with each debt under its own name.
+spec fn is_read(saved: SavedSwitch, switch: Switch) -> Bool {
+  switch.day == saved.date
+    and switch.source == saved.tariff
+    and parsed(saved.tariff) == switch.tariff
+    and (every name, _ in saved.debts_in_cents { recovers(switch.tariff, name) })
+    and every i in 0..switch.added.size {
+      switch.added[i] == (saved.debts_in_cents.get(switch.tariff.deductions[i].name) else 0)
+    }
+}
+
+spec fn are_read(saved: [SavedSwitch], switches: [Switch]) -> Bool {
+  saved.size == switches.size and every i in 0..saved.size { is_read(saved[i], switches[i]) }
+}
+
+spec fn are_in_order(opened: Date, switches: [Switch]) -> Bool {
+  every i in 0..switches.size {
+    opened < switches[i].day and every j in 0..i { switches[j].day < switches[i].day }
+  }
+}
+
 // Whether a file with these contents reads as this record.
 spec fn spells(contents: [u8], record: Record) -> Bool {
   is_utf8(json.unmarked(contents)) and json.means_as_saved(json.unmarked(contents), record)
@@ -65,33 +86,45 @@ spec fn is_restored(saved: Record, record: Record) -> Bool {
     and record.opened == saved.opened
     and record.debts_in_cents == saved.debts_in_cents
     and record.purchases == saved.purchases
+    and record.switches == saved.switches
     and (saved.checksum is none or record.checksum == saved.checksum)
 }
 
 // The outcome of the last of these purchases, if each was made in turn from this opening.
-spec fn latest_outcome(opening: Account, purchases: [Purchase]) -> Outcome? {
+spec fn latest_outcome(opening: Account, switches: [Switch], purchases: [Purchase]) -> Outcome? {
   last = try purchases.last()
   before = if purchases.size == 1 {
     opening
   } else {
-    (try latest_outcome(opening, purchases[..purchases.size - 1])).after
+    (try latest_outcome(opening, switches, purchases[..purchases.size - 1])).after
   }
 
-  before.outcome(last.date, last.cents)
+  next_outcome(before, switches, last.date, last.cents)
 }
 
-spec fn account_after(opening: Account, purchases: [Purchase]) -> Account? {
-  if purchases.size == 0 { opening } else { latest_outcome(opening, purchases)?.after }
+spec fn next_outcome(before: Account, switches: [Switch], date: Date, payment: Cents) -> Outcome? {
+  account.followed(before, switches, date).outcome(date, payment)
 }
 
-spec fn checksum_after(source: Str, opening: Account, purchases: [Purchase]) -> u32? {
+spec fn account_after(opening: Account, switches: [Switch], purchases: [Purchase]) -> Account? {
+  if purchases.size == 0 { opening } else { latest_outcome(opening, switches, purchases)?.after }
+}
+
+spec fn checksum_after(
+  source: Str,
+  opening: Account,
+  switches: [Switch],
+  purchases: [Purchase],
+) -> u32? {
   if purchases.size == 0 { return opening_checksum(source, opening) }
-  earlier = try checksum_after(source, opening, purchases[..purchases.size - 1])
-  next_checksum(earlier, try latest_outcome(opening, purchases))
+  earlier = try checksum_after(source, opening, switches, purchases[..purchases.size - 1])
+  next_checksum(earlier, try latest_outcome(opening, switches, purchases))
 }
 
 // These have optional results so that a proof needn't know that they return.
 fn opening_checksum(source: Str, opening: Account) -> u32? { checksum.of_opening(source, opening) }
+
+fn known_checksum(switches: [Switch]) -> u32? { checksum.of_switches(switches) }
 
 fn next_checksum(earlier: u32, outcome: Outcome) -> u32? {
   checksum.with_receipt(earlier, outcome.sale, outcome.after)

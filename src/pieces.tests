@@ -38,7 +38,12 @@ test "the corners are just the payments at which the takers change" (
 test "a dropped charge is a piece of its own" {
   flat = language.parse("tariff \"Flat\"\nunit 1 kWh\nblock \"All\" 1 per kWh")
   customer = Account(language.parse(tangled), [0, 0, 0], Date { year: 2025, month: 3, day: 1 })
-      .switched(Switch { day: Date { year: 2025, month: 3, day: 3 }, tariff: flat, added: [] })
+      .switched(Switch {
+        day: Date { year: 2025, month: 3, day: 3 },
+        source: "",
+        tariff: flat,
+        added: [],
+      })
     else panic("it's later")
   expect text(customer, customer.curve) == """
     Paying   buys  and further money goes to

@@ -62,7 +62,7 @@ test "a dropped charge is taken last, as from an earlier tariff" {
   date = Date { year: 2025, month: 3, day: 2 }
   later = language.parse(source.replace("Service charge", "Daily charge"))
   var customer = Account(language.parse(source), [0, 0, 0], date.with_day(1))
-      .switched(Switch { day: date, tariff: later, added: [0, 0, 0] })
+      .switched(Switch { day: date, source: "", tariff: later, added: [0, 0, 0] })
     else panic("it's later")
   sale = customer.buy(date, 5000)
   expect text("purchase", sale, customer) == """

@@ -4,6 +4,7 @@ part of account
 // A move to this tariff from the start of this day.
 pub data Switch {
   day: Date,
+  source: Text,  // The tariff as it was written.
   tariff: Tariff,
   added: List<Cents>,  // What it adds to the debt of each of the tariff's deductions.
 } where added.size == tariff.deductions.size
@@ -95,4 +96,10 @@ pub fn Account.follow(edit self, switches: [Switch], date: Date) {
   for switch in switches {
     if switch.day <= date and @switched(switch) is some(next) { self = next }
   }
+}
+
+pub spec fn followed(start: Account, switches: [Switch], date: Date) -> Account {
+  last = switches.last() else return start
+  before = followed(start, switches[..switches.size - 1], date)
+  if last.day <= date { before.switched(last) else before } else { before }
 }
