@@ -9,19 +9,21 @@ import ./amounts { Cents, cents_text }
 import ./curve { Curve }
 import ./dues { Due }
 import ./ladder { Units }
+import ./matching
 import ./meter { Replay }
 
-type Cause = payment | deduction(Size) | tier(Size) | change
+type Cause = payment | tariff | deduction(Size) | tier(Size) | change
 
 data Effect { cause: Cause, units: i128 }
 
 pub fn text(base: Replay, subject: Replay) -> Text {
   tariff = subject.after.tariff
   var rows = List<List<Text>>()
-  for effect in effects(base.terms, base.sale.payment, subject.terms, subject.sale.payment) {
+  moved = on_tariff_of(subject, base)
+  for effect in effects(base.terms, base.sale.payment, moved, subject.terms, subject.sale.payment) {
     if effect.units == 0 { continue }
     sign = if effect.units > 0 { "+" } else { "" }
-    (name, reason) = describe(effect.cause, base, subject)
+    (name, reason) = describe(effect.cause, base, moved, subject)
     rows.push(["{sign}{tariff.kwh_text(effect.units)}", name, reason])
   }
 
@@ -36,22 +38,57 @@ pub fn text(base: Replay, subject: Replay) -> Text {
   "{summary(base)}.\n{summary(subject)}, which is {verdict}.\n{reasons}"
 }
 
-// Both curves come from one meter, so they have the same clauses.
-fn effects(base: Curve, base_payment: Cents, subject: Curve, payment: Cents) -> List<Effect> {
+// The base's terms as they'd be on the subject's tariff. The amounts owed, the month's count and
+// the change are still the base's, except under a clause that has no like in the base.
+fn on_tariff_of(subject: Replay, base: Replay) -> Curve {
+  if subject.after.since == base.after.since { return base.terms }
+
+  sources = matching.sources(base.after.deductions, subject.after.deductions)
+  moved = List.filled_by(subject.terms.dues.size, index => {
+    due = subject.terms.dues[index]
+    source = sources[index] else return due
+    is_like = had(base, source)
+      and had(subject, index)
+      and is_share(base, source) == is_share(subject, index)
+    if is_like { Due { ..base.terms.dues[source], share: due.share } } else { due }
+  })
+
+  Curve { ..base.terms, dues: moved, bands: subject.terms.bands }
+}
+
+// A purchase had its tariff's clauses, and any dropped charge that was still unpaid.
+fn had(purchase: Replay, index: Size) -> Bool {
+  index < purchase.after.tariff.deductions.size or purchase.terms.dues[index].owed() > 0
+}
+
+fn is_share(purchase: Replay, index: Size) -> Bool {
+  purchase.after.deductions[index].rule is :debt_share(_)
+}
+
+// `base` is the `original` terms on the subject's tariff, so it has the subject's clauses.
+fn effects(
+  original: Curve,
+  original_payment: Cents,
+  base: Curve,
+  subject: Curve,
+  payment: Cents,
+) -> List<Effect> {
   require base.dues.size == subject.dues.size and base.bands == subject.bands
   claim result.sum(effect => effect.units)
-    == subject.units_for(payment) - base.units_for(base_payment)
+    == subject.units_for(payment) - original.units_for(original_payment)
 
   // Each step changes only what it's put down to, so the last is left with only the change and the
   // fractions of a cent.
   spec pair = Pair { base, subject, payment }
   spec due_count = base.dues.size
   spec tier_count = base.bands.size
-  claim result.size == due_count + tier_count + 2
+  claim result.size == due_count + tier_count + 3
   claim result[0].cause == :payment
-    and result[0].units == base.units_for(payment) - base.units_for(base_payment)
-  claim every i in 0..due_count { pair.is_deduction_step(i, result[1 + i]) }
-  claim every i in 0..tier_count { pair.is_tier_step(i, result[1 + due_count + i]) }
+    and result[0].units == original.units_for(payment) - original.units_for(original_payment)
+  claim result[1].cause == :tariff
+    and result[1].units == base.units_for(payment) - original.units_for(payment)
+  claim every i in 0..due_count { pair.is_deduction_step(i, result[2 + i]) }
+  claim every i in 0..tier_count { pair.is_tier_step(i, result[2 + due_count + i]) }
   claim result[result.size - 1].cause == :change
     and is_gain(
       result[result.size - 1].units,
@@ -60,16 +97,19 @@ fn effects(base: Curve, base_payment: Cents, subject: Curve, payment: Cents) -> 
     )
 
   var terms = copy base
-  var tally = Tally { units: base.units_for(base_payment), effects: [] }
+  var tally = Tally { units: original.units_for(original_payment), effects: [] }
   spec start = tally.units
-  tally.record(:payment, terms.units_for(payment))
+  tally.record(:payment, original.units_for(payment))
+  tally.record(:tariff, terms.units_for(payment))
   spec first = tally.effects[0]
+  spec second = tally.effects[1]
 
   for index, due in subject.dues {
     invariant tally.start() == start
     invariant terms == pair.blend(index, base.issued) and known_units(terms, payment) == tally.units
-    invariant tally.effects.size == 1 + index and tally.effects[0] == first
-    invariant every i in 0..index { pair.is_deduction_step(i, tally.effects[1 + i]) }
+    invariant tally.effects.size == 2 + index
+    invariant tally.effects[0] == first and tally.effects[1] == second
+    invariant every i in 0..index { pair.is_deduction_step(i, tally.effects[2 + i]) }
 
     terms.dues[index] = Due { ..due, carry: terms.dues[index].carry }
     tally.record(:deduction(index), terms.units_for(payment))
@@ -80,9 +120,10 @@ fn effects(base: Curve, base_payment: Cents, subject: Curve, payment: Cents) -> 
     invariant tally.start() == start
     invariant terms == pair.blend(due_count, pair.issued_after(step))
     invariant known_units(terms, payment) == tally.units
-    invariant tally.effects.size == 1 + due_count + step and tally.effects[0] == first
-    invariant every i in 0..due_count { pair.is_deduction_step(i, tally.effects[1 + i]) }
-    invariant every i in 0..step { pair.is_tier_step(i, tally.effects[1 + due_count + i]) }
+    invariant tally.effects.size == 2 + due_count + step
+    invariant tally.effects[0] == first and tally.effects[1] == second
+    invariant every i in 0..due_count { pair.is_deduction_step(i, tally.effects[2 + i]) }
+    invariant every i in 0..step { pair.is_tier_step(i, tally.effects[2 + due_count + i]) }
 
     index = if subject.issued >= base.issued { step } else { base.bands.size - 1 - step }
     terms.issued += used(subject, index) - used(base, index)
@@ -122,26 +163,31 @@ fn summary(purchase: Replay) -> Text {
   "Purchase {purchase.number} on {purchase.after.today} got {units} for {cents_text(purchase.sale.payment)}"
 }
 
-// Returns what to call a cause, and how it differed between the purchases.
-fn describe(cause: Cause, base: Replay, subject: Replay) -> (Text, Text) {
+// Returns what to call a cause, and how it differed between the purchases. `moved` is the base's
+// terms on the subject's tariff.
+fn describe(cause: Cause, base: Replay, moved: Curve, subject: Replay) -> (Text, Text) {
   tariff = subject.after.tariff
   match cause {
     :payment => (
       "Payment",
       "{cents_text(subject.sale.payment)} was paid, against {cents_text(base.sale.payment)}",
     )
+    :tariff => (
+      "Tariff",
+      "{tariff.name} from {subject.after.since}, against {base.after.tariff.name} from {base.after.since}",
+    )
     :deduction(index) => {
       owed = cents_text(subject.terms.dues[index].owed())
       (
-        tariff.deductions[index].name,
-        "{owed} was owed, against {cents_text(base.terms.dues[index].owed())}",
+        subject.after.deductions[index].name,
+        "{owed} was owed, against {cents_text(moved.dues[index].owed())}",
       )
     }
     :tier(index) => {
       gone = tariff.kwh_text(used(subject.terms, index))
       (
         tariff.tiers[index].name,
-        "{gone} was already used that month, against {tariff.kwh_text(used(base.terms, index))}",
+        "{gone} was already used that month, against {tariff.kwh_text(used(moved, index))}",
       )
     }
     :change => {

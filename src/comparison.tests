@@ -56,10 +56,71 @@ test "the last step is left with no more than change can explain" (
   made = meter_with(arrears, List.filled_by(3, i => (Int(days[i]), Cents(payments[i]))))
   base = made.past(each(1..=3))
   subject = made.past(each(1..=3))
-  steps = effects(base.terms, base.sale.payment, subject.terms, subject.sale.payment)
+  steps = effects(base.terms, base.sale.payment, base.terms, subject.terms, subject.sale.payment)
 
   // The change is under 31 cents, rounding adds one, and no paid unit costs less than 18.
   expect steps[steps.size - 1].units.abs() <= 2
+}
+
+fn march(day: time.Day) -> Date { Date { year: 2025, month: 3, day } }
+
+// Opens on 03-01 and switches on 03-02. It buys for 100.00 on 03-01, 03-03 and 03-04. Units cost
+// 1.00, and a debt named Loan is 500.00.
+fn switched_between(before: Str, after: Str) -> Meter {
+  debts: Map<Text, Cents> = if before.contains("Loan") {
+    Map.of_pairs([("Loan", 50_000)])
+  } else {
+    Map()
+  }
+
+  top = `block "Top" 1 per kWh`
+  var made = Meter.open("tariff \"Old\"\nunit 1 kWh\n{before}\n{top}", march(1), debts)
+  _ = made.switch("tariff \"New\"\nunit 1 kWh\n{after}\n{top}", march(2), Map())
+  for day in [1, 3, 4] { _ = made.buy(march(day), 10_000) }
+  made
+}
+
+// The rows that explain one purchase against another, with single spaces.
+fn Meter.rows(self, number: Int, against: Int) -> List<Text> {
+  lines = text(@past(against), @past(number)).lines()
+  lines[min(3, lines.size)..].map(line => line.words().list().join(" "))
+}
+
+const new_tariff = "Tariff New from 2025-03-02, against Old from 2025-03-01"
+
+test "a new share is down to the tariff, and what a charge had run up isn't" {
+  made = switched_between(
+    "debt \"Loan\" 10% of each payment\ncharge \"Daily\" 1 a day",
+    "debt \"Loan\" 30% of each payment\ncharge \"Daily\" 5 a day",
+  )
+  expect made.rows(2, 1) == ["-20 kWh {new_tariff}", "-9 kWh Daily 10.00 was owed, against 1.00"]
+  expect made.rows(1, 2) == [
+    "+20 kWh Tariff Old from 2025-03-01, against New from 2025-03-02",
+    "+9 kWh Daily 1.00 was owed, against 10.00",
+  ]
+}
+
+test "a clause that only one purchase had, or that became instalments, is down to the tariff" {
+  (before, after, gain) = each(
+    ("", `charge "Daily" 5 a day`, "-10"),
+    (`charge "Daily" 5 a day`, "", "+5"),
+    (`debt "Loan" 10% of each payment`, `debt "Loan" 2 a day`, "+6"),
+    (`debt "Loan" 2 a day`, `debt "Loan" 10% of each payment`, "-8"),
+  )
+  expect switched_between(before, after).rows(2, 1) == ["{gain} kWh {new_tariff}"]
+}
+
+test "a dropped charge has its own row until it's paid off" {
+  made = switched_between(`charge "Monthly" 130 a month`, "")
+  expect made.rows(2, 1) == ["+70 kWh Monthly 30.00 was owed, against 130.00"]
+  expect made.rows(3, 2) == ["+30 kWh Monthly 0.00 was owed, against 30.00"]
+  expect made.rows(3, 1) == ["+100 kWh {new_tariff}"]
+}
+
+test "the month's count is told in the explained purchase's allowances" {
+  made = switched_between("", `free "Free" 120 kWh a month`)
+  expect made.rows(2, 1)
+    == ["+120 kWh {new_tariff}", "-100 kWh Free 100 kWh was already used that month, against 0 kWh"]
 }
 
 // A purchase in the slow model, just before it's made.

@@ -4,18 +4,19 @@ part of comparison
 // Owing more under a clause is never shown as a gain, nor owing less as a loss. So a clause under
 // which the same was owed gets no blame.
 pub proof fn a_deduction_is_blamed_fairly(
+  original: Curve,
+  original_payment: Cents,
   base: Curve,
-  base_payment: Cents,
   subject: Curve,
   payment: Cents,
   index: Size,
 ) {
   require index < base.dues.size == subject.dues.size and base.bands == subject.bands
   require base.dues[index].share == subject.dues[index].share
-  claim if effects(base, base_payment, subject, payment) returns steps {
+  claim if effects(original, original_payment, base, subject, payment) returns steps {
     (was, now) = (base.dues[index].owed(), subject.dues[index].owed())
-    (if now >= was { steps[1 + index].units <= 0 })
-      and (if now <= was { steps[1 + index].units >= 0 })
+    (if now >= was { steps[2 + index].units <= 0 })
+      and (if now <= was { steps[2 + index].units >= 0 })
   }
 
   pair = Pair { base, subject, payment }
@@ -29,16 +30,17 @@ pub proof fn a_deduction_is_blamed_fairly(
 
 // An allowance or a block of which as much had been used both times gets no blame.
 pub proof fn a_tier_is_blamed_fairly(
+  original: Curve,
+  original_payment: Cents,
   base: Curve,
-  base_payment: Cents,
   subject: Curve,
   payment: Cents,
   step: Size,
 ) {
   require base.dues.size == subject.dues.size and base.bands == subject.bands
   require step < base.bands.size
-  claim if effects(base, base_payment, subject, payment) returns steps {
-    effect = steps[1 + base.dues.size + step]
+  claim if effects(original, original_payment, base, subject, payment) returns steps {
+    effect = steps[2 + base.dues.size + step]
     effect.cause is :tier(index)
       and if ladder.units_in(base.bands, index, base.issued)
           == ladder.units_in(base.bands, index, subject.issued) {
