@@ -5,7 +5,7 @@ import system
 import time { Date }
 import unicode
 import zone
-import ./account { Account }
+import ./account { Account, Objection, Switch }
 import ./amounts { Cents, cents_text }
 import ./comparison
 import ./language
@@ -13,14 +13,16 @@ import ./meter { Meter }
 import ./pieces
 import ./receipt
 
-// Only `buy` replaces a file, and nothing removes one, so no other command can lose a purchase.
+// Only `buy` and `switch` replace a file, and nothing removes one, so no other command can lose a
+// purchase.
 claim never uses files except [files.read, io.save_new, io.update]
-claim never uses io.update except [buy]
+claim never uses io.update except [buy, switch]
 
 // Runs a prepaid electricity tariff backward, from a payment to the units that it buys.
 type Command =
   | check(tariff: cli.File)  // look for mistakes in a tariff, and show its curve
   | open(meter: cli.File, tariff: cli.File, Opening)  // start a meter's file on a tariff
+  | switch(meter: cli.File, tariff: cli.File, Switching)  // move a meter to another tariff
   | buy(meter: cli.File, amount: Text, Dated)  // record a payment, and print its receipt
   | quote(meter: cli.File, amount: Text, Dated)  // show what a payment would buy
   | price(meter: cli.File, kwh: Text, Dated)  // show the least payment that buys some kWh
@@ -34,6 +36,11 @@ data Opening {
   debt: List<Text>,  // an old debt, and the clause that recovers it
 }
 
+data Switching {
+  on: Date?,         // the tariff's first day, if it isn't today
+  debt: List<Text>,  // an amount to add to a clause's debt
+}
+
 data Dated {
   on: Date?,  // the day, if it isn't today
 }
@@ -45,6 +52,7 @@ data Comparing {
 Command is cli.Cli
 Comparing is cli.Cli { against as "--against PURCHASE" }
 Opening is cli.Cli { on as "--on YYYY-MM-DD", debt as "--debt NAME=AMOUNT" }
+Switching is cli.Cli { on as "--on YYYY-MM-DD", debt as "--debt NAME=AMOUNT" }
 Dated is cli.Cli { on as "--on YYYY-MM-DD" }
 
 // A request that was understood but can't be met.
@@ -62,18 +70,25 @@ fn main() -> u8 {
       Refusal(refused) => report(1, refused.message)
       account.TooEarly(e) => report(1, "this meter's history already runs to {e.earliest}")
       io.Error(e) => report(2, "{e}")
-      UncertainSave(e) =>
-        report(2, "{e.cause}. Before you pay again, see if the history has this purchase")
+      UncertainSave(e) => {
+        advice = if command is :switch(..) {
+          "See if the history has this switch"
+        } else {
+          "Before you pay again, see if the history has this purchase"
+        }
+
+        report(2, "{e.cause}. {advice}")
+      }
       zone.UnknownZone(e) => report(2, "{e}")
     }
   }
 
   io.write_stdout(output) catch e {
     // Someone who took this for a failed purchase would enter the payment twice.
-    outcome = if command is :buy(..) {
-      "the purchase was recorded, but its receipt"
-    } else {
-      "the output"
+    outcome = match command {
+      :buy(..) => "the purchase was recorded, but its receipt"
+      :switch(..) => "the switch was recorded, but the output"
+      else => "the output"
     }
 
     return report(3, "{outcome} was lost: {e}")
@@ -91,11 +106,11 @@ fn run(command: Command) -> Text {
   match command {
     :check(tariff_file) => check(tariff_file)
     :open(file, tariff_file, opening) => open(file, tariff_file, opening)
+    :switch(file, tariff_file, switching) => switch(file, tariff_file, switching)
     :buy(file, amount, dated) => buy(file, read_amount(amount), dated.on)
-    :quote(file, amount, dated) =>
-      quote(load(file).account, read_amount(amount), dated.on else today())
-    :price(file, kwh, dated) => price(load(file).account, kwh, dated.on else today())
-    :curve(file, dated) => show_curve(load(file).account, dated.on else today())
+    :quote(file, amount, dated) => quote(load(file), read_amount(amount), dated.on else today())
+    :price(file, kwh, dated) => price(load(file), kwh, dated.on else today())
+    :curve(file, dated) => show_curve(load(file), dated.on else today())
     :history(file) => history(load(file))
     :receipt(file, number) => reprint(load(file), number)
     :why(file, number, comparing) => explain(load(file), number, comparing.against)
@@ -116,16 +131,85 @@ fn new_meter(tariff_file: cli.File, date: Date, debts: Map<Text, Cents>) -> Mete
   } catch failure {
     fail match failure {
       language.Mistake(mistake) => locate(tariff_file, mistake)
-      meter.NoSuchDebt(debt) => refusal("the tariff has no debt named \"{debt.name}\"")
+      meter.NoSuchDebt(debt) => no_such_debt(debt.name)
     }
   }
 }
+
+fn no_such_debt(name: Str) -> Refusal { refusal("the tariff has no debt named \"{name}\"") }
 
 fn open(file: cli.File, tariff_file: cli.File, opening: Opening) -> Text {
   date = opening.on else today()
   opened = new_meter(tariff_file, date, read_debts(opening.debt))
   io.save_new(file.path(), opened.encode())
   "Opened on {date}, on the tariff {opened.account.tariff.name}.\n{receipt.still_owed(opened.account)}"
+}
+
+fn switch(file: cli.File, tariff_file: cli.File, switching: Switching) -> Text {
+  // Nothing is announced unless the file was saved.
+  claim if succeeds { io.update returned _ }
+  claim io.update.calls.size <= 1
+
+  debts = read_debts(switching.debt)
+  source = io.read_text(tariff_file.path())
+  var printed = ""
+  io.update(file.path(), contents => {
+    var loaded = decode(file, contents else fail io.error(file.path(), :missing))
+    day = switching.on else today()
+    cancelled = {
+      language.vet(source)
+      loaded.switch(source, day, debts)
+    } catch failure {
+      fail match failure {
+        language.Mistake(mistake) => locate(tariff_file, mistake)
+        meter.NoSuchDebt(debt) => no_such_debt(debt.name)
+        meter.TooEarlyToSwitch(e) => refusal(
+          "a switch has to be after {e.latest}, since this meter's history runs to that day"
+        )
+        Objection(objection) => explain_objection(objection, loaded.account)
+      }
+    }
+
+    printed = announce(loaded.switches[loaded.switches.size - 1])
+    for other in cancelled {
+      printed.add("Cancelled: {other.tariff.name} from {other.day}.\n")
+    }
+
+    loaded.encode().into_bytes()
+  }) catch io.Error(cause) {
+    if printed.is_empty() { fail cause }
+    fail UncertainSave { cause }
+  }
+
+  printed
+}
+
+fn explain_objection(objection: Objection, customer: Account) -> Refusal {
+  match objection {
+    :other_unit =>
+      refusal("the tariff has to keep this meter's unit, {customer.tariff.kwh_text(1)}")
+    :drops_debts(names) => {
+      listed = names.map(name => "\"{name}\"").join(", ")
+      refusal("the tariff can't drop a debt that isn't cleared: {listed}")
+    }
+    :reuses_name(earlier) => {
+      kind = if earlier.rule.is_debt() { "debt" } else { "charge" }
+      refusal(
+        "\"{earlier.name}\" has been a {kind} on this meter, so no other kind of clause can have that name"
+      )
+    }
+  }
+}
+
+fn announce(move: Switch) -> Text {
+  var lines = "From {move.day}, on the tariff {move.tariff.name}.\n"
+  for index, cents in move.added {
+    if cents > 0 {
+      lines.add("Added to {move.tariff.deductions[index].name}: {cents_text(cents)}\n")
+    }
+  }
+
+  lines
 }
 
 fn buy(file: cli.File, payment: Cents, on: Date?) -> Text {
@@ -153,26 +237,29 @@ fn buy(file: cli.File, payment: Cents, on: Date?) -> Text {
   printed
 }
 
-fn quote(take customer: Account, payment: Cents, date: Date) -> Text {
+fn quote(loaded: Meter, payment: Cents, date: Date) -> Text {
+  var customer = loaded.account_on(date)
   sale = customer.buy(date, payment)
   receipt.text("quote", sale, customer)
 }
 
-fn price(customer: Account, kwh: Str, date: Date) -> Text {
+fn price(loaded: Meter, kwh: Str, date: Date) -> Text {
+  customer = loaded.account_on(date)
   energy = amounts.read_kwh(kwh) else fail refusal("\"{kwh}\" isn't {amounts.kwh_wanted}")
   units = energy.ceil_div(customer.tariff.unit)
   wanted = customer.tariff.kwh_text(units)
   payment = customer.curve_on(date).price(units)
     else fail refusal("{wanted} would cost more than {cents_text(amounts.max_cents)}")
-  "The least payment that buys {wanted} is {cents_text(payment)}.\n\n{quote(customer, payment, date)}"
+  "The least payment that buys {wanted} is {cents_text(payment)}.\n\n{quote(loaded, payment, date)}"
 }
 
-fn show_curve(customer: Account, date: Date) -> Text {
+fn show_curve(loaded: Meter, date: Date) -> Text {
+  customer = loaded.account_on(date)
   "{customer.tariff.name} on {date}:\n\n{pieces.text(customer, customer.curve_on(date))}"
 }
 
 fn history(loaded: Meter) -> Text {
-  customer = loaded.account
+  customer = loaded.opening
   var rows: List<List<Text>> = [["Purchase", "Date", "Paid", "Units"]]
   for index, purchase in loaded.purchases() {
     rows.push([
@@ -184,7 +271,13 @@ fn history(loaded: Meter) -> Text {
   }
 
   listing = unicode.format_table(rows, [:right, :left, :right, :right])
-  "{customer.tariff.name}, opened on {customer.opened}\n\n{listing}"
+  switches = if loaded.switches.is_empty() {
+    ""
+  } else {
+    "\n" + loaded.switches.map(announce).join("")
+  }
+
+  "{customer.tariff.name}, opened on {customer.opened}\n\n{listing}{switches}"
 }
 
 fn reprint(loaded: Meter, number: Int?) -> Text {

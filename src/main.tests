@@ -5,10 +5,11 @@ import server/scenarios {
 }
 
 const lifeline: [u8] = embed "../examples/lifeline.tariff"
+const plus: [u8] = embed "../examples/plus.tariff"
 
 // Runs a test's commands on a machine where the meter "m" has been opened.
 fn with_meter(scene: fn()) {
-  scenarios.run(main, autostart: false, files: [("t", lifeline)], () => {
+  scenarios.run(main, autostart: false, files: [("t", lifeline), ("plus", plus)], () => {
     expect printed("open m t --on 2020-03-01 --debt Arrears=500") == """
       Opened on 2020-03-01, on the tariff Home Lifeline.
       Still owed for Arrears: 500.00
@@ -259,6 +260,7 @@ test "a file whose old receipt would change is refused by every command" with sc
     write_file("m", saved.replace("50000", "10000").replace("45.00", "44.95"))
     for command in [
       "receipt m", "history m", "why m", "buy m 5", "quote m 5", "price m 5", "curve m",
+      "switch m t",
     ] {
       expect_refusal(
         command,
@@ -286,11 +288,204 @@ test "why compares a purchase with the one before, unless it's told another" wit
   })
 }
 
+// Two purchases on Home Lifeline, saved by the last release that had no `switch`.
+const before_switching: [u8] = embed "golden/before_switching.json"
+
+const flat = """
+  tariff "Flat"
+  unit 0.1 kWh
+  debt "Meter loan" 1.00 a day
+  block "Energy" 2.50 per kWh
+  """
+
+test "a meter moves to a new tariff, with a purchase on each side" with scenarios {
+  with_meter(() => {
+    write_file("m", before_switching)
+    write_file("flat", flat)
+    issued = reprinted("m", 2)
+    expect printed("switch m plus --on 2025-05-15 --debt 'Meter loan=2000'") == """
+      From 2025-05-15, on the tariff Home Plus.
+      Added to Meter loan: 2000.00
+
+      """
+    expect printed("switch m plus --on 2025-04-15 --debt 'Meter loan=200'") == """
+      From 2025-04-15, on the tariff Home Plus.
+      Added to Meter loan: 200.00
+      Cancelled: Home Plus from 2025-05-15.
+
+      """
+    expect printed("buy m 140 --on 2025-04-05") == """
+      Home Lifeline: purchase 3 on 2025-04-05
+
+      Paid                                         140.00
+      Change from last time                          0.18
+
+      Arrears                 25% of each payment   35.00
+      Service charge          3.20 a day            89.60
+      Network charge          45.00 a month         15.40
+      Free basic electricity  50.0 kWh free          0.00
+      Block 1                 0.1 kWh at 1.852       0.18
+      Change for next time                           0.00
+
+      Units: 50.1 kWh
+      This month so far: 50.1 kWh
+      Still owed for Arrears: 315.00
+      Still owed for Network charge: 29.60
+
+      """
+    expect printed("buy m 500 --on 2025-04-20") == """
+      Home Plus: purchase 4 on 2025-04-20
+
+      Paid                                            500.00
+
+      Arrears                 20% of each payment     100.00
+      Service charge          3.50 a day               49.80
+      Meter loan              1.00 a day                6.00
+      Network charge          from an earlier tariff   29.60
+      Free basic electricity  9.9 kWh free              0.00
+      Block 1                 90.0 kWh at 2.10        189.00
+      Block 2                 42.5 kWh at 2.95        125.38
+      Change for next time                              0.22
+
+      Units: 142.4 kWh
+      This month so far: 192.5 kWh
+      Still owed for Arrears: 215.00
+      Still owed for Meter loan: 194.00
+
+      """
+    expect printed("why m 4 --against 1") == """
+      Purchase 1 on 2025-03-01 got 145.4 kWh for 300.00.
+      Purchase 4 on 2025-04-20 got 142.4 kWh for 500.00, which is 3.0 kWh less.
+
+      +73.1 kWh  Payment                 500.00 was paid, against 300.00
+      -15.4 kWh  Tariff                  Home Plus from 2025-04-15, against Home Lifeline from 2025-03-01
+      -15.8 kWh  Service charge          49.80 was owed, against 3.20
+       +5.2 kWh  Network charge          29.60 was owed, against 45.00
+      -50.1 kWh  Free basic electricity  50.1 kWh was already used that month, against 0.0 kWh
+
+      """
+    expect_refusal(
+      "switch m flat --on 2025-05-01",
+      `the tariff can't drop a debt that isn't cleared: "Arrears"`,
+    )
+    expect printed("quote m 300 --on 2025-05-02") == """
+      Home Plus: quote on 2025-05-02
+
+      Paid                                         300.00
+      Change from last time                          0.22
+
+      Arrears                 20% of each payment   60.00
+      Service charge          3.50 a day            42.00
+      Access charge           50.00 a month         50.00
+      Meter loan              1.00 a day            12.00
+      Free basic electricity  60.0 kWh free          0.00
+      Block 1                 64.8 kWh at 2.10     136.08
+      Change for next time                           0.14
+
+      Units: 124.8 kWh
+      This month so far: 124.8 kWh
+      Still owed for Arrears: 155.00
+      Still owed for Meter loan: 182.00
+
+      """
+    expect printed("history m") == """
+      Home Lifeline, opened on 2025-03-01
+
+      Purchase  Date          Paid      Units
+             1  2025-03-01  300.00  145.4 kWh
+             2  2025-03-08  300.00   93.0 kWh
+             3  2025-04-05  140.00   50.1 kWh
+             4  2025-04-20  500.00  142.4 kWh
+
+      From 2025-04-15, on the tariff Home Plus.
+      Added to Meter loan: 200.00
+
+      """
+    expect reprinted("m", 2) == issued
+  })
+}
+
+test "a price and a curve are on the tariff of their own day" with scenarios {
+  with_meter(() => {
+    commands = ["price m 100 --on 2020-03-09", "curve m --on 2020-03-09"]
+    before = commands.map(command => printed(command))
+    _ = printed("switch m plus --on 2020-03-10")
+    expect commands.map(command => printed(command)) == before
+
+    // 40 kWh at 2.10 and the charges come to 161.30, which is what 201.62 leaves after 20%.
+    expect printed("price m 100 --on 2020-03-10")
+      == "The least payment that buys 100.0 kWh is 201.62.\n\n"
+        + printed("quote m 201.62 --on 2020-03-10")
+    shown = printed("curve m --on 2020-03-10")
+    expect shown.starts_with("Home Plus on 2020-03-10:\n")
+    expect shown.contains("20% Arrears, then Network charge\n")
+  })
+}
+
+test "a switch is from today by default, and lists its debts in the tariff's order" with scenarios {
+  with_meter(() => {
+    _ = printed("switch m t --on 9000-01-01 --debt Arrears=0")
+    _ = printed("switch m plus --on 9001-01-01")
+    lines = """
+      From {time.date(Clock.now())}, on the tariff Home Plus.
+      Added to Arrears: 2.00
+      Added to Meter loan: 1.00
+
+      """
+    expect printed("switch m plus --debt 'Meter loan=1' --debt Arrears=2")
+      == lines
+        + "Cancelled: Home Lifeline from 9000-01-01.\nCancelled: Home Plus from 9001-01-01.\n"
+    _ = printed("switch m plus --on 9002-01-01 --debt Arrears=0")
+    expect printed("history m")
+      .ends_with("Units\n\n{lines}From 9002-01-01, on the tariff Home Plus.\n")
+  })
+}
+
+test "a refused switch changes nothing" with scenarios {
+  with_meter(() => {
+    expect_refusal(
+      "switch m plus --on 2020-03-01",
+      "a switch has to be after 2020-03-01, since this meter's history runs to that day",
+    )
+    expect_refusal("switch m plus --debt Loan=5", `the tariff has no debt named "Loan"`)
+    expect_refusal("switch m plus --debt 5", "--debt takes NAME=AMOUNT")
+    expect_refusal("switch x plus", `"x": no such file or folder`, 2)
+    expect_refusal("switch m x", `"x": no such file or folder`, 2)
+    for (from, to, complaint) in [
+      ("0.1 kWh", "1 kWh", "the tariff has to keep this meter's unit, 0.1 kWh"),
+      ("3.50", "3.500", "bad:4: expected {amounts.cents_wanted}"),
+      (
+        "Block 2",
+        "Network charge",
+        `"Network charge" has been a charge on this meter, so no other kind of clause can have that name`,
+      ),
+    ] {
+      write_file("bad", plus.replace(from, to))
+      expect_refusal("switch m bad", complaint)
+    }
+  })
+}
+
+test "a meter from any earlier release can switch, and keeps its receipts" with scenarios {
+  with_meter(() => {
+    write_file("old", each(first_release, with_checksum, loose_tariff))
+    issued = printed("receipt old")
+    unit = if issued.starts_with("Loose") { "0.1" } else { "0.25" }
+    debts = ["Arrears", "Loan", "Fine", "Tamper"].map(name => "debt \"{name}\" 1 a day\n").join("")
+    write_file("new", "tariff \"New\"\nunit {unit} kWh\n{debts}block \"All\" 1 per kWh")
+    _ = printed("switch old new --on 2025-03-03")
+    expect printed("receipt old") == issued
+    expect printed("quote old 5 --on 2025-03-03").starts_with("New: quote")
+  })
+}
+
 table Concurrent | arguments: Str {
   small_purchase | "buy m 50 --on 2020-03-02"
   large_purchase | "buy m 500 --on 2020-03-02"
   next_month     | "buy m 500 --on 2020-04-01"
   quotation      | "quote m 500 --on 2020-04-01"
+  early_switch   | "switch m plus --on 2020-03-02 --debt Arrears=5"
+  late_switch    | "switch m t --on 2020-04-01"
   opening        | "open n t --on 2020-03-01"
 }
 
@@ -303,6 +498,13 @@ test "two commands at once act as if one ran after the other" (
 
 test "whatever fails, a purchase is recorded whole or not at all" with scenarios {
   with_meter(() => check_all_or_nothing("buy m 200 --on 2020-03-01"))
+}
+
+test "whatever fails, a switch is recorded whole or not at all" with scenarios {
+  with_meter(() => {
+    _ = printed("switch m t --on 2020-05-01")
+    check_all_or_nothing("switch m plus --on 2020-04-01 --debt Arrears=5")
+  })
 }
 
 test "whatever fails, a meter is opened whole or not at all" with scenarios {
@@ -327,5 +529,18 @@ test "a purchase that can't be saved gets no receipt, and a warning not to pay t
       `"m": the disk is full. Before you pay again, see if the history has this purchase`,
       2,
     )
+  })
+}
+
+test "a switch stands if its output is lost, and isn't announced if it can't be saved"
+    with scenarios {
+  with_meter(() => {
+    process = start_command("switch m plus --on 2020-04-01")
+    process.close_output()
+    expect process.wait_for_exit(1m) == 3
+    expect printed("history m").ends_with("From 2020-04-01, on the tariff Home Plus.\n")
+
+    main_host().edit_disk(disk => disk.free_bytes = 0)
+    expect_refusal("switch m t", `"m": the disk is full. See if the history has this switch`, 2)
   })
 }
