@@ -1,6 +1,6 @@
 import time { Date }
 import ./meter { Meter }
-import ./model { Gap, ModelMeter, ModelTariff, Payment, billionths_per_cent, decimal }
+import ./model { Gap, ModelMeter, ModelTariff, Payment, Plan, billionths_per_cent, decimal }
 
 const lifeline: [u8] = embed "../examples/lifeline.tariff"
 
@@ -149,10 +149,25 @@ fn model_rows(base: Trial, subject: Trial) -> List<Text> {
   paid = "{decimal(subject.payment, 2)} was paid, against {decimal(base.payment, 2)}"
   var steps: List<(Int, Text)> = [(trial.units(), "Payment {paid}")]
 
+  if subject.meter.since != base.meter.since {
+    trial.meter.tariff = subject.meter.tariff
+    trial.meter.dues = subject.meter.dues.map(due => {
+      other = base.meter.dues.first_where(other => other.name == due.name) else return due
+      is_in_both = [due, other].all(one => not one.is_dropped or one.owed > 0)
+      if not is_in_both or due.is_share() != other.is_share() { return due }
+      model.ModelDue { ..due, owed: other.owed, fraction: other.fraction }
+    })
+
+    days = "Model from {subject.meter.since}, against Model from {base.meter.since}"
+    steps.push((trial.units(), "Tariff {days}"))
+  }
+
+  moved = copy trial
+
   for index, due in subject.meter.dues {
     was = replace(edit trial.meter.dues[index].owed, due.owed)
     steps.push(
-      (trial.units(), "Due{index} {decimal(due.owed, 2)} was owed, against {decimal(was, 2)}")
+      (trial.units(), "{due.name} {decimal(due.owed, 2)} was owed, against {decimal(was, 2)}")
     )
   }
 
@@ -166,7 +181,7 @@ fn model_rows(base: Trial, subject: Trial) -> List<Text> {
       trial.meter.month_units += direction
     }
 
-    gone = "{subject.used(tier)} was already used that month, against {base.used(tier)}"
+    gone = "{subject.used(tier)} was already used that month, against {moved.used(tier)}"
     steps.push((trial.units(), "{tier} {gone}"))
   }
 
@@ -188,11 +203,15 @@ fn model_rows(base: Trial, subject: Trial) -> List<Text> {
 
 test "a printed explanation agrees with the slow model" (
   terms: ModelTariff,
-  purchases: [(Gap, Payment); 3],
+  purchases: [(Plan?, Gap, Payment); 3],
 ) {
   var slow = ModelMeter(terms), trials = List<Trial>()
   var made = Meter.open(terms.source(), slow.date, terms.debts())
-  for (gap, payment) in purchases {
+  for (plan, gap, payment) in purchases {
+    if plan.map(chosen => slow.planned(chosen)) is some(move) and slow.switch(move) {
+      _ = made.switch(move.tariff.source(), move.day, move.tariff.debts())
+    }
+
     slow.wait(gap)
     trials.push(Trial { meter: slow, payment })
     _ = slow.buy(payment)

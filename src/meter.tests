@@ -1,4 +1,4 @@
-import ./model { Gap, ModelMeter, ModelTariff, Payment, billionths_per_cent, decimal }
+import ./model { Gap, ModelMeter, ModelTariff, Payment, Plan, billionths_per_cent, decimal }
 import ./tariff
 
 const lifeline: [u8] = embed "../examples/lifeline.tariff"
@@ -229,4 +229,59 @@ test "a file with a switch that makes no sense, or with no checksum for it, is r
   }
 
   expect Meter.decode(json.encode(edited)) fails Damaged { reason }
+}
+
+type Step = buy(Gap, Payment) | switch(Plan)
+
+test "a meter that switches agrees with the slow model, and keeps its receipts" (
+  terms: ModelTariff,
+  steps: List<Step>,
+) {
+  var slow = ModelMeter(terms), issued = List<Replay?>()
+  var meter = Meter.open(terms.source(), slow.date, terms.debts())
+  for step in steps {
+    match step {
+      :buy(gap, payment) => {
+        slow.wait(gap)
+        expected = slow.buy(payment)
+        sale = meter.buy(slow.date, payment)
+        expect sale.taken.map(cents => Int(cents)) == expected.taken
+        expect sale.units == expected.units.values().sum()
+        for index, due in slow.dues {
+          expect meter.account.deductions[index].name == due.name
+          expect meter.account.still_owed(index) == due.owed + due.debt_not_due
+        }
+
+        issued.push(meter.replay(issued.size + 1))
+      }
+      :switch(plan) => {
+        move = slow.planned(plan)
+        is_accepted = {
+          _ = meter.switch(move.tariff.source(), move.day, move.tariff.debts())
+          true
+        } catch _ {
+          false
+        }
+
+        expect is_accepted == slow.switch(move)
+      }
+    }
+  }
+
+  expect Meter.decode(meter.encode()) == meter
+  for index, past in issued { expect meter.replay(index + 1) == past }
+}
+
+test "switching to the same tariff changes nothing that's paid or got" (
+  terms: ModelTariff,
+  purchases: List<(Gap, Gap, Payment)>,
+) {
+  var date = march(30)
+  var stayed = Meter.open(terms.source(), date, terms.debts()), moved = copy stayed
+  for (delay, gap, payment) in purchases {
+    _ = moved.switch(terms.source(), date.plus_days(1 + delay) else panic("a date"), Map())
+    date = date.plus_days(gap) else panic("a date")
+    expect moved.buy(date, payment) == stayed.buy(date, payment)
+    expect moved.account.curve == stayed.account.curve
+  }
 }

@@ -34,6 +34,19 @@ pub data ModelTariff {
   allowances: List<Small>,
   blocks: List<ModelBlock>,
   top_price: ModelPrice,
+
+  // These vary the clauses' names, so that two tariffs have some in common, in either order.
+  first_charge: FirstNumber,
+  counts_down: Bool,
+}
+
+type FirstNumber = Int where 0 <= it <= 2
+
+fn ModelTariff.clause_name(self, index: Size) -> Text {
+  is_debt = @clauses[index].is_debt()
+  others = if @counts_down { @clauses[index + 1..] } else { @clauses[..index] }
+  number = others.count(other => other.is_debt() == is_debt)
+  if is_debt { "Debt{number}" } else { "Charge{@first_charge + number}" }
 }
 
 // Writes a count of steps with this many decimal places.
@@ -51,7 +64,7 @@ fn ModelTariff.millionths_per_kwh(self, price: ModelPrice) -> Int {
 pub fn ModelTariff.source(self) -> Text {
   var lines: List<Text> = [`tariff "Model"`, "unit {decimal(@unit, 3)} kWh"]
   for index, clause in @clauses {
-    start = "{if clause.is_debt() { "debt" } else { "charge" }} \"Due{index}\""
+    start = "{if clause.is_debt() { "debt" } else { "charge" }} \"{@clause_name(index)}\""
     base = if index == 0 { "each payment" } else { "the rest" }
     lines.push(match clause.kind {
       :daily_charge | :daily_instalment => "{start} {decimal(clause.number, 2)} a day"
@@ -94,9 +107,19 @@ pub fn ModelTariff.unit_at(self, position: Int) -> (Text, Int) {
   ("Top", @millionths_per_kwh(@top_price) * @unit)
 }
 
-pub data ModelDue { clause: ModelClause, owed: Int = 0, debt_not_due: Int, cents_seen: Int = 0 }
+pub data ModelDue {
+  name: Text,
+  clause: ModelClause,
+  owed: Int = 0,
+  debt_not_due: Int = 0,
+  fraction: Int = 0,  // The ten-thousandths of a cent that a share has yet to take.
+  is_dropped: Bool = false,
+}
+
+pub fn ModelDue.is_share(self) -> Bool { @clause.kind == :share and not @is_dropped }
 
 fn ModelDue.start_day(edit self, is_new_month: Bool) {
+  if @is_dropped { return }
   amount: Int = match @clause.kind {
     :daily_charge | :daily_instalment => @clause.number
     :monthly_charge | :monthly_instalment => if is_new_month { @clause.number } else { 0 }
@@ -113,11 +136,13 @@ fn ModelDue.start_day(edit self, is_new_month: Bool) {
 
 // Offers the clause one cent. A share takes it if that keeps it within its percentage.
 fn ModelDue.takes_cent(edit self) -> Bool {
-  @cents_seen += 1
-  share = @clause.hundredths_of_percent()
-  is_due =
-    @clause.kind != :share or @cents_seen * share / 10_000 > (@cents_seen - 1) * share / 10_000
-  if @owed == 0 or not is_due { return false }
+  if @is_share() {
+    @fraction += @clause.hundredths_of_percent()
+    if @fraction < 10_000 { return false }
+    @fraction -= 10_000
+  }
+
+  if @owed == 0 { return false }
   @owed -= 1
   true
 }
@@ -128,6 +153,53 @@ pub data ModelMeter {
   dues: List<ModelDue>,
   month_units: Int = 0,
   purse: Int = 0,
+  since: Date,
+  pending: List<ModelSwitch> = [],
+}
+
+// Each debt clause's `debt` is what the switch adds to it.
+pub data ModelSwitch { day: Date, tariff: ModelTariff }
+
+// A switch to record, for some days after the latest purchase, or else for the 1st after that.
+pub data Plan { gap: Gap, waits_for_first: Bool, tariff: ModelTariff }
+
+pub fn ModelMeter.planned(self, plan: Plan) -> ModelSwitch {
+  var day = @date.plus_days(plan.gap) else panic("a date")
+  while plan.waits_for_first and day.day != 1 { day = day.plus_days(1) else panic("a date") }
+  ModelSwitch { day, tariff: ModelTariff { ..plan.tariff, unit: @tariff.unit } }
+}
+
+// Returns whether the switch is accepted.
+pub fn ModelMeter.switch(edit self, switch: ModelSwitch) -> Bool {
+  if switch.day <= @date { return false }
+  pending = @pending.filter(other => other.day < switch.day) + [switch]
+  var trial = ModelMeter { ..self, pending }
+  while trial.date < switch.day { trial.wait(1) }
+  if trial.dues.any(
+    due => due.is_dropped and due.clause.is_debt() and due.owed + due.debt_not_due > 0
+  ) {
+    return false
+  }
+
+  @pending = pending
+  true
+}
+
+// Takes on a tariff just before its first day begins.
+fn ModelMeter.adopt(edit self, tariff: ModelTariff) {
+  var dues = List<ModelDue>()
+  for index, clause in tariff.clauses {
+    name = tariff.clause_name(index)
+    var due = ModelDue { name, clause }
+    if @dues.find_where(other => other.name == name) is some(at) { due = @dues.remove(at) }
+    if due.is_share() { due.debt_not_due += replace(edit due.owed, 0) }
+    if clause.is_debt() { due.debt_not_due += clause.debt }
+    dues.push(ModelDue { ..due, clause, is_dropped: false })
+  }
+
+  @dues = dues + @dues.map(due => ModelDue { ..due, is_dropped: true })
+  @tariff = tariff
+  @since = @date
 }
 
 // The units and their exact costs are by the name of the tier, in the order that they were issued.
@@ -135,18 +207,17 @@ pub data ModelSale { taken: List<Int>, units: Map<Text, Int>, costs: Map<Text, I
 
 // It opens shortly before a new year and a leap day.
 pub fn ModelMeter.new(tariff: ModelTariff) -> ModelMeter {
-  var dues = tariff.clauses.map(clause => {
-    ModelDue { clause, debt_not_due: if clause.is_debt() { clause.debt } else { 0 } }
-  })
-
-  for edit due in dues { due.start_day(true) }
-  ModelMeter { tariff, date: Date { year: 2023, month: 12, day: 20 }, dues }
+  date = Date { year: 2023, month: 12, day: 20 }
+  var meter = ModelMeter { tariff, date, since: date, dues: [] }
+  meter.adopt(tariff)
+  for edit due in meter.dues { due.start_day(true) }
+  meter
 }
 
 pub fn ModelTariff.debts(self) -> Map<Text, amounts.Cents> {
   var debts = Map<Text, amounts.Cents>()
   for index, clause in @clauses {
-    if clause.is_debt() { debts["Due{index}"] = clause.debt }
+    if clause.is_debt() { debts[@clause_name(index)] = clause.debt }
   }
 
   debts
@@ -156,6 +227,7 @@ pub fn ModelMeter.wait(edit self, days: Gap) {
   for _ in 0..days {
     @date = @date.plus_days(1) else panic("a date")
     if @date.day == 1 { @month_units = 0 }
+    if @pending.first()?.day == @date { @adopt(@pending.remove(0).tariff) }
     for edit due in @dues { due.start_day(@date.day == 1) }
   }
 }

@@ -2,7 +2,7 @@ import time { Date }
 import ./account { Switch }
 import ./language
 import ./meter { Meter }
-import ./model { Gap, ModelMeter, ModelTariff, Payment, billionths_per_cent, decimal }
+import ./model { Gap, ModelMeter, ModelTariff, Payment, Plan, billionths_per_cent, decimal }
 
 const lifeline: [u8] = embed "../examples/lifeline.tariff"
 
@@ -111,11 +111,15 @@ fn energy_on(printed: Str, start: Str) -> Int {
 
 test "a printed receipt agrees with the slow model" (
   terms: ModelTariff,
-  purchases: List<(Gap, Payment)>,
+  purchases: List<(Plan?, Gap, Payment)>,
 ) {
   var slow = ModelMeter(terms)
   var made = Meter.open(terms.source(), slow.date, terms.debts())
-  for (gap, payment) in purchases {
+  for (plan, gap, payment) in purchases {
+    if plan.map(chosen => slow.planned(chosen)) is some(move) and slow.switch(move) {
+      _ = made.switch(move.tariff.source(), move.day, move.tariff.debts())
+    }
+
     slow.wait(gap)
     old_change = slow.purse / billionths_per_cent
     expected = slow.buy(payment)
@@ -125,9 +129,9 @@ test "a printed receipt agrees with the slow model" (
     var rows: List<Text> = ["Paid {decimal(payment, 2)}"], owed = List<Text>()
     if old_change > 0 { rows.push("Change {decimal(old_change, 2)}") }
     for index, due in slow.dues {
-      if expected.taken[index] > 0 { rows.push("Due{index} {decimal(expected.taken[index], 2)}") }
+      if expected.taken[index] > 0 { rows.push("{due.name} {decimal(expected.taken[index], 2)}") }
       left = due.owed + due.debt_not_due
-      if left > 0 { owed.push("Still owed for Due{index}: {decimal(left, 2)}") }
+      if left > 0 { owed.push("Still owed for {due.name}: {decimal(left, 2)}") }
     }
 
     // The model doesn't round a tier's cost, so meter.tests checks these cents against it.
