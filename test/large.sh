@@ -30,6 +30,15 @@ grep -qx 'Still owed for Daily: 3652424999900000.00' out
 "$PROGRAM" price dear 1000000000 --on 9999-12-31 | grep -q 'kWh is 0.00'
 "$PROGRAM" curve dear --on 9999-12-31 | grep -q '99.99% Share, then Daily'
 
+# Added debts come to more than one amount can be, and the dropped charge's total is kept.
+grep -v Daily dear.tariff > later.tariff
+"$PROGRAM" switch dear dear.tariff --on 0000-01-02 --debt Share=1000000000 > /dev/null
+"$PROGRAM" switch dear later.tariff --on 9999-12-31 --debt Instalment=1000000000 > /dev/null
+"$PROGRAM" quote dear 0 --on 9999-12-31 > out
+grep -qx 'Still owed for Share: 2000000000.00' out
+grep -qx 'Still owed for Instalment: 2000000000.00' out
+grep -qx 'Still owed for Daily: 3652424000000000.00' out
+
 # A hundred thousand purchases, each of which buys one unit.
 awk 'BEGIN {
   printf "{\"tariff\": \"tariff \\\"Flat\\\"\\nunit 1 kWh\\nblock \\\"All\\\" 1 per kWh\","
@@ -42,6 +51,10 @@ awk 'BEGIN {
 "$PROGRAM" buy long 5 --on 2025-03-02 | grep -qx 'This month so far: 100005 kWh'
 "$PROGRAM" why long | grep -q 'which is 4 kWh more'
 test "$("$PROGRAM" history long | wc -l)" = 100004
+printf 'tariff "Dearer"\nunit 1 kWh\nblock "All" 5 per kWh\n' > dearer.tariff
+"$PROGRAM" switch long dearer.tariff --on 2025-03-03 > /dev/null
+"$PROGRAM" buy long 5 --on 2025-03-03 | grep -qx 'This month so far: 100006 kWh'
+"$PROGRAM" why long | grep -q '^-4 kWh  Tariff  Dearer from 2025-03-03'
 
 # A thousand charges and a thousand blocks.
 {
@@ -56,3 +69,9 @@ test "$("$PROGRAM" history long | wc -l)" = 100004
 "$PROGRAM" buy wide 3000 --on 2025-03-01 | grep -qx 'Units: 1500 kWh'
 "$PROGRAM" buy wide 3000 --on 2025-03-01 | grep -qx 'Units: 1500 kWh'
 "$PROGRAM" why wide | grep -q 'which is the same'
+
+# All thousand are dropped for a thousand others, after a month in which they went unpaid.
+sed 's/"C/"D/' wide.tariff > renamed.tariff
+"$PROGRAM" switch wide renamed.tariff --on 2025-04-02 > /dev/null
+test "$("$PROGRAM" buy wide 3000 --on 2025-04-02 | grep -c 'from an earlier tariff')" = 1000
+"$PROGRAM" why wide --against 1 | grep -q 'which is the same'
