@@ -1,5 +1,5 @@
 // One customer's standing under a tariff, which each purchase and each switch carries forward.
-part switching
+part switching, switching_rules
 
 import time { Date }
 import ./amounts { Cents }
@@ -95,8 +95,7 @@ pub fn Account.curve_on(self, date: Date) -> Curve {
 
 // Time brings new charges, and a new month starts the count of units again. Nothing else changes.
 spec fn is_carried_to(account: Account, date: Date, later: Curve) -> Bool {
-  is_same_month = date.year == account.today.year and date.month == account.today.month
-  later.issued == (if is_same_month { account.curve.issued } else { 0 })
+  later.issued == account.issued_on(date)
     and later.bands == account.curve.bands
     and later.change == account.curve.change
     and later.dues.size == account.curve.dues.size
@@ -108,14 +107,14 @@ spec fn is_carried_to(account: Account, date: Date, later: Curve) -> Bool {
     }
 }
 
+spec fn Account.issued_on(self, date: Date) -> Int {
+  if date.year == @today.year and date.month == @today.month { @curve.issued } else { 0 }
+}
+
 // All that will have fallen due under a deduction by the end of this day, if the tariff stays.
 pub spec fn Account.levied_by(self, index: Int, date: Date) -> Int? {
-  (try @deductions.get(index)).rule.due_after(
-    try @debts.get(index),
-    (try @curve.dues.get(index)).levied,
-    time.days_between(@today, date),
-    (date.year - @today.year) * 12 + date.month - @today.month,
-  )
+  rule = (try @deductions.get(index)).rule
+  rule.due_between(try @debts.get(index), (try @curve.dues.get(index)).levied, @today, date)
 }
 
 // Whether they have the same clauses and debts, from the same days.
@@ -147,6 +146,14 @@ pub fn Account.buy(edit self, date: Date, payment: Cents) -> Sale {
   }
 
   var terms = @curve_on(date)
+  prove every i in 0..@debts.size {
+    if @since == @opened {
+      terms.dues[i].levied == @deductions[i].rule.due_by(@debts[i], @opened, date)
+    }
+  } by {
+    tariff.levies_add_up(@deductions[i].rule, @debts[i], 0, @opened, @today, date)
+  }
+
   sale = terms.sell(payment)
   @today = date
   @curve = terms

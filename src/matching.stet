@@ -4,8 +4,38 @@ import ./tariff { Deduction }
 // For each of the `later` deductions, the index of the `earlier` one that it continues, if any.
 // After those come the earlier ones that nothing continues, in their order.
 pub fn sources(earlier: [Deduction], later: [Deduction]) -> List<Size?> {
+  claim are_sources(earlier, later, result)
+
+  // A tariff's own deductions each continue themselves.
+  claim if is_prefix(later, earlier) {
+    result.size == earlier.size and every i in 0..result.size { result[i] == i }
+  }
+
   var unmatched: List<Size> = List.filled_by(earlier.size, i => i), found = List<Size?>()
-  for deduction in later {
+  for done, deduction in later {
+    invariant found.size == done
+    invariant every j in 0..unmatched.size { unmatched[j] < earlier.size }
+    invariant every j in 0..unmatched.size {
+      every k in 0..j { unmatched[k] < unmatched[j] }
+    }
+
+    invariant every i in 0..earlier.size {
+      found.count(source => source == i) + unmatched.count(index => index == i) == 1
+    }
+
+    invariant every j in 0..done {
+      match found[j] {
+        some(i) => i < earlier.size and is_match(earlier[i], later[j])
+        none => every i in unmatched { not is_match(earlier[i], later[j]) }
+      }
+    }
+
+    invariant if is_prefix(later, earlier) {
+      unmatched.size == earlier.size - done
+        and (every j in 0..done { found[j] == j })
+        and every j in 0..unmatched.size { unmatched[j] == done + j }
+    }
+
     // An old meter may have two names that read the same, so the same spelling comes first.
     place = unmatched.find_where(i => {
       is_match(earlier[i], deduction) and earlier[i].name == deduction.name
@@ -14,10 +44,46 @@ pub fn sources(earlier: [Deduction], later: [Deduction]) -> List<Size?> {
     found.push(if place is some(at) { unmatched.remove(at) } else { none })
   }
 
-  for index in unmatched { found.push(index) }
+  spec matched = found
+  for done, index in unmatched {
+    invariant found.size == later.size + done
+    invariant every j in 0..later.size { found[j] == matched[j] }
+    invariant every j in later.size..found.size { found[j] == unmatched[j - later.size] }
+    invariant every i in 0..earlier.size {
+      found.count(source => source == i)
+        == matched.count(source => source == i) + unmatched[..done].count(other => other == i)
+    }
+
+    found.push(index)
+  }
+
   found
 }
 
+// Each earlier deduction comes just once, and is left over only if no new one could continue it.
+pub spec fn are_sources(earlier: [Deduction], later: [Deduction], found: [Size?]) -> Bool {
+  found.size >= later.size
+    and (every i in 0..earlier.size { found.count(source => source == i) == 1 })
+    and (every j in 0..later.size {
+      if found[j] is some(i) { i < earlier.size and is_match(earlier[i], later[j]) }
+    })
+    and every j in later.size..found.size {
+      found[j] is some(i)
+        and i < earlier.size
+        and (every k in later.size..j { found[k] is some(before) and before < i })
+        and every k in 0..later.size {
+          if found[k] is none { not is_match(earlier[i], later[k]) }
+        }
+    }
+}
+
+pub spec fn is_prefix(part: [Deduction], whole: [Deduction]) -> Bool {
+  part.size <= whole.size and every i in 0..part.size { part[i] == whole[i] }
+}
+
 pub fn is_match(one: Deduction, other: Deduction) -> Bool {
+  claim result
+    == (one.key == other.key and (one.rule is :charge(..)) == (other.rule is :charge(..)))
+
   one.key == other.key and one.rule.is_debt() == other.rule.is_debt()
 }

@@ -47,7 +47,7 @@ pub type Meter {
   switches_checksum: u32,
 }
   // The rest of a meter is just what its record gives.
-  claim is_opening(@record, @opening)
+  claim is_opening(@record, @opening) and @account.opened == @record.opened
   claim are_read(@record.switches, @switches) and are_in_order(@record.opened, @switches)
   claim account_after(@opening, @switches, @record.purchases) == @account
   claim @record.checksum == (@receipts_checksum ^ @switches_checksum)
@@ -70,6 +70,7 @@ pub fn Meter.open(source: Str, opened: Date, debts: Map<Text, Cents>) -> Meter {
       and result.record.opened == opened
       and identical(result.record.debts_in_cents, debts)
       and result.record.purchases.size == 0
+      and result.record.switches.size == 0
   }
 
   tariff = language.parse(source)
@@ -90,6 +91,12 @@ pub fn Meter.open(source: Str, opened: Date, debts: Map<Text, Cents>) -> Meter {
 }
 
 fn debts_by_clause(tariff: Tariff, debts: Map<Text, Cents>) -> List<Cents> {
+  claim succeeds == every name, _ in debts { recovers(tariff, name) }
+  claim if succeeds {
+    result.size == tariff.deductions.size
+      and every i in 0..result.size { result[i] == (debts.get(tariff.deductions[i].name) else 0) }
+  }
+
   for name, _ in debts {
     if not tariff.debt_names().has(name) { fail NoSuchDebt { name } }
   }
@@ -99,6 +106,11 @@ fn debts_by_clause(tariff: Tariff, debts: Map<Text, Cents>) -> List<Cents> {
 }
 
 fn read_switch(saved: SavedSwitch) -> Switch {
+  claim if succeeds { is_read(saved, result) }
+  claim succeeds
+    == (parsed(saved.tariff) is some(terms)
+      and every name, _ in saved.debts_in_cents { recovers(terms, name) })
+
   tariff = language.parse(saved.tariff)
   added = debts_by_clause(tariff, saved.debts_in_cents)
   Switch { day: saved.date, source: saved.tariff, tariff, added }
@@ -145,10 +157,34 @@ fn restore(record: Record) -> Meter {
   }
 
   meter.set_switches(record.switches, restore_switches(record))
+  spec switches = meter.switches
+  prove every sound: Meter {
+    if sound.record == record {
+      sound.switches == switches and sound.opening == meter.opening
+    }
+  }
 
   for index, purchase in record.purchases {
     invariant meter.record.purchases == record.purchases[..index]
     invariant meter.record.tariff == record.tariff and meter.record.opened == record.opened
+    invariant meter.record.switches == record.switches and meter.switches == switches
+    invariant meter.opening == opening and meter.record.debts_in_cents == record.debts_in_cents
+
+    prove every sound: Meter {
+      if sound.record == record {
+        latest_outcome(opening, switches, record.purchases[..index + 1]) is some(outcome)
+          and outcome.sale.units == purchase.units
+          and next_outcome(meter.account, switches, purchase.date, purchase.cents) == outcome
+      }
+    }
+
+    prove if next_outcome(meter.account, switches, purchase.date, purchase.cents) is not none {
+      meter.account.today <= purchase.date
+    }
+
+    prove every sound: Meter {
+      if sound.record == record { meter.account.today <= purchase.date }
+    }
 
     sale = meter.buy(purchase.date, purchase.cents) catch _ {
       fail Damaged { reason: "purchase {index + 1} is out of order" }
@@ -156,6 +192,14 @@ fn restore(record: Record) -> Meter {
 
     if sale.units != purchase.units {
       fail Damaged { reason: "the units of purchase {index + 1} don't match its payment" }
+    }
+  }
+
+  prove every sound: Meter {
+    if sound.record == record {
+      meter.record.checksum == record.checksum
+        and meter.record.purchases == record.purchases
+        and meter.record == record
     }
   }
 
@@ -167,14 +211,43 @@ fn restore(record: Record) -> Meter {
 }
 
 fn restore_switches(record: Record) -> List<Switch> {
+  claim if succeeds {
+    are_read(record.switches, result) and are_in_order(record.opened, result)
+  }
+
+  claim every sound: Meter {
+    if sound.record == record { succeeds and result == sound.switches }
+  }
+
   if record.checksum is none and not record.switches.is_empty() {
     fail Damaged { reason: "it has a switch, but no checksum" }
   }
 
   var switches = List<Switch>()
   for index, saved in record.switches {
-    if saved.date <= (switches.last()?.day else record.opened) {
+    invariant are_read(record.switches[..index], switches) and are_in_order(record.opened, switches)
+    invariant every sound: Meter {
+      if sound.record == record { switches == sound.switches[..index] }
+    }
+
+    previous = if index == 0 { record.opened } else { record.switches[index - 1].date }
+    prove every sound: Meter {
+      if sound.record == record {
+        sound.switches[index].day == saved.date and previous < saved.date
+      }
+    }
+
+    if saved.date <= previous {
       fail Damaged { reason: "switch {index + 1} is out of order" }
+    }
+
+    prove every sound: Meter {
+      if sound.record == record { is_read(saved, sound.switches[index]) }
+    } by {
+      prove if sound.record == record {
+        sound.record.switches[index] == saved
+          and is_read(sound.record.switches[index], sound.switches[index])
+      }
     }
 
     switch = read_switch(saved) catch e {
@@ -184,6 +257,12 @@ fn restore_switches(record: Record) -> List<Switch> {
           reason: "switch {index + 1} has no debt named \"{debt.name}\"",
         }
       }
+    }
+
+    prove every sound: Meter {
+      if sound.record == record { switch == sound.switches[index] }
+    } by {
+      if sound.record == record { one_reading(saved, switch, sound.switches[index]) }
     }
 
     switches.push(switch)
@@ -204,6 +283,8 @@ pub fn Meter.purchases(self) -> [Purchase] { @record.purchases }
 
 // The account that a purchase on this date would meet, which is on that day's tariff.
 pub fn Meter.account_on(self, date: Date) -> Account {
+  claim result == account.followed(@account, @switches, date)
+
   var customer = copy @account
   customer.follow(@switches, date)
   customer
@@ -211,6 +292,25 @@ pub fn Meter.account_on(self, date: Date) -> Account {
 
 // Records a move to this tariff from the start of this day. Returns the switches that it cancels.
 pub fn Meter.switch(edit self, source: Str, day: Date, debts: Map<Text, Cents>) -> List<Switch> {
+  claim if fails { identical(self, old self) }
+  claim @opening == old @opening and @account == old @account
+  claim identical(@record, Record {
+    ..old @record,
+    switches: @record.switches,
+    checksum: @record.checksum,
+  })
+
+  claim if succeeds {
+    kept = @switches.size - 1
+    day > @account.today
+      and kept >= 0
+      and old @switches == @switches[..kept] + result
+      and (every cancelled in result { cancelled.day >= day })
+      and @record.switches[kept] == SavedSwitch { date: day, tariff: source, debts_in_cents: debts }
+      and account.followed(@account, @switches[..kept], day).objection(@switches[kept].tariff)
+        is none
+  }
+
   saved = SavedSwitch { date: day, tariff: source, debts_in_cents: debts }
   switch = read_switch(saved)
   if day <= @account.today { fail TooEarlyToSwitch { latest: @account.today } }
@@ -221,11 +321,31 @@ pub fn Meter.switch(edit self, source: Str, day: Date, debts: Map<Text, Cents>) 
   if before.objection(switch.tariff) is some(objection) { fail objection }
 
   cancelled = copy @switches[kept..]
-  @set_switches(@record.switches[..kept] + [saved], @switches[..kept] + [switch])
+  var all_saved = copy @record.switches[..kept], all = copy @switches[..kept]
+  all_saved.push(saved)
+  all.push(switch)
+  prove every i in 0..kept { is_read(all_saved[i], all[i]) }
+  prove is_read(all_saved[kept], all[kept])
+  prove every i in 0..kept { all[i].day < day }
+  prove every i in kept..@switches.size { @switches[i].day >= day }
+  prove @record.opened < day
+  @set_switches(all_saved, all)
   cancelled
 }
 
 fn Meter.set_switches(edit self, take saved: List<SavedSwitch>, take switches: List<Switch>) {
+  proved require are_read(saved, switches) and are_in_order(@record.opened, switches)
+  proved require @record.purchases.size == 0 or agree_until(@switches, switches, @account.today)
+  claim @opening == old @opening and @account == old @account and @switches == old switches
+  claim identical(@record, Record {
+    ..old @record,
+    switches: old saved,
+    checksum: @record.checksum,
+  })
+
+  proof later_switches_change_nothing(
+    @record.tariff, @opening, @switches, switches, @record.purchases, @account.today,
+  )
   @switches_checksum = checksum.of_switches(switches)
   @record.checksum = @receipts_checksum ^ @switches_checksum
   @record.switches = saved

@@ -20,6 +20,25 @@ pub fn buying_changes_no_receipt(meter: Meter, date: Date, payment: Cents, numbe
   later.replay(number) is some(past) and past.sale == sale and past.after == later.account
 }
 
+// Whether or not a switch is accepted, every purchase replays as it did.
+pub fn switching_changes_no_receipt(
+  meter: Meter,
+  source: Str,
+  day: Date,
+  debts: Map<Text, Cents>,
+  number: Int,
+) -> Bool {
+  claim result
+
+  var later = copy meter
+  _ = later.switch(source, day, debts) catch _ {}
+  proof later_switches_change_nothing(
+    meter.record.tariff, meter.opening, meter.switches, later.switches, meter.record.purchases,
+    meter.account.today,
+  )
+  later.replay(number) == meter.replay(number)
+}
+
 // The purchases that a meter replays are a history, so the rules in history.stet hold of them.
 pub proof fn replays_are_a_history(meter: Meter, replays: [Outcome]) {
   require replays.size <= meter.record.purchases.size
@@ -27,7 +46,7 @@ pub proof fn replays_are_a_history(meter: Meter, replays: [Outcome]) {
     latest_outcome(meter.opening, meter.switches, meter.record.purchases[..i + 1]) == replays[i]
   }
 
-  claim history.is_history(meter.opening, replays)
+  claim history.is_history(meter.opening, meter.switches, replays)
 
   if replays.size > 0 { replays_are_a_history(meter, replays[..replays.size - 1]) }
 }
@@ -138,5 +157,67 @@ proof fn one_opening(record: Record, opening: Account, other_record: Record, oth
       and record.opened == other_record.opened
       and record.debts_in_cents == other_record.debts_in_cents {
     opening == other
+  }
+}
+
+proof fn one_reading(saved: SavedSwitch, one: Switch, other: Switch) {
+  claim if is_read(saved, one) and is_read(saved, other) { one == other }
+}
+
+// Whether the lists are the same, up to where each has only switches after this date.
+spec fn agree_until(one: [Switch], other: [Switch], date: Date) -> Bool {
+  every i in 0..max(one.size, other.size) {
+    one.get(i) == other.get(i) or is_later(one, i, date) and is_later(other, i, date)
+  }
+}
+
+spec fn is_later(switches: [Switch], index: Int, date: Date) -> Bool {
+  if switches.get(index) is some(switch) { switch.day > date } else { true }
+}
+
+proof fn later_switches_are_not_followed(
+  start: Account,
+  one: [Switch],
+  other: [Switch],
+  date: Date,
+) {
+  require agree_until(one, other, date)
+  claim account.followed(start, one, date) == account.followed(start, other, date)
+  decreases one.size + other.size
+
+  if one.size > other.size {
+    later_switches_are_not_followed(start, one[..one.size - 1], other, date)
+  } else if one.size < other.size {
+    later_switches_are_not_followed(start, one, other[..other.size - 1], date)
+  } else if one.size > 0 {
+    later_switches_are_not_followed(start, one[..one.size - 1], other[..other.size - 1], date)
+  }
+}
+
+// No purchase depends on the switches that come after the latest.
+proof fn later_switches_change_nothing(
+  source: Str,
+  opening: Account,
+  one: [Switch],
+  other: [Switch],
+  purchases: [Purchase],
+  date: Date,
+) {
+  require account_after(opening, one, purchases) is some(now) and now.today <= date
+  require purchases.size == 0 or agree_until(one, other, date)
+  claim account_after(opening, one, purchases) == account_after(opening, other, purchases)
+  claim checksum_after(source, opening, one, purchases)
+    == checksum_after(source, opening, other, purchases)
+  claim every count in 1..=purchases.size {
+    latest_outcome(opening, one, purchases[..count])
+      == latest_outcome(opening, other, purchases[..count])
+  }
+
+  if purchases.last() is some(last) {
+    earlier = purchases[..purchases.size - 1]
+    later_switches_change_nothing(source, opening, one, other, earlier, date)
+    if account_after(opening, one, earlier) is some(before) {
+      later_switches_are_not_followed(before, one, other, last.date)
+    }
   }
 }

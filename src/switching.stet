@@ -13,10 +13,29 @@ pub data Switch {
 pub type Objection = other_unit | drops_debts(names: List<Text>) | reuses_name(earlier: Deduction)
 
 pub fn Account.objection(self, next: Tariff) -> Objection? {
+  claim if result is none {
+    next.unit == @tariff.unit and every i in 0..@deductions.size {
+      if @deductions[i].rule.is_debt() and @curve.dues[i].paid < @debts[i] {
+        any later in next.deductions { matching.is_match(@deductions[i], later) }
+      }
+    }
+  }
+
   if next.unit != @tariff.unit { return :other_unit }
 
   var uncleared = List<Text>()
-  for source in matching.sources(@deductions, next.deductions)[next.deductions.size..] {
+  sources = matching.sources(@deductions, next.deductions)
+  prove every i in 0..@deductions.size { sources.has(i) }
+  for place in next.deductions.size..sources.size {
+    invariant if uncleared.size == 0 {
+      every j in next.deductions.size..place {
+        if sources[j] is some(i) and @deductions[i].rule.is_debt() {
+          @curve.dues[i].paid == @debts[i]
+        }
+      }
+    }
+
+    source = sources[place]
     if source is some(index) and @deductions[index].rule.is_debt() and @still_owed(index) > 0 {
       uncleared.push(@deductions[index].name)
     }
@@ -37,13 +56,27 @@ pub fn Account.objection(self, next: Tariff) -> Objection? {
 
 // The account on the switch's day, before any purchase. It's none if that isn't a later day.
 pub fn Account.switched(self, switch: Switch) -> Account? {
+  claim (result is none) == (switch.day <= @today)
+  claim if result is some(next) { is_moved(self, switch, next) }
+  claim if result is some(next) {
+    known_sources(self, switch) is some(sources) and is_carried_over(self, sources, switch, next)
+  }
+
   if switch.day <= @today { return none }
   span = Span.between(@today, switch.day)
   on_new = Span { days: 1, months: if switch.day.day == 1 { 1 } else { 0 } }
   on_old = Span { days: span.days - on_new.days, months: span.months - on_new.months }
 
   var deductions = List<Deduction>(), debts = List<Debt>(), moved = List<Due>()
-  for index, source in matching.sources(@deductions, switch.tariff.deductions) {
+  sources = matching.sources(@deductions, switch.tariff.deductions)
+  for index, source in sources {
+    invariant deductions.size == index and debts.size == index and moved.size == index
+    invariant every i in 0..index {
+      is_continued(self, sources[i], switch, i, deductions[i], debts[i], moved[i])
+    }
+
+    invariant every i in 0..index { is_under(moved[i], deductions[i].rule, debts[i]) }
+
     deduction = switch.tariff.deductions.get(index) else {
       dropped = @deductions[source else panic("only the new tariff's clauses can be new")]
       Deduction { ..dropped, rule: dropped.rule.lapsed() }
@@ -93,13 +126,11 @@ fn Account.handed_over(self, index: Size, span: Span, next: Rule) -> Due {
 
 // Makes each of these switches that comes after the account's day, up to and including this one.
 pub fn Account.follow(edit self, switches: [Switch], date: Date) {
-  for switch in switches {
+  claim self == followed(old self, switches, date)
+
+  for index, switch in switches {
+    invariant self == followed(old self, switches[..index], date)
+
     if switch.day <= date and @switched(switch) is some(next) { self = next }
   }
-}
-
-pub spec fn followed(start: Account, switches: [Switch], date: Date) -> Account {
-  last = switches.last() else return start
-  before = followed(start, switches[..switches.size - 1], date)
-  if last.day <= date { before.switched(last) else before } else { before }
 }

@@ -117,7 +117,7 @@ pub const opening_day = Span { days: 1, months: 1 }
 pub fn Span.between(first: Date, last: Date) -> Span {
   require first <= last
   claim result.days == time.days_between(first, last)
-  claim result.months == (last.year - first.year) * 12 + last.month - first.month
+  claim result.months == months_between(first, last)
 
   Span {
     days: time.days_between(first, last),
@@ -137,6 +137,15 @@ pub spec fn Rule.due_after(self, debt: Int, earlier: Int, days: Int, months: Int
   }
 }
 
+// The same, from the end of one day to the end of another.
+pub spec fn Rule.due_between(self, debt: Int, earlier: Int, first: Date, last: Date) -> Int {
+  @due_after(debt, earlier, time.days_between(first, last), months_between(first, last))
+}
+
+pub spec fn months_between(first: Date, last: Date) -> Int {
+  (last.year - first.year) * 12 + last.month - first.month
+}
+
 // All that has fallen due under the clause by the end of a span, given what had before it.
 pub fn Rule.levied(self, debt: Int, earlier: Int, span: Span) -> Int {
   claim result == @due_after(debt, earlier, span.days, span.months)
@@ -153,6 +162,41 @@ fn Span.count(self, period: Period) -> Size {
     :day => @days
     :month => @months
   }
+}
+
+// It makes no difference where a stretch of time is cut in two.
+pub proof fn spans_add_up(
+  rule: Rule,
+  debt: Int,
+  earlier: Int,
+  days: Int,
+  months: Int,
+  more_days: Int,
+  more_months: Int,
+) {
+  require more_days >= 0 and more_months >= 0
+  claim rule.due_after(debt, rule.due_after(debt, earlier, days, months), more_days, more_months)
+    == rule.due_after(debt, earlier, days + more_days, months + more_months)
+}
+
+pub proof fn levies_add_up(
+  rule: Rule,
+  debt: Int,
+  earlier: Int,
+  first: Date,
+  middle: Date,
+  last: Date,
+) {
+  require middle <= last
+  claim rule.due_between(debt, rule.due_between(debt, earlier, first, middle), middle, last)
+    == rule.due_between(debt, earlier, first, last)
+  claim rule.due_between(debt, rule.due_by(debt, first, middle), middle, last)
+    == rule.due_by(debt, first, last)
+
+  (days, months) = (time.days_between(first, middle), months_between(first, middle))
+  (more_days, more_months) = (time.days_between(middle, last), months_between(middle, last))
+  spans_add_up(rule, debt, earlier, days, months, more_days, more_months)
+  spans_add_up(rule, debt, 0, days + 1, months + 1, more_days, more_months)
 }
 
 pub proof fn time_never_lowers_a_levy(
