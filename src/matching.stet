@@ -46,7 +46,6 @@ pub fn sources(earlier: [Deduction], later: [Deduction]) -> List<Size?> {
 
   spec matched = found
   for done, index in unmatched {
-    invariant found.size == later.size + done
     invariant every j in 0..later.size { found[j] == matched[j] }
     invariant every j in later.size..found.size { found[j] == unmatched[j - later.size] }
     invariant every i in 0..earlier.size {

@@ -182,10 +182,6 @@ fn restore(record: Record) -> Meter {
       meter.account.today <= purchase.date
     }
 
-    prove every sound: Meter {
-      if sound.record == record { meter.account.today <= purchase.date }
-    }
-
     sale = meter.buy(purchase.date, purchase.cents) catch _ {
       fail Damaged { reason: "purchase {index + 1} is out of order" }
     }

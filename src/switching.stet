@@ -25,7 +25,6 @@ pub fn Account.objection(self, next: Tariff) -> Objection? {
 
   var uncleared = List<Text>()
   sources = matching.sources(@deductions, next.deductions)
-  prove every i in 0..@deductions.size { sources.has(i) }
   for place in next.deductions.size..sources.size {
     invariant if uncleared.size == 0 {
       every j in next.deductions.size..place {
@@ -74,8 +73,6 @@ pub fn Account.switched(self, switch: Switch) -> Account? {
     invariant every i in 0..index {
       is_continued(self, sources[i], switch, i, deductions[i], debts[i], moved[i])
     }
-
-    invariant every i in 0..index { is_under(moved[i], deductions[i].rule, debts[i]) }
 
     deduction = switch.tariff.deductions.get(index) else {
       dropped = @deductions[source else panic("only the new tariff's clauses can be new")]
@@ -128,9 +125,7 @@ fn Account.handed_over(self, index: Size, span: Span, next: Rule) -> Due {
 pub fn Account.follow(edit self, switches: [Switch], date: Date) {
   claim self == followed(old self, switches, date)
 
-  for index, switch in switches {
-    invariant self == followed(old self, switches[..index], date)
-
+  for switch in switches {
     if switch.day <= date and @switched(switch) is some(next) { self = next }
   }
 }

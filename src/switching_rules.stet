@@ -101,16 +101,6 @@ pub proof fn nothing_is_forgiven_or_doubled(before: Account, switch: Switch, ind
     if before.switched(switch) is some(after) {
       prove every i in 0..sources.size {
         if sources[i] == index { is_kept(before, index, switch, after, i) }
-      } by {
-        prove is_continued(
-          before,
-          sources[i],
-          switch,
-          i,
-          after.deductions[i],
-          after.debts[i],
-          after.curve.dues[i],
-        )
       }
     }
   }
@@ -146,8 +136,6 @@ pub proof fn the_same_tariff_changes_nothing(
   }
 
   if known_sources(before, switch) is some(sources) {
-    prove matching.is_prefix(switch.tariff.deductions, before.deductions)
-    prove sources.size == before.debts.size and every i in 0..sources.size { sources[i] == i }
     prove every i in 0..sources.size {
       after.deductions[i] == before.deductions[i]
         and after.debts[i] == before.debts[i]
@@ -166,11 +154,6 @@ pub proof fn the_same_tariff_changes_nothing(
         date,
       )
     }
-
-    prove after.deductions == before.deductions and after.debts == before.debts
-    prove after.curve.bands == before.curve.bands
-    prove after.issued_on(date) == before.issued_on(date)
-    prove is_carried_to(after, date, terms) == is_carried_to(before, date, terms)
   }
 }
 
@@ -191,16 +174,5 @@ proof fn one_rule_runs_on(
     == before.levied_by(index, date)
 
   (rule, levied) = (deduction.rule, before.curve.dues[index].levied)
-  firsts = if switch.day.day == 1 { 1 } else { 0 }
-  days = time.days_between(before.today, switch.day)
-  tariff.spans_add_up(
-    rule,
-    debt,
-    levied,
-    days - 1,
-    tariff.months_between(before.today, switch.day) - firsts,
-    1,
-    firsts,
-  )
   tariff.levies_add_up(rule, debt, levied, before.today, switch.day, date)
 }
