@@ -51,6 +51,10 @@ Home Lifeline on 2025-03-15:
   29.86    0.0 kWh  25% Arrears, then Block 2 at 2.641
 1302.93  361.6 kWh  25% Arrears, then Block 3 at 3.10
 1400.00  385.0 kWh  Block 3 at 3.10
+
+$ tariff switch ann.json examples/plus.tariff --on 2025-04-15 --debt 'Meter loan=200'
+From 2025-04-15, on the tariff Home Plus.
+Added to Meter loan: 200.00
 ```
 
 ## Commands
@@ -58,15 +62,18 @@ Home Lifeline on 2025-03-15:
 |-|-|
 | `check TARIFF` | Looks for mistakes in a tariff, and shows a new customer's curve. |
 | `open METER TARIFF` | Starts a meter's file. `--debt NAME=AMOUNT` gives the debt that a clause is to recover. |
+| `switch METER TARIFF` | Moves the meter to another tariff from the start of a day, past or future, and cancels any switch for that day or later. `--debt NAME=AMOUNT` adds to a clause's debt. |
 | `buy METER AMOUNT` | Records a payment, and prints its receipt. |
 | `quote METER AMOUNT` | Shows what a payment would buy. |
 | `price METER KWH` | Shows the least payment that buys that much. |
 | `curve METER` | Shows each piece of the function from payments to units. |
-| `history METER` | Lists the purchases. |
+| `history METER` | Lists the purchases, and then the switches. |
 | `receipt METER [PURCHASE]` | Prints a receipt again, by default the latest. |
 | `why METER [PURCHASE]` | Compares a purchase with the one before, or with `--against PURCHASE`. |
 
-`open`, `buy`, `quote`, `price` and `curve` take `--on YYYY-MM-DD`, and otherwise use today's local date. The exit code is 1 for a refused request, 2 for a wrong command line or a file that can't be read or saved, and 3 if the output was lost.
+`open`, `switch`, `buy`, `quote`, `price` and `curve` take `--on YYYY-MM-DD`, and otherwise use today's local date. The exit code is 1 for a refused request, 2 for a wrong command line or a file that can't be read or saved, and 3 if the output was lost.
+
+A switch keeps the meter's history, its change, all that's owed and the month's count of units. [NOTES.md](NOTES.md) has its rules, and says when it's refused.
 
 ## The tariff language
 There's one statement on each line, and `#` starts a comment. [examples/lifeline.tariff](examples/lifeline.tariff) is a whole tariff.
@@ -95,28 +102,37 @@ Proved of each purchase on a meter:
 - The price of a number of units is the least payment that buys that many.
 - Two purchases on one day's terms buy the same units, and leave the same state, as one for their total.
 
-Proved of all the receipts from one meter file, however the purchases fall (src/history.stet):
-- A month with any purchase gets each free allowance exactly once, and never more units from a block than it holds.
-- A charge or an instalment never takes more in all than its amount for each day or month so far.
-- A debt's clause never takes more than the debt, and a share never more than its percentage of the money that reached it.
+Proved of one meter file's receipts on one tariff, from the opening or a switch until the next switch, however the purchases fall (src/history.stet):
+- A month with any purchase gets each free allowance exactly once, less any of it that the month's count had passed at the switch. It never gets more units from a block than it holds.
+- A charge or an instalment never takes more in all than was due at the start, plus its amount for each day or month since.
+- A debt's clause never takes more than the debt, and a share never more than its percentage of the money that reached it, plus the fraction of a cent that it started with.
+
+Proved of a switch (src/switching_rules.stet, src/meter_rules.stet and src/history.stet):
+- Accepted or refused, it changes no figure of an earlier purchase. A refusal changes nothing at all, and an accepted switch cancels just those for its day or later.
+- Each charge and debt goes on in just one place, with what was paid under it and its fraction of a cent. The days before the switch are levied on the old terms, and its own day on the new. A debt changes only by what's added. The change and the month's count are kept.
+- However often a meter switches, a month never gives more free units than the most generous tariff that it bought on.
+- With the same tariff and no added debt, the next purchase meets just the terms that it would have. That the ones after it do too is only tested.
+- It's refused if its day isn't after the opening and the latest purchase, if the unit differs, or if it drops a debt that isn't cleared. Refusing a reused name, and refusing nothing else, are only tested.
 
 Proved of keeping a meter (src/meter.stet and src/meter_rules.stet):
 - A meter opens with the tariff, date and debts that it was given. A debt that no clause recovers is refused.
 - A meter refuses a purchase only if it's dated before the opening or the latest purchase, and then nothing changes. The command also refuses a date after today, which is only tested.
 - A purchase replays with the figures that it was sold with, whatever is bought later.
-- What's saved for a meter is always accepted by the same release, and reads back as the same meter. Reading a file never drops or alters a purchase that's in it.
-- Only `buy` replaces a file, no command removes one, and `buy` succeeds only if its save did.
+- What's saved for a meter is always accepted by the same release, and reads back as the same meter. Reading a file never drops or alters a purchase or a switch that's in it.
+- Only `buy` and `switch` replace a file, no command removes one, and each succeeds only if its save did.
 
 Proved of `why` (src/comparison_rules.stet):
-- Its steps add up to the difference in units. Each is just what changing the payment, or the one clause that it's put down to, gains or loses. The last has only the change and the carried fractions of a cent.
+- Its steps add up to the difference in units. Each is just what changing the payment, moving to the explained purchase's tariff, or changing the one clause that it's put down to, gains or loses. The last has only the change and the carried fractions of a cent. What that move to the tariff includes is only tested.
 - Owing more under a clause is never shown as a gain, and a clause that stood the same both times gets no blame.
 
 Checked at run time:
-- Each time that a meter's file is read, its purchases are worked out again. It's refused unless their units match, and its terms and every figure of its receipts give the 32-bit checksum that was saved with them. That catches an edit, or a later release that calculates differently. It doesn't catch someone who recomputes the checksum, or who uses a copy of the file or puts an older one back. If a file has no checksum, because it was removed or the first release saved the file, only the units are checked.
+- Each time that a meter's file is read, its purchases are worked out again. It's refused unless their units match, and its terms, its switches and every figure of its receipts give the 32-bit checksum that was saved with them. That catches an edit, or a later release that calculates differently. It doesn't catch someone who recomputes the checksum, or who uses a copy of the file or puts an older one back. If a file has no checksum, because it was removed or the first release saved the file, only the units are checked, and it's refused if it has a switch.
 - Overflow, which is also tested at the largest amounts.
 
 Only tested:
-- Reading amounts and a tariff's text, and printing receipts and `why`'s rows. Generated tariffs and purchases are compared with a model that counts every day, cent and unit (src/model.tests). It has any meter unit, prices to six places, fractional percentages and several allowances, but payments of only up to 4.00. Larger ones are checked on a flat tariff.
-- That the checksum covers each figure, and that a file from an earlier release prints the receipts that it did then (src/golden).
+- Reading amounts and a tariff's text, and printing receipts and `why`'s rows. Generated tariffs, switches and purchases are compared with a model that counts every day, cent and unit (src/model.tests). It has any meter unit, prices to six places, fractional percentages and several allowances, but payments of only up to 4.00. Larger ones are checked on a flat tariff.
+- Which names count as the same, across a switch or in one tariff.
+- That the checksum covers each figure and switch, and that a file from an earlier release prints the receipts that it did then (src/golden).
 - The command line, today's date, rounding `price`'s kWh up to whole units, the rest of the printed text, and the corners that `curve` lists.
-- That `buy` saves the meter with its new purchase, including purchases at the same moment, a kill, a power loss and a failing disk.
+- That `quote`, `price` and `curve` use the tariff of their own day.
+- That `buy` and `switch` save the meter with their change, including commands at the same moment, a kill, a power loss and a failing disk.
