@@ -210,6 +210,7 @@ test "a printed explanation agrees with the slow model" (
   for (plan, gap, payment) in purchases {
     if plan.map(chosen => slow.planned(chosen)) is some(move) and slow.switch(move) {
       _ = made.switch(move.tariff.source(), move.day, move.tariff.debts())
+      while slow.date < move.day { slow.wait(1) }  // So that the purchase is under it.
     }
 
     slow.wait(gap)
