@@ -148,6 +148,8 @@ pub spec fn months_between(first: Date, last: Date) -> Int {
 
 // All that has fallen due under the clause by the end of a span, given what had before it.
 pub fn Rule.levied(self, debt: Int, earlier: Int, span: Span) -> Int {
+  claim if debt >= 0 and earlier >= 0 { result >= 0 }
+  claim if self is not :charge(..) { result <= debt }
   claim result == @due_after(debt, earlier, span.days, span.months)
 
   match self {
