@@ -1,10 +1,9 @@
 # Notes
 
 ## Open questions about the spec
-These came up with `switch`, and were decided here. The owner may want them otherwise.
+This came up with `if over`, and was decided here. The owner may want it otherwise.
 
-1. **For `why`, does a purchase still have a dropped charge that was paid off before it?** No. A purchase had a clause if its tariff did, or if something was still unpaid under it. So once a dropped charge is paid off, what it cost the other purchase counts in the Tariff row.
-2. **Is a file with a switch accepted if it has no checksum?** No. The first release wrote no switches, so such a file has been edited. Removing the switches too leaves a file that's checked by its units alone.
+1. **What does a share take from a payment just over its `if over` amount?** The ticket says its share of all the money, but that breaks rule 3: with `25% of each payment if over 40.00`, paying 40.00 would leave 40.00, and paying 40.01 only 30.01. The ticket doesn't lift rule 3, so the clause never leaves less than its amount. It takes 0.01 of 40.01 and 5.00 of 45.00, and its whole share from 53.33 on. That goes by the money that it leaves, even if the charges below would take it all. To have the whole share from 40.01, the owner would have to give up rule 3, and `price`, `curve` and `why` would need new rules too.
 
 ## Rules that must always hold
 1. My payment buys the most whole meter units that it can cover.
@@ -17,6 +16,8 @@ These came up with `switch`, and were decided here. The owner may want them othe
 8. A switch never changes a receipt that I already have.
 9. A switch neither forgives anything that I owe nor charges it twice, and a month never gives more free units than its most generous tariff allows.
 10. Switching to the same tariff, with no added debt, changes nothing that I pay or get.
+11. If no more than its `if over` amount reaches a clause, it takes nothing, and I still owe all that I did under it.
+12. A tariff without `if over` gives every answer that it did before there was one, and existing meter files open as before.
 
 ## Other rules that a user would notice
 - Charges run from the day that the meter is opened through the day of the purchase, both included, even in a month with no purchase. Months are calendar months.
@@ -42,11 +43,22 @@ These came up with `switch`, and were decided here. The owner may want them othe
 - A meter's file can't be edited by hand, even to mend a name. If a switch is edited, or its terms or purchases no longer give the receipts that were issued, every command refuses it.
 - A file from the first release has no checksum, so only its units are checked, and the same goes for one whose checksum was deleted. Its next purchase or switch adds one, for the receipts as they then are. The first release can't read a file that has one.
 
+### Sparing small payments
+- `if over` goes by the money that reaches the clause: the payment, less what the clauses above took. Old change isn't counted.
+- Up to the amount, the clause's carried fraction of a cent stays as it was. Over it, the fraction moves on as for any share.
+- Over the amount, the clause takes its share of all the money, but never leaves less than the amount (question 1). So a share of 100% takes just what's over. What it didn't take is still owed, and isn't added to a later share.
+- Several small payments may buy more than one for their total.
+- The amount is above 0. `if over` on a charge or an instalment is a mistake in the tariff.
+- A receipt gives the terms as "25% of each payment if over 40.00", even if the clause took less than that share.
+- `curve` starts a piece where the amount is reached, in which further money goes to the debt alone, and another where the whole share is reached.
+- In `why`, what a different payment gains or loses stays in the Payment row, even if it's on the other side of the amount.
+- An earlier release refuses a file that has a tariff with `if over`.
+
 ### Switching tariff
 - A switch applies from the start of its day, which may be past or future. `buy`, `quote`, `price` and `curve` use the tariff of their own day.
 - Charges and debts are matched by name, as names are told apart above. `--debt` takes the name just as the new tariff spells it.
 - Each day is charged at that day's tariff. Monthly charges and instalments fall due on the 1st, so a switch in mid-month levies none, even under a new name.
-- Unpaid charges, debts, change and carried fractions of a cent are kept. A debt continues on its new terms, and `--debt` adds to it from the switch's day.
+- Unpaid charges, debts, change and carried fractions of a cent are kept. A debt continues on its new terms, which may add, change or remove an `if over`, and `--debt` adds to it from the switch's day.
 - Missed instalments stay due if the debt is still paid by instalments. A share that becomes instalments starts with none missed.
 - A dropped charge levies nothing more. What's unpaid is taken after the new tariff's charges and debts, in the order that it was taken before, and its terms read "from an earlier tariff". If a later tariff has the charge again, it's taken there.
 - The month's count of units carries on, and meets the new allowances and blocks where it stands.
@@ -54,5 +66,7 @@ These came up with `switch`, and were decided here. The owner may want them othe
 - It's refused if it drops a debt that isn't cleared, counting what earlier pending switches add.
 - It's refused if it gives another kind of clause a name that the meter has had for a charge or a debt. Earlier pending switches count, and cancelled ones don't.
 - A switch cancels any that's recorded for the same day or later, with its added debts. `history` lists only those that stand.
-- Across a switch, `why` has a Tariff row after Payment. It's what the explained purchase's prices, limits, allowances, shares and order of clauses gain or lose, with the other's amounts owed, month's count and change. A clause that only one purchase had, or that changed between a share and instalments, counts wholly there. Like any row, it's left out if it comes to nothing.
+- Across a switch, `why` has a Tariff row after Payment. It's what the explained purchase's prices, limits, allowances, shares, `if over` amounts and order of clauses gain or lose, with the other's amounts owed, month's count and change. A clause that only one purchase had, or that changed between a share and instalments, counts wholly there. Like any row, it's left out if it comes to nothing.
+- For `why`, a purchase had a clause if its tariff did, or if something was still unpaid under it. So once a dropped charge is paid off, what it cost the other purchase counts in the Tariff row.
+- A file with a switch and no checksum is refused, since no release writes one.
 - An earlier release refuses a file that has a switch.
