@@ -139,8 +139,9 @@ pub proof fn price_is_the_inverse(curve: Curve, payment: Cents, units: Units) {
     == (curve.price(units) is some(least) and payment >= least)
 }
 
-// Two purchases buy the same units as one for their total, and leave the same state behind.
-pub fn splitting_changes_nothing(curve: Curve, first: Cents, second: Cents) -> Bool {
+// Two purchases never buy fewer units than one for their total. Unless a due has a threshold, they
+// buy the same, and leave the same state behind.
+pub fn splitting_loses_nothing(curve: Curve, first: Cents, second: Cents) -> Bool {
   require first + second <= amounts.max_cents
   claim result
 
@@ -155,8 +156,12 @@ pub fn splitting_changes_nothing(curve: Curve, first: Cents, second: Cents) -> B
     curve.dues, first, middle.dues, second, split.dues, joined.dues,
   )
 
-  // Both ways have the same money for units, so neither can get a unit further than the other.
+  // The way with no more money for units can't get a unit further than the other.
   proof ladder.more_never_costs_less(curve.bands, split.issued + 1, joined.issued)
   proof ladder.more_never_costs_less(curve.bands, joined.issued + 1, split.issued)
-  first_units + second_units == joined_units and split == joined
+  if curve.dues.all(due => due.threshold == 0) {
+    first_units + second_units == joined_units and split == joined
+  } else {
+    first_units + second_units >= joined_units
+  }
 }

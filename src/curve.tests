@@ -33,3 +33,10 @@ expect lifeline.price(6) == 466
 expect lifeline.units_for(465) == 5
 expect lifeline.units_for(466) == 6
 expect lifeline.price(10_000_000_000) is none
+
+test "paying just over a threshold doesn't buy less" {
+  gentle = Curve { ..lifeline, dues: [Due { share: 2500, threshold: 4000, levied: 50_000 }] }
+  expect gentle.units_for(each(4000, 4001, 5333)) == 56
+  expect gentle.price(56) == 3930
+  expect gentle.price(57) == 5346
+}

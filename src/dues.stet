@@ -1,13 +1,18 @@
 // What comes off a payment before it buys any units: charges and old debt.
 //
 // A payment passes through the dues in order. Each takes its share of what reaches it, until
-// nothing is owed under it.
+// nothing is owed under it, but never leaves less than its threshold.
 import ./amounts { Cents, Share, max_cents, whole }
 
 pub type Carry = Int where 0 <= it < whole
 
 pub data Due {
   share: Share,
+
+  // The `if over` amount, or else 0. The due takes nothing from this much money or less. Nor does
+  // it cut more money to below this, or paying a cent over would buy less.
+  threshold: Cents = 0,
+
   levied: Int,  // All that has fallen due so far, in cents.
   paid: Int = 0,
 
@@ -23,7 +28,8 @@ pub fn Due.owed(self) -> Int { @levied - @paid }
 pub fn Due.taken_from(self, money: Cents) -> Cents {
   claim result == taken(self, money)
 
-  min(@owed(), (money * @share + @carry) / whole)
+  if money <= @threshold { return 0 }
+  min(@owed(), min((money * @share + @carry) / whole, money - @threshold))
 }
 
 // Passes a payment through the dues. Returns what each one took, and what's left for units.
@@ -49,7 +55,7 @@ pub fn collect(edit dues: List<Due>, payment: Cents) -> Collection {
     dues[index] = Due {
       ..due,
       paid: due.paid + amount,
-      carry: (left * due.share + due.carry) % whole,
+      carry: if left <= due.threshold { due.carry } else { (left * due.share + due.carry) % whole },
     }
 
     deducted.push(amount)
@@ -84,7 +90,7 @@ fn Due.least_leaving(self, wanted: Cents) -> Cents? {
     (money - taken(self, money) >= wanted) == (result is some(least) and money >= least)
   }
 
-  if wanted == 0 { return 0 }
+  if wanted <= @threshold { return wanted }
 
   // Either the due is cleared, or the part that it doesn't share in is enough.
   by_clearing = wanted + min(@owed(), max_cents)
@@ -100,13 +106,15 @@ pub fn Due.least_clearing(self) -> Cents? {
   }
 
   owed = try Cents.of(@owed())
-  if owed == 0 { 0 } else { Cents.of((owed * whole - @carry).ceil_div(@share)) }
+  if owed == 0 { return 0 }
+  Cents.of(max((owed * whole - @carry).ceil_div(@share), @threshold + owed))
 }
 
 pub spec fn taken(due: Due, money: Int) -> Int {
   claim if money >= 0 { 0 <= result <= money }
 
-  min(due.levied - due.paid, (money * due.share + due.carry) / whole)
+  share = (money * due.share + due.carry) / whole
+  min(due.levied - due.paid, min(share, max(money - due.threshold, 0)))
 }
 
 // What's left of a payment after the first `count` dues.
@@ -121,10 +129,12 @@ pub spec fn reaching(dues: [Due], count: Int, payment: Int) -> Int {
 pub spec fn net(dues: [Due], payment: Int) -> Int { reaching(dues, dues.size, payment) }
 
 spec fn has_taken(before: Due, money: Int, after: Due) -> Bool {
+  shared = if money > before.threshold { money } else { 0 }
   after.share == before.share
+    and after.threshold == before.threshold
     and after.levied == before.levied
     and after.paid == before.paid + taken(before, money)
-    and after.carry == (money * before.share + before.carry) % whole
+    and after.carry == (shared * before.share + before.carry) % whole
 }
 
 pub spec fn is_collected(before: [Due], payment: Int, after: [Due]) -> Bool {
@@ -143,6 +153,7 @@ pub proof fn more_never_leaves_less(dues: [Due], count: Int, less: Int, more: In
 pub spec fn owes_no_more(lighter: [Due], heavier: [Due]) -> Bool {
   lighter.size == heavier.size and every i in 0..lighter.size {
     lighter[i].share == heavier[i].share
+      and lighter[i].threshold == heavier[i].threshold
       and lighter[i].carry == heavier[i].carry
       and lighter[i].owed() <= heavier[i].owed()
   }
@@ -162,11 +173,18 @@ pub proof fn owing_more_never_leaves_more(
   }
 }
 
-// What two payments leave after the first `count` dues is what one for their total leaves.
+pub spec fn have_no_threshold(dues: [Due]) -> Bool {
+  every due in dues { due.threshold == 0 }
+}
+
+// Two payments leave at least as much after the first `count` dues as one for their total, and just
+// as much if there's no threshold.
 pub proof fn shares_add_up(start: [Due], first: Int, middle: [Due], second: Int, count: Int) {
   require first >= 0 and second >= 0 and is_collected(start, first, middle)
-  claim reaching(start, count, first) + reaching(middle, count, second)
-    == reaching(start, count, first + second)
+
+  split = reaching(start, count, first) + reaching(middle, count, second)
+  claim split >= reaching(start, count, first + second)
+  claim if have_no_threshold(start) { split == reaching(start, count, first + second) }
 
   if 0 < count <= start.size { shares_add_up(start, first, middle, second, count - 1) }
 }
@@ -182,9 +200,11 @@ pub proof fn splitting_leaves_the_same(
   require first >= 0 and second >= 0
   require is_collected(start, first, middle) and is_collected(middle, second, split)
   require is_collected(start, first + second, joined)
-  claim split == joined
+  claim if have_no_threshold(start) { split == joined }
 
-  prove every i in 0..start.size { split[i] == joined[i] } by {
+  prove every i in 0..start.size {
+    if have_no_threshold(start) { split[i] == joined[i] }
+  } by {
     shares_add_up(start, first, middle, second, i)
   }
 }

@@ -24,3 +24,37 @@ test "two shares never both take the same cent" {
   half = Due { share: 5000, levied: 1000 }
   expect collected([half, half], 2) == Collection { taken: [1, 0], left: 1 }
 }
+
+const gentle = Due { share: 2500, threshold: 4000, levied: 50_000, carry: 5000 }
+
+test "a due takes nothing up to its threshold, and keeps its fraction of a cent" {
+  var dues: List<Due> = [gentle]
+  payment = each(0, 1, 3999, 4000)
+  expect collect(edit dues, payment) == Collection { taken: [0], left: payment }
+  expect dues == [gentle]
+}
+
+test "over its threshold, a due takes its share of all the money, but leaves the threshold" {
+  (payment, cents, carry) = each(
+    (4001, 1, 7500),
+    (4500, 500, 5000),
+    (5332, 1332, 5000),
+    (5333, 1333, 7500),
+    (5334, 1334, 0),
+    (10_002, 2501, 0),
+  )
+  var dues: List<Due> = [gentle]
+  expect collect(edit dues, payment).taken == [cents]
+  expect dues == [Due { ..gentle, paid: cents, carry }]
+}
+
+// What counts is the money that the dues above have left.
+expect collected([charge, gentle], 4300) == Collection { taken: [300, 0], left: 4000 }
+expect collected([charge, gentle], 4301) == Collection { taken: [300, 1], left: 4000 }
+expect collected([Due { ..gentle, share: whole }], 9000) == Collection { taken: [5000], left: 4000 }
+
+expect gross_up([gentle, charge], 3700) == 4000
+expect gross_up([gentle, charge], 3701) == 5335
+expect Due { ..gentle, levied: 200 }.least_clearing() == 4200
+expect gentle.least_clearing() == 199_998
+expect Due { ..gentle, threshold: max_cents }.least_clearing() is none
