@@ -44,13 +44,17 @@ pub type Account {
     }
   }
 
-// Whether the due takes the rule's share, and has levied no more of a debt than there is.
+// Whether the due has the rule's share and threshold, and has levied no more of a debt than there
+// is.
 spec fn is_under(due: Due, rule: Rule, debt: Int) -> Bool {
-  due.share == rule.share() and due.paid <= due.levied and match rule {
-    :charge(..) => true
-    :debt_instalment(..) => due.levied <= debt
-    :debt_share(_) => due.levied == debt
-  }
+  due.share == rule.share()
+    and due.threshold == rule.threshold()
+    and due.paid <= due.levied
+    and match rule {
+      :charge(..) => true
+      :debt_instalment(..) => due.levied <= debt
+      :debt_share(..) => due.levied == debt
+    }
 }
 
 pub data TooEarly { earliest: Date }
@@ -70,7 +74,11 @@ pub fn Account.new(take tariff: Tariff, take debts: List<Debt>, opened: Date) ->
 
   opening_dues = List.filled_by(debts.size, i => {
     rule = tariff.deductions[i].rule
-    Due { share: rule.share(), levied: rule.levied(debts[i], 0, opening_day) }
+    Due {
+      share: rule.share(),
+      threshold: rule.threshold(),
+      levied: rule.levied(debts[i], 0, opening_day),
+    }
   })
 
   opening_curve = Curve { dues: opening_dues, bands: tariff.ladder() }
@@ -103,6 +111,7 @@ spec fn is_carried_to(account: Account, date: Date, later: Curve) -> Bool {
       later.dues[i].levied == account.levied_by(i, date)
         and later.dues[i].paid == account.curve.dues[i].paid
         and later.dues[i].share == account.curve.dues[i].share
+        and later.dues[i].threshold == account.curve.dues[i].threshold
         and later.dues[i].carry == account.curve.dues[i].carry
     }
 }
@@ -194,7 +203,7 @@ pub fn Account.still_owed(self, index: Size) -> Int {
   claim result >= 0
   claim result + @curve.dues[index].paid == match @deductions[index].rule {
     :charge(..) => @curve.dues[index].levied
-    :debt_instalment(..) | :debt_share(_) => @debts[index]
+    :debt_instalment(..) | :debt_share(..) => @debts[index]
   }
 
   due = @curve.dues[index]

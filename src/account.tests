@@ -141,6 +141,30 @@ test "change and a share's fraction of a cent are kept, even through instalments
   expect (sale.change_before, sale.taken) == (50, [1])
 }
 
+test "a switch can add, change or remove a threshold, and the debt goes on" {
+  (before, after, cents) = each(
+    ("", " if over 40", 0),
+    (" if over 10", " if over 40", 0),
+    (" if over 40", " if over 10", 2000),
+    (" if over 40", "", 2000),
+  )
+  share = `debt "L" 50% of each payment`
+  var account = opened_with(share + before, 50_000)
+  expect account.buy(day("2025-03-01"), 10_001).taken == [5000]
+  account = account.moved("2025-03-02", share + after)
+  expect account.buy(day("2025-03-02"), 4000).taken == [cents]
+  expect account.buy(day("2025-03-02"), 10_001).taken == [5001]
+  expect account.still_owed(0) == 39_999 - cents
+}
+
+test "a threshold comes with a new debt, and doesn't outlast a share" {
+  share = `debt "L" 50% of each payment if over 40`
+  var account = opened_with("").moved("2025-03-02", share, 5000)
+  expect account.buy(day("2025-03-02"), 4000).taken == [0]
+  account = account.moved("2025-03-03", `debt "L" 1 a day`)
+  expect account.buy(day("2025-03-03"), 4000).taken == [100]
+}
+
 test "the month's count meets a new allowance where it stands" {
   var account = opened_with(`free "F" 50 kWh a month`)
   expect account.buy(day("2025-03-01"), 1000).units == 60

@@ -62,7 +62,7 @@ fn had(purchase: Replay, index: Size) -> Bool {
 }
 
 fn is_share(purchase: Replay, index: Size) -> Bool {
-  purchase.after.deductions[index].rule is :debt_share(_)
+  purchase.after.deductions[index].rule is :debt_share(..)
 }
 
 // `base` is the `original` terms on the subject's tariff, so it has the subject's clauses.

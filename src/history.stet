@@ -145,7 +145,7 @@ pub proof fn no_clause_takes_more_than_is_due(start: Account, run: [Outcome], cl
 // fraction of a cent that it started with.
 pub proof fn no_share_exceeds_its_percentage(start: Account, run: [Outcome], clause: Size) {
   require is_run(start, run) and clause < start.debts.size
-  claim if start.deductions[clause].rule is :debt_share(hundredths) {
+  claim if start.deductions[clause].rule is :debt_share(hundredths, _) {
     total_taken(run, clause) * 100 * 100
       <= hundredths * total_reaching(run, clause) + start.curve.dues[clause].carry
   }

@@ -104,12 +104,25 @@ fn Draft.read_debt(edit self, edit line: Scanner) {
     share = amounts.read_share(number, @extra_zeros())
       else fail mistake("expected {amounts.share_wanted}")
     expect_words(edit line, tariff.share_wording(@deductions.size))
-    Rule.debt_share(share)
+    Rule.debt_share(share, @read_threshold(edit line))
   } else {
     Rule.debt_instalment(@to_cents(number), read_period(edit line))
   }
 
   @deductions.push(Deduction { name, key: name_key(name), rule })
+}
+
+// The amount after "if over", or 0 if the line doesn't go on with those words.
+fn Draft.read_threshold(self, edit line: Scanner) -> amounts.Cents {
+  var ahead = copy line
+  if not (ahead.eat_keyword("if", letters) and ahead.eat_keyword("over", letters)) { return 0 }
+  line = ahead
+  threshold = @to_cents(line.eat_word(number_characters))
+  if threshold == 0 {
+    fail mistake(`the amount after "if over" has to be more than 0`)
+  }
+
+  threshold
 }
 
 fn Draft.read_allowance(edit self, edit line: Scanner) {

@@ -10,6 +10,7 @@ test "every kind of clause is read" {
     charge "Service" 3.2 a day
     debt "Loan" 15 a month
     debt "Fine" 10 % of the rest
+    debt "Fee" 5% of the rest  if  over 40.5  # Small payments are spared.
 
     free "Basic" 50 kWh a month
     free "Médical" 10 kWh a month
@@ -20,10 +21,11 @@ test "every kind of clause is read" {
     name: "Home #1",
     unit: 500,
     deductions: [
-      Deduction { name: "Arrears", key: "Arrears", rule: :debt_share(1250) },
+      Deduction { name: "Arrears", key: "Arrears", rule: :debt_share(1250, 0) },
       Deduction { name: "Service", key: "Service", rule: :charge(320, :day) },
       Deduction { name: "Loan", key: "Loan", rule: :debt_instalment(1500, :month) },
-      Deduction { name: "Fine", key: "Fine", rule: :debt_share(1000) },
+      Deduction { name: "Fine", key: "Fine", rule: :debt_share(1000, 0) },
+      Deduction { name: "Fee", key: "Fee", rule: :debt_share(500, 4050) },
     ],
     tiers: [
       Tier { name: "Basic", price: none, end: 100 },
@@ -73,11 +75,32 @@ test "a badly worded line is refused" {
   expect about(`charge "A" 1 a day;debt "B" 5% of each payment`) == `4: expected "of the rest"`
 }
 
+test "only a share can have `if over`, and its amount is money above 0" {
+  share = `debt "A" 5% of each payment`
+  expect about("{share} if over {each("0.01", "1000000000")};block \"B\" 1 per kWh") == "accepted"
+  expect about("{share} if over {each("0", "0.00")}")
+    == `3: the amount after "if over" has to be more than 0`
+  expect about("{share} if over {each("", "-1", "1,000", "lots", "1000000000.01")}")
+    == "3: expected {amounts.cents_wanted}"
+  expect about(
+    each(
+      `charge "A" 1 a day if over 40`,
+      `debt "A" 1 a month if over 40`,
+      "{share} if",
+      "{share} over 40",
+      "{share} if under 40",
+      "{share} if over 40%",
+      "{share} if over 40 if over 50",
+    )
+  ) == "3: expected the end of the line"
+}
+
 test "each number in a tariff has a limit on its places, even if they're zeros" {
   (template, places, wanted) = each(
     (`charge "A" N a day`, 2, amounts.cents_wanted),
     (`debt "A" N a month`, 2, amounts.cents_wanted),
     (`debt "A" N% of each payment`, 2, amounts.share_wanted),
+    (`debt "A" 1% of each payment if over N`, 2, amounts.cents_wanted),
     (`free "A" N kWh a month`, 3, amounts.kwh_wanted),
     (`block "A" 1 per kWh up to N kWh`, 3, amounts.kwh_wanted),
     (`block "A" N per kWh up to 5 kWh`, 6, amounts.price_wanted),

@@ -24,6 +24,6 @@ test "of two old names that read the same, only one is continued" {
 }
 
 test "a debt never continues a charge" {
-  debt = Deduction { name: "A", key: "A", rule: :debt_share(1) }
+  debt = Deduction { name: "A", key: "A", rule: :debt_share(1, 0) }
   expect sources(charges(["A"]), [debt]) == [none, 0]
 }

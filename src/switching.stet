@@ -80,7 +80,8 @@ pub fn Account.switched(self, switch: Switch) -> Account? {
     }
 
     rule = deduction.rule
-    var debt: Debt = switch.added.get(index) else 0, due = Due { share: rule.share(), levied: 0 }
+    var debt: Debt = switch.added.get(index) else 0
+    var due = Due { share: rule.share(), threshold: rule.threshold(), levied: 0 }
     if source is some(earlier) {
       debt += @debts[earlier]
       due = @handed_over(earlier, on_old, rule)
@@ -112,13 +113,13 @@ fn Account.handed_over(self, index: Size, span: Span, next: Rule) -> Due {
   (rule, due) = (@deductions[index].rule, @curve.dues[index])
 
   // Under a share the whole debt is due, but none of it is a missed instalment.
-  levied = if rule is :debt_share(_) {
+  levied = if rule is :debt_share(..) {
     due.paid
   } else {
     rule.levied(@debts[index], due.levied, span)
   }
 
-  Due { ..due, share: next.share(), levied }
+  Due { ..due, share: next.share(), threshold: next.threshold(), levied }
 }
 
 // Makes each of these switches that comes after the account's day, up to and including this one.

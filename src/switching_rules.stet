@@ -53,7 +53,7 @@ spec fn is_continued(
 
   if i >= before.deductions.size { return false }
   (old_clause, old_due) = (before.deductions[i], before.curve.dues[i])
-  by_eve = if old_clause.rule is :debt_share(_) {
+  by_eve = if old_clause.rule is :debt_share(..) {
     old_due.paid
   } else {
     old_clause.rule.due_after(
@@ -142,6 +142,7 @@ pub proof fn the_same_tariff_changes_nothing(
         and after.curve.dues[i].paid == before.curve.dues[i].paid
         and after.curve.dues[i].carry == before.curve.dues[i].carry
         and after.curve.dues[i].share == before.curve.dues[i].share
+        and after.curve.dues[i].threshold == before.curve.dues[i].threshold
         and after.levied_by(i, date) == before.levied_by(i, date)
     } by {
       one_rule_runs_on(

@@ -15,7 +15,10 @@ pub data Tariff {
 // Names that read the same have the same key, which is `language.name_key`.
 pub data Deduction { name: Text, key: Text, rule: Rule }
 
-pub type Rule = charge(Cents, Period) | debt_instalment(Cents, Period) | debt_share(Share)
+pub type Rule =
+  | charge(Cents, Period)
+  | debt_instalment(Cents, Period)
+  | debt_share(Share, threshold: Cents)  // The threshold is the `if over` amount, or else 0.
 
 pub type Period = day | month
 
@@ -58,7 +61,10 @@ pub fn Tariff.deduction_terms(self, index: Size) -> Text {
   match @deductions[index].rule {
     :charge(amount, period) | :debt_instalment(amount, period) =>
       "{amounts.cents_text(amount)} a {period.name}"
-    :debt_share(share) => "{amounts.share_text(share)} {share_wording(index)}"
+    :debt_share(share, threshold) => {
+      condition = if threshold > 0 { " if over {amounts.cents_text(threshold)}" } else { "" }
+      "{amounts.share_text(share)} {share_wording(index)}{condition}"
+    }
   }
 }
 
@@ -74,7 +80,7 @@ pub fn Tier.terms(self) -> Text {
 pub fn Rule.is_debt(self) -> Bool {
   match self {
     :charge(_, _) => false
-    :debt_instalment(_, _) | :debt_share(_) => true
+    :debt_instalment(_, _) | :debt_share(..) => true
   }
 }
 
@@ -86,12 +92,17 @@ pub fn Rule.lapsed(self) -> Rule {
 
 // The share of what reaches the clause that it takes, while anything is owed under it.
 pub fn Rule.share(self) -> Share {
-  claim result == if self is :debt_share(share) { share } else { 100 * 100 }
+  claim result == if self is :debt_share(share, _) { share } else { 100 * 100 }
 
   match self {
     :charge(_, _) | :debt_instalment(_, _) => amounts.whole
-    :debt_share(share) => share
+    :debt_share(share, _) => share
   }
+}
+
+// The clause takes nothing unless more than this reaches it.
+pub fn Rule.threshold(self) -> Cents {
+  if self is :debt_share(_, threshold) { threshold } else { 0 }
 }
 
 // What README.md says that a customer has come to owe under the clause, in all.
@@ -103,7 +114,7 @@ pub spec fn Rule.due_by(self, debt: Int, opened: Date, today: Date) -> Int {
     :charge(amount, :month) => amount * months
     :debt_instalment(amount, :day) => min(amount * days, debt)
     :debt_instalment(amount, :month) => min(amount * months, debt)
-    :debt_share(_) => debt
+    :debt_share(..) => debt
   }
 }
 
@@ -133,7 +144,7 @@ pub spec fn Rule.due_after(self, debt: Int, earlier: Int, days: Int, months: Int
     :charge(amount, :month) => earlier + amount * months
     :debt_instalment(amount, :day) => min(earlier + amount * days, debt)
     :debt_instalment(amount, :month) => min(earlier + amount * months, debt)
-    :debt_share(_) => debt
+    :debt_share(..) => debt
   }
 }
 
@@ -155,7 +166,7 @@ pub fn Rule.levied(self, debt: Int, earlier: Int, span: Span) -> Int {
   match self {
     :charge(amount, period) => earlier + amount * span.count(period)
     :debt_instalment(amount, period) => min(debt, earlier + amount * span.count(period))
-    :debt_share(_) => debt
+    :debt_share(..) => debt
   }
 }
 

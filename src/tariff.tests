@@ -13,7 +13,7 @@ expect levied(:debt_instalment(100, :month), "2024-01-01", "2024-03-01") == 250
 expect levied(:debt_instalment(100, :month), "2024-01-01", "2024-01-31") == 100
 expect levied(:debt_instalment(100, :day), "2024-01-01", "2024-01-01") == 100
 expect levied(:debt_instalment(100, :day), "2024-01-01", "9999-12-31") == 250
-expect levied(:debt_share(1), "2024-01-01", "2024-01-01") == 250
+expect levied(:debt_share(1, 0), "2024-01-01", "2024-01-01") == 250
 
 expect levied(:charge(amounts.max_cents, :day), "0000-01-01", "9999-12-31")
   == amounts.max_cents * 3_652_425
