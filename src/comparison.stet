@@ -50,7 +50,11 @@ fn on_tariff_of(subject: Replay, base: Replay) -> Curve {
     is_like = had(base, source)
       and had(subject, index)
       and is_share(base, source) == is_share(subject, index)
-    if is_like { Due { ..base.terms.dues[source], share: due.share } } else { due }
+    if is_like {
+      Due { ..base.terms.dues[source], share: due.share, threshold: due.threshold }
+    } else {
+      due
+    }
   })
 
   Curve { ..base.terms, dues: moved, bands: subject.terms.bands }

@@ -1,6 +1,8 @@
 import time { Date }
 import ./meter { Meter }
-import ./model { Gap, ModelMeter, ModelTariff, Payment, Plan, billionths_per_cent, decimal }
+import ./model {
+  Gap, ModelMeter, ModelTariff, Payment, Plan, Threshold, billionths_per_cent, decimal,
+}
 
 const lifeline: [u8] = embed "../examples/lifeline.tariff"
 
@@ -110,6 +112,25 @@ test "a clause that only one purchase had, or that became instalments, is down t
   expect switched_between(before, after).rows(2, 1) == ["{gain} kWh {new_tariff}"]
 }
 
+test "a threshold that's added, changed or removed is down to the tariff" {
+  (before, after, gain) = each(
+    ("", " if over 100", "+30"),
+    (" if over 50", " if over 100", "+30"),
+    (" if over 50", " if over 90", "+20"),
+    (" if over 100", "", "-30"),
+  )
+  share = `debt "Loan" 30% of each payment`
+  expect switched_between(share + before, share + after).rows(2, 1) == ["{gain} kWh {new_tariff}"]
+}
+
+test "what a small payment is spared is down to the payment" {
+  source = "tariff \"T\"\nunit 1 kWh\ndebt \"Loan\" 25% of each payment if over 40\nblock \"Top\" 1 per kWh"
+  var made = Meter.open(source, march(1), Map.of_pairs([("Loan", 50_000)]))
+  for payment in [10_000, 4000] { _ = made.buy(march(1), payment) }
+  expect made.rows(2, 1) == ["-35 kWh Payment 40.00 was paid, against 100.00"]
+  expect made.rows(1, 2) == ["+35 kWh Payment 100.00 was paid, against 40.00"]
+}
+
 test "a dropped charge has its own row until it's paid off" {
   made = switched_between(`charge "Monthly" 130 a month`, "")
   expect made.rows(2, 1) == ["+70 kWh Monthly 30.00 was owed, against 130.00"]
@@ -205,6 +226,25 @@ test "a printed explanation agrees with the slow model" (
   terms: ModelTariff,
   purchases: [(Plan?, Gap, Payment); 3],
 ) {
+  expect_model_explanations(terms, purchases)
+}
+
+// Two generated tariffs seldom have a share in common, so these always do.
+test "an explanation agrees with the slow model when a switch changes a threshold" (
+  terms: ModelTariff,
+  before: Threshold?,
+  after: Threshold?,
+  payments: [Payment; 3],
+) {
+  plan = Plan { gap: 1, waits_for_first: false, tariff: terms.with_share(after) }
+  expect_model_explanations(terms.with_share(before), [
+    (none, 0, payments[0]),
+    (none, 1, payments[1]),
+    (plan, 0, payments[2]),
+  ])
+}
+
+fn expect_model_explanations(terms: ModelTariff, purchases: [(Plan?, Gap, Payment)]) {
   var slow = ModelMeter(terms), trials = List<Trial>()
   var made = Meter.open(terms.source(), slow.date, terms.debts())
   for (plan, gap, payment) in purchases {

@@ -13,6 +13,7 @@ pub proof fn a_deduction_is_blamed_fairly(
 ) {
   require index < base.dues.size == subject.dues.size and base.bands == subject.bands
   require base.dues[index].share == subject.dues[index].share
+  require base.dues[index].threshold == subject.dues[index].threshold
   claim if effects(original, original_payment, base, subject, payment) returns steps {
     (was, now) = (base.dues[index].owed(), subject.dues[index].owed())
     (if now >= was { steps[2 + index].units <= 0 })

@@ -8,6 +8,7 @@ type UnitWattHours = Int where 1 <= it <= 1_000_000
 type Kind = daily_charge | monthly_charge | daily_instalment | monthly_instalment | share
 type Debt = Int where 0 <= it <= 1000
 pub type Payment = Int where 0 <= it <= 400
+pub type Threshold = Int where 1 <= it <= 300
 pub type Gap = Int where 0 <= it <= 45
 
 // Generated numbers lean toward 0, so these are drawn in two parts to make them uneven.
@@ -20,8 +21,14 @@ type Remainder = Int where 0 <= it <= 999_999
 pub const billionths_per_cent = 1_000_000_000 / 100
 
 // `number` is the cents of a charge or an instalment, or the hundredths that a share adds to
-// `percent`.
-data ModelClause { kind: Kind, number: Hundredths, percent: WholePercent, debt: Debt }
+// `percent`. Only a share uses `over`.
+data ModelClause {
+  kind: Kind,
+  number: Hundredths,
+  percent: WholePercent,
+  over: Threshold?,
+  debt: Debt,
+}
 
 // About what one meter unit costs. Whatever the unit, a payment then buys few enough to count.
 data ModelPrice { tenths_of_cent: TenthsOfCent, remainder: Remainder }
@@ -49,6 +56,12 @@ fn ModelTariff.clause_name(self, index: Size) -> Text {
   if is_debt { "Debt{number}" } else { "Charge{@first_charge + number}" }
 }
 
+// The tariff's first clause, if any, and then a share of a debt that outlasts a few payments.
+pub fn ModelTariff.with_share(self, over: Threshold?) -> ModelTariff {
+  share = ModelClause { kind: :share, number: 33, percent: 33, over, debt: 1000 }
+  ModelTariff { ..self, clauses: @clauses.first_items(1).map(clause => clause) + [share] }
+}
+
 // Writes a count of steps with this many decimal places.
 pub fn decimal(steps: Int, places: Size) -> Text {
   "{steps / 10.pow(places)}.{(steps % 10.pow(places)).zero_pad(places)}"
@@ -66,10 +79,11 @@ pub fn ModelTariff.source(self) -> Text {
   for index, clause in @clauses {
     start = "{if clause.is_debt() { "debt" } else { "charge" }} \"{@clause_name(index)}\""
     base = if index == 0 { "each payment" } else { "the rest" }
+    condition = if clause.over is some(cents) { " if over {decimal(cents, 2)}" } else { "" }
     lines.push(match clause.kind {
       :daily_charge | :daily_instalment => "{start} {decimal(clause.number, 2)} a day"
       :monthly_charge | :monthly_instalment => "{start} {decimal(clause.number, 2)} a month"
-      :share => "{start} {decimal(clause.hundredths_of_percent(), 2)}% of {base}"
+      :share => "{start} {decimal(clause.hundredths_of_percent(), 2)}% of {base}{condition}"
     })
   }
 
@@ -132,6 +146,25 @@ fn ModelDue.start_day(edit self, is_new_month: Bool) {
   } else {
     @owed += amount
   }
+}
+
+// Offers the clause each cent that reaches it, and returns how many it takes. With `if over`, it's
+// offered none unless there are more than that, and it gives back any that it needs to leave that.
+fn ModelDue.takes(edit self, money: Int) -> Int {
+  over = if @is_share() { @clause.over } else { none }
+  if over is some(amount) and money <= amount { return 0 }
+
+  var left = money
+  for _ in 0..money {
+    if @takes_cent() { left -= 1 }
+  }
+
+  while over is some(amount) and left < amount {
+    left += 1
+    @owed += 1
+  }
+
+  money - left
 }
 
 // Offers the clause one cent. A share takes it if that keeps it within its percentage.
@@ -234,11 +267,13 @@ pub fn ModelMeter.wait(edit self, days: Gap) {
 
 pub fn ModelMeter.buy(edit self, payment: Payment) -> ModelSale {
   var sale = ModelSale { taken: List.filled(@dues.size, 0), units: Map(), costs: Map() }
-  for _ in 0..payment {
-    var index = 0
-    while index < @dues.size and not @dues[index].takes_cent() { index += 1 }
-    if index < @dues.size { sale.taken[index] += 1 } else { @purse += billionths_per_cent }
+  var left: Int = payment
+  for index in 0..@dues.size {
+    sale.taken[index] = @dues[index].takes(left)
+    left -= sale.taken[index]
   }
+
+  @purse += left * billionths_per_cent
 
   loop {
     (tier, price) = @tariff.unit_at(@month_units)
