@@ -95,8 +95,25 @@ fn Due.least_leaving(self, wanted: Cents) -> Cents? {
   // Either the due is cleared, or the part that it doesn't share in is enough.
   by_clearing = wanted + min(@owed(), max_cents)
   if @share == whole { return Cents.of(by_clearing) }
-  by_sharing = ((wanted - 1) * whole + @carry) / (whole - @share) + 1
-  Cents.of(min(by_clearing, by_sharing))
+  Cents.of(min(by_clearing, @least_by_sharing(wanted)))
+}
+
+// The least money that has `wanted` left after the whole share.
+fn Due.least_by_sharing(self, wanted: Cents) -> Int {
+  require wanted > 0 and @share < whole
+
+  ((wanted - 1) * whole + @carry) / (whole - @share) + 1
+}
+
+// The least money from which the threshold no longer holds back any of the share.
+pub fn Due.least_for_whole_share(self) -> Cents? {
+  claim every money: Cents {
+    (money - (money * @share + @carry) / whole >= @threshold)
+      == (result is some(least) and money >= least)
+  }
+
+  if @threshold == 0 { return 0 }
+  if @share == whole { none } else { Cents.of(@least_by_sharing(@threshold)) }
 }
 
 // The least money that leaves nothing owed under this due.
