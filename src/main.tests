@@ -613,6 +613,39 @@ test "`if over` on an instalment is refused with its line" with scenarios {
   })
 }
 
+// Three purchases and a switch, saved by the last release that had no `if over`. The answers are
+// the ones that it gave.
+const before_thresholds: [u8] = embed "golden/before_thresholds.json"
+
+test "a meter from before `if over` gives the answers that it did" with scenarios {
+  with_meter(() => {
+    write_file("m", before_thresholds)
+    expect printed("why m --against 1") == """
+      Purchase 1 on 2025-03-01 got 50.0 kWh for 39.99.
+      Purchase 3 on 2025-03-12 got 48.9 kWh for 200.02, which is 1.1 kWh less.
+
+      +54.9 kWh  Payment                 200.02 was paid, against 39.99
+       +6.9 kWh  Tariff                  Home Plus from 2025-03-10, against Home Lifeline from 2025-03-01
+      -15.7 kWh  Service charge          36.08 was owed, against 3.20
+      +12.8 kWh  Network charge          18.20 was owed, against 45.00
+      -60.0 kWh  Free basic electricity  60.0 kWh was already used that month, against 0.0 kWh
+
+      """
+    expect printed("curve m --on 2025-03-13") == """
+      Home Plus on 2025-03-13:
+
+       Paying       buys  and further money goes to
+         0.00    0.0 kWh  20% Arrears, then Service charge
+         4.38    0.0 kWh  20% Arrears, then Meter loan
+         5.63    0.0 kWh  20% Arrears, then Block 1 at 2.10
+       113.45   41.1 kWh  20% Arrears, then Block 2 at 2.95
+      2249.97  620.4 kWh  Block 2 at 2.95
+
+      """
+    expect printed("price m 10 --on 2025-03-13").contains(" kWh is 31.81.\n")
+  })
+}
+
 table Concurrent | arguments: Str {
   small_purchase | "buy m 50 --on 2020-03-02"
   large_purchase | "buy m 500 --on 2020-03-02"

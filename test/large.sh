@@ -39,6 +39,22 @@ grep -qx 'Still owed for Share: 2000000000.00' out
 grep -qx 'Still owed for Instalment: 2000000000.00' out
 grep -qx 'Still owed for Daily: 3652424000000000.00' out
 
+# The largest threshold spares every payment, and a cent less leaves the debt a cent.
+cat > spared.tariff <<'END'
+tariff "Spared"
+unit 1 kWh
+debt "Never" 100% of each payment if over 1000000000
+debt "Barely" 99.99% of the rest if over 999999999.99
+block "All" 1 per kWh
+END
+"$PROGRAM" open spared spared.tariff --on 2025-03-01 --debt Never=1000000000 --debt Barely=1000000000 > /dev/null
+"$PROGRAM" curve spared --on 2025-03-01 | grep -qx ' *999999999.99  999999999 kWh  Barely'
+"$PROGRAM" price spared 999999999 --on 2025-03-01 | grep -q 'kWh is 999999999.00'
+"$PROGRAM" price spared 1000000000 --on 2025-03-01 2>&1 | grep -q 'would cost more than'
+"$PROGRAM" buy spared 1000000000 --on 2025-03-01 > out
+grep -qx 'Still owed for Never: 1000000000.00' out
+grep -qx 'Still owed for Barely: 999999999.99' out
+
 # A hundred thousand purchases, each of which buys one unit.
 awk 'BEGIN {
   printf "{\"tariff\": \"tariff \\\"Flat\\\"\\nunit 1 kWh\\nblock \\\"All\\\" 1 per kWh\","
@@ -75,3 +91,16 @@ sed 's/"C/"D/' wide.tariff > renamed.tariff
 "$PROGRAM" switch wide renamed.tariff --on 2025-04-02 > /dev/null
 test "$("$PROGRAM" buy wide 3000 --on 2025-04-02 | grep -c 'from an earlier tariff')" = 1000
 "$PROGRAM" why wide --against 1 | grep -q 'which is the same'
+
+# A thousand debts, each with a lower threshold than the one above. Each cuts the money to its own.
+{
+  printf 'tariff "Steps"\nunit 1 kWh\ndebt "S1000" 50%% of each payment if over 2000\n'
+  for i in $(seq 999 -1 1); do printf 'debt "S%s" 50%% of the rest if over %s\n' "$i" "$((1000 + i))"; done
+  echo 'block "Top" 1 per kWh'
+} > steps.tariff
+"$PROGRAM" open steps steps.tariff --on 2025-03-01 $(seq -f '--debt S%g=5000' 1000) > /dev/null
+"$PROGRAM" curve steps --on 2025-03-01 | grep -qx ' *1001.00  *1001 kWh  S1'
+"$PROGRAM" buy steps 1001 --on 2025-03-01 | grep -qx 'Units: 1001 kWh'
+"$PROGRAM" buy steps 3000 --on 2025-03-01 > out
+test "$(grep -c ' if over ' out)" = 1000
+"$PROGRAM" why steps | grep -q 'which is the same'
