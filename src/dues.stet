@@ -143,6 +143,15 @@ pub spec fn reaching(dues: [Due], count: Int, payment: Int) -> Int {
   money - taken(dues[count - 1], money)
 }
 
+// With no threshold, a due does just what it did before there were any.
+pub proof fn no_threshold_changes_nothing(before: Due, money: Cents, after: Due) {
+  require before.threshold == 0 and has_taken(before, money, after)
+
+  exact = money * before.share + before.carry
+  claim taken(before, money) == min(before.levied - before.paid, exact / whole)
+  claim after.carry == exact % whole
+}
+
 pub spec fn net(dues: [Due], payment: Int) -> Int { reaching(dues, dues.size, payment) }
 
 spec fn has_taken(before: Due, money: Int, after: Due) -> Bool {

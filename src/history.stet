@@ -153,6 +153,41 @@ pub proof fn no_share_exceeds_its_percentage(start: Account, run: [Outcome], cla
   payments_are_counted(start, run, clause)
 }
 
+// If no more than its `if over` amount reaches a clause, it takes nothing, its fraction of a cent
+// stays as it was, and the whole of its debt is still owed.
+pub proof fn a_small_payment_is_spared(before: Account, purchase: Outcome, clause: Size) {
+  (sale, after) = (purchase.sale, purchase.after)
+
+  require account.is_outcome(before, after.today, sale.payment, purchase)
+  require clause < before.debts.size
+
+  claim if before.deductions[clause].rule is :debt_share(_, amount)
+      and sale.reaching(clause) <= amount {
+    sale.taken[clause] == 0
+      and after.curve.dues[clause].carry == before.curve.dues[clause].carry
+      and after.still_owed(clause) == before.still_owed(clause)
+  }
+}
+
+// If more reaches it, it takes its share of all that money, up to the debt, and carries the
+// fraction of a cent. It takes less only so as to leave the amount, which a smaller payment would.
+pub proof fn a_larger_payment_gives_its_share(before: Account, purchase: Outcome, clause: Size) {
+  (sale, after) = (purchase.sale, purchase.after)
+
+  require account.is_outcome(before, after.today, sale.payment, purchase)
+  require clause < before.debts.size
+
+  claim if before.deductions[clause].rule is :debt_share(hundredths, amount)
+      and sale.reaching(clause) > amount {
+    money = sale.reaching(clause)
+    exact = money * hundredths + before.curve.dues[clause].carry
+    share = min(exact / 10_000, before.still_owed(clause))
+    sale.taken[clause] == (if money - share >= amount { share } else { money - amount })
+      and after.curve.dues[clause].carry == exact % 10_000
+      and after.still_owed(clause) == before.still_owed(clause) - sale.taken[clause]
+  }
+}
+
 // Numbers the calendar months in order.
 spec fn month_of(customer: Account) -> Int { customer.today.year * 12 + customer.today.month }
 

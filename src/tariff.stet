@@ -102,7 +102,12 @@ pub fn Rule.share(self) -> Share {
 
 // The clause takes nothing unless more than this reaches it.
 pub fn Rule.threshold(self) -> Cents {
-  if self is :debt_share(_, threshold) { threshold } else { 0 }
+  claim result == if self is :debt_share(_, threshold) { threshold } else { 0 }
+
+  match self {
+    :charge(_, _) | :debt_instalment(_, _) => 0
+    :debt_share(_, threshold) => threshold
+  }
 }
 
 // What README.md says that a customer has come to owe under the clause, in all.
