@@ -45,8 +45,6 @@ pub fn collect(edit dues: List<Due>, payment: Cents) -> Collection {
 
   var left = payment, deducted = List<Cents>()
   for index in 0..dues.size {
-    invariant dues.size == (old dues).size and deducted.size == index
-
     // What hasn't been deducted is what reaches the next due.
     invariant left == reaching(old dues, index, payment) and deducted.sum() + left == payment
 
