@@ -85,11 +85,14 @@ There's one statement on each line, and `#` starts a comment. [examples/lifeline
 | `charge "Service" 3.20 a day` | A fixed charge, `a day` or `a month`. |
 | `debt "Loan" 15.00 a month` | Instalments on a debt, `a day` or `a month`, until it's cleared. |
 | `debt "Arrears" 25% of each payment` | A share for a debt, until it's cleared. Below another charge or debt, it's written `25% of the rest`. |
+| `debt "Arrears" 25% of each payment if over 40.00` | A share that takes nothing unless more than that amount reaches it, not counting old change. It works on `of the rest` too. The amount is above 0. |
 | `free "Basic" 50 kWh a month` | A free allowance, which comes before the blocks. |
 | `block "Low" 1.852 per kWh up to 200 kWh` | The price until the month's units, free ones included, reach that limit. |
 | `block "High" 3.10 per kWh` | The last block, which has no limit. |
 
 A payment meets the charges and debts in the order that they're written, and what's left buys units. Money has up to 2 decimal places, a price 6 and kWh 3. An amount of money or kWh can be up to a billion, a price up to a million, and a unit up to 1,000 kWh.
+
+Over its `if over` amount, a share is of all the money, but it never leaves less than the amount, so that paying more never buys less. The clause above takes nothing of 40.00, 5.00 of 45.00, and a full quarter from 53.33 on. Several small payments may buy more than one for their total. [examples/gentle.tariff](examples/gentle.tariff) has such a clause.
 
 ## What's proved, and what's tested
 The proofs start from a tariff and amounts that have been read, and end at the figures that are to be printed. They cover every tariff, date and payment, but don't rule out a run that stops with a panic, as on an overflow.
@@ -97,10 +100,11 @@ The proofs start from a tariff and amounts that have been read, and end at the f
 Proved of each purchase on a meter:
 - A payment buys the most whole meter units whose exact cost it covers, at the tariff's prices per kWh, after the deductions and with the old change.
 - The payment and the old change equal the deductions, the cost of the units and the new change, to the cent, and no part is negative.
-- Each deduction takes its share of what reaches it, up to what's owed under it. Each allowance or block gives just the units that fall in it, at their exact cost to within a cent.
+- Each deduction takes its share of what reaches it, up to what's owed under it, unless that would leave less than its `if over` amount. Then it takes just what's over the amount. Each allowance or block gives just the units that fall in it, at their exact cost to within a cent.
+- If no more than its `if over` amount reaches a clause, it takes nothing, its fraction of a cent stays as it was, and all of its debt is still owed.
 - Paying more never buys less.
 - The price of a number of units is the least payment that buys that many.
-- Two purchases on one day's terms buy the same units, and leave the same state, as one for their total.
+- Two purchases on one day's terms never buy fewer units than one for their total. If the tariff has no `if over`, they buy the same, and leave the same state.
 
 Proved of one meter file's receipts on one tariff, from the opening or a switch until the next switch, however the purchases fall (src/history.stet):
 - A month with any purchase gets each free allowance exactly once, less any of it that the month's count had passed at the switch. It never gets more units from a block than it holds.
@@ -130,9 +134,10 @@ Checked at run time:
 - Overflow, which is also tested at the largest amounts.
 
 Only tested:
-- Reading amounts and a tariff's text, and printing receipts and `why`'s rows. Generated tariffs, switches and purchases are compared with a model that counts every day, cent and unit (src/model.tests). It has any meter unit, prices to six places, fractional percentages and several allowances, but payments of only up to 4.00. Larger ones are checked on a flat tariff.
+- Reading amounts and a tariff's text, and printing receipts and `why`'s rows. Generated tariffs, switches and purchases are compared with a model that counts every day, cent and unit (src/model.tests). It has any meter unit, prices to six places, fractional percentages, `if over` and several allowances, but payments of only up to 4.00. Larger ones are checked on a flat tariff.
 - Which names count as the same, across a switch or in one tariff.
 - That the checksum covers each figure and switch, and that a file from an earlier release prints the receipts that it did then (src/golden).
+- That a tariff without `if over` prints all that it did before there was one. It's proved only that each of its deductions takes and carries the same.
 - The command line, today's date, rounding `price`'s kWh up to whole units, the rest of the printed text, and the corners that `curve` lists.
 - That `quote`, `price` and `curve` use the tariff of their own day.
 - That `buy` and `switch` save the meter with their change, including commands at the same moment, a kill, a power loss and a failing disk.
