@@ -100,34 +100,41 @@ The proofs start from a tariff and amounts that have been read, and end at the f
 Proved of each purchase on a meter:
 - A payment buys the most whole meter units whose exact cost it covers, at the tariff's prices per kWh, after the deductions and with the old change.
 - The payment and the old change equal the deductions, the cost of the units and the new change, to the cent, and no part is negative.
-- Each deduction takes its share of what reaches it, up to what's owed under it, unless that would leave less than its `if over` amount. Then it takes just what's over the amount. Each allowance or block gives just the units that fall in it, at their exact cost to within a cent.
+- A charge or an instalment takes what's due under it, as far as the money goes.
+- A share takes its percentage of the money that reaches it, up to the debt, and carries any fraction of a cent. If that would leave less than its `if over` amount, it takes just what's over the amount.
 - If no more than its `if over` amount reaches a clause, it takes nothing, its fraction of a cent stays as it was, and all of its debt is still owed.
+- Each allowance or block gives just the units that fall in it, at their exact cost to within a cent.
 - Paying more never buys less.
 - The price of a number of units is the least payment that buys that many.
-- Two purchases on one day's terms never buy fewer units than one for their total. If the tariff has no `if over`, they buy the same, and leave the same state.
+- Two purchases on the same day never buy fewer units than one for their total. If the tariff has no `if over`, they buy the same, and leave the same change and amounts owed.
 
-Proved of one meter file's receipts on one tariff, from the opening or a switch until the next switch, however the purchases fall (src/history.stet):
-- A month with any purchase gets each free allowance exactly once, less any of it that the month's count had passed at the switch. It never gets more units from a block than it holds.
+Proved of one meter file's receipts for as long as it stays on one tariff, however the purchases fall (src/history.stet):
+- A month with any purchase gets each free allowance exactly once. In the month of a switch, the units that came before it count against the allowance.
+- A month never gets more units from a block than the block holds.
 - A charge or an instalment never takes more in all than was due at the start, plus its amount for each day or month since.
 - A debt's clause never takes more than the debt, and a share never more than its percentage of the money that reached it, plus the fraction of a cent that it started with.
 
 Proved of a switch (src/switching_rules.stet, src/meter_rules.stet and src/history.stet):
 - Accepted or refused, it changes no figure of an earlier purchase. A refusal changes nothing at all, and an accepted switch cancels just those for its day or later.
-- Each charge and debt goes on in just one place, with what was paid under it and its fraction of a cent. The days before the switch are levied on the old terms, and its own day on the new. A debt changes only by what's added. The change and the month's count are kept.
+- Each charge and debt is carried over exactly once, with what was paid under it and its fraction of a cent. A debt changes only by what's added. The change and the month's count of units are kept.
+- The days before the switch are charged on the old terms, and its own day on the new. That a dropped charge then stops growing is only tested.
 - However often a meter switches, a month never gives more free units than the most generous tariff that it bought on.
-- With the same tariff and no added debt, the next purchase meets just the terms that it would have. That the ones after it do too is only tested.
+- With the same tariff and no added debt, the next purchase is just what it would have been without the switch. That later ones are too is only tested.
 - It's refused if its day isn't after the opening and the latest purchase, if the unit differs, or if it drops a debt that isn't cleared. Refusing a reused name, and refusing nothing else, are only tested.
 
 Proved of keeping a meter (src/meter.stet and src/meter_rules.stet):
 - A meter opens with the tariff, date and debts that it was given. A debt that no clause recovers is refused.
 - A meter refuses a purchase only if it's dated before the opening or the latest purchase, and then nothing changes. The command also refuses a date after today, which is only tested.
-- A purchase replays with the figures that it was sold with, whatever is bought later.
+- A receipt that's printed again has the figures that it was sold with, whatever is bought later.
 - What's saved for a meter is always accepted by the same release, and reads back as the same meter. Reading a file never drops or alters a purchase or a switch that's in it.
-- Only `buy` and `switch` replace a file, no command removes one, and each succeeds only if its save did.
+- No command removes a file. Only `buy` and `switch` replace one, and they succeed only if it was saved.
 
 Proved of `why` (src/comparison_rules.stet):
-- Its steps add up to the difference in units. Each is just what changing the payment, moving to the explained purchase's tariff, or changing the one clause that it's put down to, gains or loses. The last has only the change and the carried fractions of a cent. What that move to the tariff includes is only tested.
-- Owing more under a clause is never shown as a gain, and a clause that stood the same both times gets no blame.
+- Its rows add up to the difference in units.
+- Each row is just what one change gains or loses: the payment, the tariff, or the clause that it names. "Change and rounding" has only the old change and the carried fractions of a cent.
+- If no switch came between the purchases, owing more under a clause is never shown as a gain, and a clause gets no blame if as much was owed under it, or used of it, both times.
+
+Across a switch, `why` first restates the other purchase on the explained purchase's tariff. That step is only tested, and it decides what goes in the Tariff row and what the later rows compare with. So an allowance or a block can be blamed for units that the other purchase's month never took from it ([REVIEWS.md](REVIEWS.md)).
 
 Checked at run time:
 - Each time that a meter's file is read, its purchases are worked out again. It's refused unless their units match, and its terms, its switches and every figure of its receipts give the 32-bit checksum that was saved with them. That catches an edit, or a later release that calculates differently. It doesn't catch someone who recomputes the checksum, or who uses a copy of the file or puts an older one back. If a file has no checksum, because it was removed or the first release saved the file, only the units are checked, and it's refused if it has a switch.
