@@ -43,3 +43,22 @@ The owner has already let these stand, and they still happen:
 - **At once:** 80 purchases on one meter, half through a symbolic link, and 20 `open`s of one name.
 - **Size:** 100,000 purchases with 360 switches, and a tariff with names and numbers of a megabyte. The timed commands took about 0.1 s.
 - **What README.md calls proved.** In a scratch copy where a dropped charge went on levying 5.00 a month, all 149 claims were still proved, and a test caught it. No claim covers how `why` restates a purchase on another tariff, so "a clause that stood the same gets no blame" said too much (item 1).
+
+## 2027-01-08, second review, at f93387a
+No new bug was found. The code hasn't changed since the review above, and its bug in `why` is still there.
+
+### For the owner to decide
+Each of these was tried, and follows a rule or a gap that the project states.
+
+1. **Putting a switch off adds its debt twice.** Open a meter on examples/lifeline.tariff on 2025-03-01. Switch to examples/plus.tariff for 15 April with `--debt 'Meter loan=200'`, and then give the same command for 15 May. Both switches stand, so the tariff still changes in April, and 400.00 is owed from May. The second prints `Added to Meter loan: 200.00`, and doesn't mention the first. Correcting the date to an earlier day does replace it. Should `switch` list the pending switches that it leaves?
+2. **A charge that goes from monthly to daily in mid-month is paid both ways.** Open on 1 March with `charge "Service" 31 a month`, switch to `charge "Service" 1 a day` on the 2nd, and pay 100 on the 31st. Service takes 61.00 for March, though either tariff alone takes 31.00. Switching the other way, it takes 1.00. That follows the rule for each day's charges, but a customer could read rule 9 ("nor charges it twice") as ruling it out.
+3. **`why` can blame a tariff that didn't change.** Take "Old", with `charge "Fee" 60 a month` and a block at 2.00, and "New", with the block alone. Open on Old on 1 March, switch to New on the 2nd, and pay 100 on the 3rd and on the 5th. `why` says `+30 kWh  Fee  0.00 was owed, against 60.00`. Add a switch from New to New on the 4th, which is how a debt would be added, and it says `+30 kWh  Tariff  New from 2025-03-04, against New from 2025-03-02`, with no word of the Fee. NOTES.md puts a dropped charge that's been paid off in the Tariff row. Should that hold if neither purchase's tariff had it?
+4. **The gap of a deleted checksum reaches switches too.** A file with a switch and no checksum is refused, but one with both `switches` and `checksum` deleted is accepted. That took item 1's meter back to Home Lifeline, without its 400.00 loan. It had no purchase since the switches.
+
+### What was tried
+- **Large amounts, against a new model** that charges day by day: 2,000 random meters, 17,789 purchases of up to a billion and 5,021 switches, with units from 0.001 to 1,000 kWh, prices up to a million, and dates across 1900, 1970, 2000 and leap days. Receipts, reprints, `price`, refusals for a dropped debt and every row of `curve` agreed.
+- **The reasons that `why` prints,** for 24,000 pairs of purchases in either order. The rows added up, and each amount owed was true and pointed the right way. The kWh "already used" were true unless a switch came between, as the review above found. With a small meter unit, the last row can read `+0.001 kWh  Change and rounding  0.00 was brought forward, against 0.00`, since the change is under a cent.
+- **Four earlier releases,** built from 6f0b67c, f99a634, b054450 and 4520a9b. They started 1,358 of those meters, and this release carried them on. On their files, 26,112 runs of `quote`, `price`, `curve`, `history`, `receipt` and `why` printed just what the earlier release did (rule 12). Each release refused the files that are too new for it, and left them alone.
+- **Kills in a race:** 900 purchases and switches on one meter, six at a time, from this release and the last, with 168 killed. Every printed receipt was kept, no purchase was doubled, and no stray file was left.
+- **Files:** a save cut off by a size limit, a receipt appended to its own meter, a meter or the program's output on standard input, a UTF-16 tariff, and file names of 255 bytes or not in UTF-8. A meter keeps its owner and permissions.
+- **The command line:** repeated, shortened and empty options, extra arguments, purchase numbers out of range, and debts named `#1`, `A\`, `a=b=` or `Paid`. If `--on` is given twice, the last one counts, with no warning.
