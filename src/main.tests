@@ -479,6 +479,51 @@ test "a meter from any earlier release can switch, and keeps its receipts" with 
   })
 }
 
+fn service_tariff(name: Str, terms: Str) -> Text {
+  "tariff \"{name}\"\nunit 1 kWh\ncharge \"Service\" {terms}\nblock \"Energy\" 2.00 per kWh\n"
+}
+
+const mixed_service =
+  `a charge can't be both daily and monthly in one month, but it can change on a 1st: "Service"`
+
+test "a charge changes between monthly and daily only on a 1st" with scenarios {
+  with_meter(() => {
+    write_file("Monthly", service_tariff("Monthly", "31.00 a month"))
+    write_file("Daily", service_tariff("Daily", "1.00 a day"))
+    (from, to) = each(("Monthly", "Daily"), ("Daily", "Monthly"))
+    _ = printed("open ann {from} --on 2025-03-01")
+    write_file("m", read_file("ann") else panic("it was opened"))
+    expect_refusal("switch m {to} --on 2025-03-02", mixed_service)
+    expect printed("switch m {to} --on 2025-04-01") == "From 2025-04-01, on the tariff {to}.\n"
+    expect printed("quote m 0 --on 2025-03-31").ends_with("Still owed for Service: 31.00\n")
+  })
+}
+
+// An earlier release let its charge go from monthly to daily on 2025-03-02.
+const mixed_month: [u8] = embed "golden/mixed_month.json"
+
+test "a recorded switch stands, even if it made a monthly charge daily in mid-month"
+    with scenarios {
+  with_meter(() => {
+    write_file("m", mixed_month)
+    expect printed("receipt m") == """
+      Daily: purchase 1 on 2025-03-31
+
+      Paid                                  100.00
+
+      Service               1.00 a day       61.00
+      Energy                19 kWh at 2.00   38.00
+      Change for next time                    1.00
+
+      Units: 19 kWh
+      This month so far: 19 kWh
+
+      """
+    write_file("dearer", service_tariff("Dearer", "2.00 a day"))
+    expect printed("switch m dearer --on 2025-04-02") == "From 2025-04-02, on the tariff Dearer.\n"
+  })
+}
+
 const gentle: [u8] = embed "../examples/gentle.tariff"
 
 const gentle_flat = """
