@@ -12,7 +12,7 @@ import ./checksum
 import ./curve { Curve, Sale }
 import ./history
 import ./language
-import ./tariff { Tariff }
+import ./tariff { Period, Tariff }
 
 data Record {
   tariff: Text,  // A copy of the source, so that editing the tariff's file can't rewrite history.
@@ -305,6 +305,15 @@ pub fn Meter.switch(edit self, source: Str, day: Date, debts: Map<Text, Cents>) 
       and @record.switches[kept] == SavedSwitch { date: day, tariff: source, debts_in_cents: debts }
       and account.followed(@account, @switches[..kept], day).objection(@switches[kept].tariff)
         is none
+  }
+
+  // It never makes one charge both daily and monthly within a calendar month.
+  claim if succeeds {
+    every earlier: Date {
+      if earlier < day and earlier.year == day.year and earlier.month == day.month {
+        keeps_periods(@tariff_on(earlier), @tariff_on(day))
+      }
+    }
   }
 
   saved = SavedSwitch { date: day, tariff: source, debts_in_cents: debts }

@@ -231,6 +231,50 @@ test "a file with a switch that makes no sense, or with no checksum for it, is r
   expect Meter.decode(json.encode(edited)) fails Damaged { reason }
 }
 
+// One charge, in each form that it can take. The extra space doesn't make it another.
+table Fee | clause: Str {
+  absent  | ""
+  daily   | `charge "Meter fee" 1 a day`
+  monthly | `charge "Meter  fee" 31 a month`
+}
+
+// Days after 2024-12-20, as far as the start of February.
+const last_offset = 45
+type Offset = Int where 0 <= it <= last_offset
+
+fn after_opening(days: Offset) -> Date {
+  Date { year: 2024, month: 12, day: 20 }.plus_days(days) else panic("a date")
+}
+
+fn has_mixed_month(fee_by_day: [Fee]) -> Bool {
+  seen = List.filled_by(fee_by_day.size, i => (after_opening(i).month, fee_by_day[i]))
+  seen.any(((month, fee)) => fee == :daily and seen.has((month, :monthly)))
+}
+
+test "a switch is refused just if some month would have a charge both ways" (
+  first: Fee,
+  steps: List<(Offset, Fee, Bool)>,
+) {
+  var meter = Meter.open(flat_at(1, first.clause), after_opening(0), Map())
+  var calendar = List.filled(last_offset + 1, first)
+  for (offset, fee, then_buys) in steps {
+    day = after_opening(offset)
+    if day <= meter.account.today { continue }
+
+    planned = List.filled_by(calendar.size, i => if i < offset { calendar[i] } else { fee })
+    is_accepted = meter.accepts(flat_at(1, fee.clause), day, Map())
+    expect is_accepted == not has_mixed_month(planned)
+    if is_accepted { calendar = planned }
+    if then_buys { _ = meter.buy(day, 0) }
+  }
+}
+
+// Records the switch, unless it's refused.
+fn Meter.accepts(edit self, source: Str, day: Date, debts: Map<Text, Cents>) -> Bool {
+  _ = @switch(source, day, debts) catch _ { return false }
+  true
+}
+
 type Step = buy(Gap, Payment) | switch(Plan)
 
 test "a meter that switches agrees with the slow model, and keeps its receipts" (
@@ -256,13 +300,7 @@ test "a meter that switches agrees with the slow model, and keeps its receipts" 
       }
       :switch(plan) => {
         move = slow.planned(plan)
-        is_accepted = {
-          _ = meter.switch(move.tariff.source(), move.day, move.tariff.debts())
-          true
-        } catch _ {
-          false
-        }
-
+        is_accepted = meter.accepts(move.tariff.source(), move.day, move.tariff.debts())
         expect is_accepted == slow.switch(move)
       }
     }

@@ -94,6 +94,27 @@ spec fn are_in_order(opened: Date, switches: [Switch]) -> Bool {
   }
 }
 
+spec fn Meter.tariff_on(self, day: Date) -> Tariff {
+  index = @switches.find_last_where(switch => switch.day <= day) else return @opening.tariff
+  @switches[index].tariff
+}
+
+// Whether each charge that both tariffs have is daily in both, or monthly in both.
+spec fn keeps_periods(earlier: Tariff, later: Tariff) -> Bool {
+  every charge in later.deductions {
+    if charge.rule is :charge(_, period)
+        and (charges(earlier, charge.key, :day) or charges(earlier, charge.key, :month)) {
+      charges(earlier, charge.key, period)
+    }
+  }
+}
+
+spec fn charges(terms: Tariff, key: Str, period: Period) -> Bool {
+  any charge in terms.deductions {
+    charge.key == key and charge.rule is :charge(_, own) and own == period
+  }
+}
+
 // Whether a file with these contents reads as this record.
 spec fn spells(contents: [u8], record: Record) -> Bool {
   is_utf8(json.unmarked(contents)) and json.means_as_saved(json.unmarked(contents), record)

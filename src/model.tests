@@ -188,6 +188,7 @@ pub data ModelMeter {
   purse: Int = 0,
   since: Date,
   pending: List<ModelSwitch> = [],
+  month_charges: List<(Text, Kind)> = [],  // Each that some day of this month has had.
 }
 
 // Each debt clause's `debt` is what the switch adds to it.
@@ -211,6 +212,12 @@ pub fn ModelMeter.switch(edit self, switch: ModelSwitch) -> Bool {
   if trial.dues.any(
     due => due.is_dropped and due.clause.is_debt() and due.owed + due.debt_not_due > 0
   ) {
+    return false
+  }
+
+  if trial.month_charges.any(((name, kind)) => {
+    kind == :daily_charge and trial.month_charges.has((name, :monthly_charge))
+  }) {
     return false
   }
 
@@ -243,7 +250,7 @@ pub fn ModelMeter.new(tariff: ModelTariff) -> ModelMeter {
   date = Date { year: 2023, month: 12, day: 20 }
   var meter = ModelMeter { tariff, date, since: date, dues: [] }
   meter.adopt(tariff)
-  for edit due in meter.dues { due.start_day(true) }
+  meter.start_day(true)
   meter
 }
 
@@ -259,9 +266,22 @@ pub fn ModelTariff.debts(self) -> Map<Text, amounts.Cents> {
 pub fn ModelMeter.wait(edit self, days: Gap) {
   for _ in 0..days {
     @date = @date.plus_days(1) else panic("a date")
-    if @date.day == 1 { @month_units = 0 }
     if @pending.first()?.day == @date { @adopt(@pending.remove(0).tariff) }
-    for edit due in @dues { due.start_day(@date.day == 1) }
+    @start_day(@date.day == 1)
+  }
+}
+
+fn ModelMeter.start_day(edit self, is_new_month: Bool) {
+  if is_new_month {
+    @month_units = 0
+    @month_charges.clear()
+  }
+
+  for edit due in @dues {
+    due.start_day(is_new_month)
+    if not due.is_dropped and not due.clause.is_debt() {
+      @month_charges.push_unique((due.name, due.clause.kind))
+    }
   }
 }
 
