@@ -1,9 +1,10 @@
 # Notes
 
 ## Open questions about the spec
-This came up with `if over`, and was decided here. The owner may want it otherwise.
+These were decided here. The owner may want them otherwise.
 
 1. **What does a share take from a payment just over its `if over` amount?** The ticket says its share of all the money, but that breaks rule 3: with `25% of each payment if over 40.00`, paying 40.00 would leave 40.00, and paying 40.01 only 30.01. The ticket doesn't lift rule 3, so the clause never leaves less than its amount. It takes 0.01 of 40.01 and 5.00 of 45.00, and its whole share from 53.33 on. That goes by the money that it leaves, even if the charges below would take it all. To have the whole share from 40.01, the owner would have to give up rule 3, and `price`, `curve` and `why` would need new rules too.
+2. **Can a meter switch again in a month that an earlier release let have a charge both ways?** Say that Service went from monthly to daily on 2 March. A switch for 10 March that keeps it daily does no new harm, but the charge was "monthly on an earlier day of that calendar month". It's refused, as the ticket's words say, so a tariff with that charge has to wait for 1 April. That goes for a switch that only adds a debt, or cancels another, too.
 
 ## Rules that must always hold
 1. My payment buys the most whole meter units that it can cover.
@@ -18,6 +19,7 @@ This came up with `if over`, and was decided here. The owner may want it otherwi
 10. Switching to the same tariff, with no added debt, changes nothing that I pay or get.
 11. If no more than its `if over` amount reaches a clause, it takes nothing, and I still owe all that I did under it.
 12. A tariff without `if over` gives every answer that it did before there was one, and existing meter files open as before.
+13. No new switch makes one charge both daily and monthly within a calendar month.
 
 ## Other rules that a user would notice
 - Charges run from the day that the meter is opened through the day of the purchase, both included, even in a month with no purchase. Months are calendar months.
@@ -65,6 +67,7 @@ This came up with `if over`, and was decided here. The owner may want it otherwi
 - A switch is refused if its day isn't after both the opening and the latest purchase, if the meter unit differs, or if `open` would refuse the tariff or a `--debt`.
 - It's refused if it drops a debt that isn't cleared, counting what earlier pending switches add.
 - It's refused if it gives another kind of clause a name that the meter has had for a charge or a debt. Earlier pending switches count, and cancelled ones don't.
+- It's refused if it has a charge daily that's monthly on any earlier day of that calendar month, or the reverse, even if the charge was dropped in between or its amount is 0. Earlier pending switches count, and cancelled ones don't. The refusal names each such charge. Switches that are already recorded stand.
 - A switch cancels any that's recorded for the same day or later, with its added debts. `history` lists only those that stand.
 - Across a switch, `why` has a Tariff row after Payment. It's what the explained purchase's prices, limits, allowances, shares, `if over` amounts and order of clauses gain or lose, with the other's amounts owed, month's count and change. A clause that only one purchase had, or that changed between a share and instalments, counts wholly there. Like any row, it's left out if it comes to nothing.
 - For `why`, a purchase had a clause if its tariff did, or if something was still unpaid under it. So once a dropped charge is paid off, what it cost the other purchase counts in the Tariff row.

@@ -75,6 +75,8 @@ Added to Meter loan: 200.00
 
 A switch keeps the meter's history, its change, all that's owed and the month's count of units. [NOTES.md](NOTES.md) has its rules, and says when it's refused.
 
+A charge can change between `a day` and `a month` only on a 1st, so that no month pays it both ways. A debt's instalments can change on any day. There's a limit: a charge under a new name is another charge. If a switch in mid-month renames a monthly charge and makes it daily, that month pays both.
+
 ## The tariff language
 There's one statement on each line, and `#` starts a comment. [examples/lifeline.tariff](examples/lifeline.tariff) is a whole tariff.
 
@@ -120,6 +122,7 @@ Proved of a switch (src/switching_rules.stet, src/meter_rules.stet and src/histo
 - The days before the switch are charged on the old terms, and its own day on the new. That a dropped charge then stops growing is only tested.
 - However often a meter switches, a month never gives more free units than the most generous tariff that it bought on.
 - With the same tariff and no added debt, the next purchase is just what it would have been without the switch. That later ones are too is only tested.
+- It's refused if it has a charge daily that was monthly on any earlier day of that calendar month, or the reverse. If an old meter has a daily and a monthly charge whose names read the same, choosing between them is only tested.
 - It's refused if its day isn't after the opening and the latest purchase, if the unit differs, or if it drops a debt that isn't cleared. Refusing a reused name, and refusing nothing else, are only tested.
 
 Proved of keeping a meter (src/meter.stet and src/meter_rules.stet):

@@ -166,6 +166,9 @@ fn switch(file: cli.File, tariff_file: cli.File, switching: Switching) -> Text {
         meter.TooEarlyToSwitch(e) => refusal(
           "a switch has to be after {e.latest}, since this meter's history runs to that day"
         )
+        meter.MixesPeriods(e) => refusal(
+          "a charge can't be both daily and monthly in one month, but it can change on a 1st: {name_list(e.charges)}"
+        )
         Objection(objection) => explain_objection(objection, loaded.account)
       }
     }
@@ -188,10 +191,8 @@ fn explain_objection(objection: Objection, customer: Account) -> Refusal {
   match objection {
     :other_unit =>
       refusal("the tariff has to keep this meter's unit, {customer.tariff.kwh_text(1)}")
-    :drops_debts(names) => {
-      listed = names.map(name => "\"{name}\"").join(", ")
-      refusal("the tariff can't drop a debt that isn't cleared: {listed}")
-    }
+    :drops_debts(names) =>
+      refusal("the tariff can't drop a debt that isn't cleared: {name_list(names)}")
     :reuses_name(earlier) => {
       kind = if earlier.rule.is_debt() { "debt" } else { "charge" }
       refusal(
@@ -200,6 +201,8 @@ fn explain_objection(objection: Objection, customer: Account) -> Refusal {
     }
   }
 }
+
+fn name_list(names: [Text]) -> Text { names.map(name => "\"{name}\"").join(", ") }
 
 fn announce(move: Switch) -> Text {
   var lines = "From {move.day}, on the tariff {move.tariff.name}.\n"

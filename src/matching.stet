@@ -86,3 +86,11 @@ pub fn is_match(one: Deduction, other: Deduction) -> Bool {
 
   one.key == other.key and one.rule.is_debt() == other.rule.is_debt()
 }
+
+// Whether it's a charge that's daily where the earlier one of its name was monthly, or the reverse.
+pub fn changes_period(earlier: [Deduction], later: Deduction) -> Bool {
+  :charge(_, period) = later.rule else return false
+  source = earlier.first_where(other => is_match(other, later) and other.name == later.name)
+    else earlier.first_where(other => is_match(other, later))
+  source?.rule is some(:charge(_, old_period)) and old_period != period
+}

@@ -12,7 +12,8 @@ import ./checksum
 import ./curve { Curve, Sale }
 import ./history
 import ./language
-import ./tariff { Period, Tariff }
+import ./matching
+import ./tariff { Deduction, Period, Tariff }
 
 data Record {
   tariff: Text,  // A copy of the source, so that editing the tariff's file can't rewrite history.
@@ -59,6 +60,7 @@ pub type Meter {
   }
 
 pub data TooEarlyToSwitch { latest: Date }
+pub data MixesPeriods { charges: List<Text> }  // A month would have these both daily and monthly.
 pub data NoSuchDebt { name: Text }
 pub data Damaged { reason: Text }
 
@@ -325,6 +327,9 @@ pub fn Meter.switch(edit self, source: Str, day: Date, debts: Map<Text, Cents>) 
   before.follow(@switches[..kept], day)
   if before.objection(switch.tariff) is some(objection) { fail objection }
 
+  mixed = mixed_charges(@opening.tariff, @switches[..kept], switch)
+  if not mixed.is_empty() { fail MixesPeriods { charges: mixed } }
+
   cancelled = copy @switches[kept..]
   var all_saved = copy @record.switches[..kept], all = copy @switches[..kept]
   all_saved.push(saved)
@@ -336,6 +341,38 @@ pub fn Meter.switch(edit self, source: Str, day: Date, debts: Map<Text, Cents>) 
   prove @record.opened < day
   @set_switches(all_saved, all)
   cancelled
+}
+
+// The names of the switch's charges that have the other period earlier in its month, on a meter
+// that opened on the `first` tariff and then made these switches.
+fn mixed_charges(first: Tariff, switches: [Switch], next: Switch) -> List<Text> {
+  proved require lead_up_to(switches, next.day)
+  claim if result.is_empty() {
+    every later in next.tariff.deductions { suits_month(first, switches, next.day, later) }
+  }
+
+  var names = List<Text>()
+  for later in next.tariff.deductions {
+    if mixes_periods(first, switches, next.day, later) { names.push(later.name) }
+  }
+
+  names
+}
+
+fn mixes_periods(first: Tariff, switches: [Switch], day: Date, later: Deduction) -> Bool {
+  proved require lead_up_to(switches, day)
+  claim result or suits_month(first, switches, day, later)
+
+  month_start = day.with_day(1)
+  if day == month_start { return false }
+
+  // It goes back through the tariffs, as far as the one that the month began on.
+  for switch in reverse switches {
+    if matching.changes_period(switch.tariff.deductions, later) { return true }
+    if switch.day <= month_start { return false }
+  }
+
+  matching.changes_period(first.deductions, later)
 }
 
 fn Meter.set_switches(edit self, take saved: List<SavedSwitch>, take switches: List<Switch>) {

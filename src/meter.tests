@@ -231,6 +231,41 @@ test "a file with a switch that makes no sense, or with no checksum for it, is r
   expect Meter.decode(json.encode(edited)) fails Damaged { reason }
 }
 
+test "a refusal names each charge that would change its period, and no debt or new name" {
+  clauses = """
+    charge "A" 1 a day
+    debt "Loan" 1 a day
+    charge "B" 1 a day
+    charge "Old" 1 a day
+    """
+  var meter = Meter.open(flat_at(1, clauses), march(1), lent(100))
+  monthly = flat_at(1, clauses.replace("day", "month").replace("Old", "New"))
+  expect meter.switch(monthly, march(31), Map()) fails MixesPeriods { charges: ["A", "B"] }
+  expect meter.accepts(monthly, Date { year: 2026, month: 3, day: 1 }, Map())
+  expect meter.accepts(monthly, Date { year: 2026, month: 3, day: 2 }, Map())
+}
+
+test "of two old charges whose names read the same, the one that's continued keeps its period" {
+  twins = "charge \"A  b\" 1 a month\ncharge \"A b\" 1 a day"
+  var meter = Meter.open(flat_at(1, twins), march(1), Map())
+  expect meter.accepts(flat_at(1, `charge "A b" 2 a day`), march(2), Map())
+  expect not meter.accepts(flat_at(1, `charge "A b" 2 a month`), march(2), Map())
+}
+
+test "a month that an earlier release let have a charge both ways takes no new switch with it" {
+  var meter = Meter.open(flat_at(1, Fee.monthly.clause), march(1), Map())
+  saved = SavedSwitch {
+    date: march(2),
+    tariff: flat_at(1, Fee.daily.clause),
+    debts_in_cents: Map(),
+  }
+
+  meter.set_switches([saved], [read_switch(saved)])
+  fee = each(Fee.all)
+  expect meter.accepts(flat_at(1, fee.clause), march(3), Map()) == (fee == :absent)
+  expect meter.accepts(flat_at(1, Fee.monthly.clause), march(2), Map())
+}
+
 // One charge, in each form that it can take. The extra space doesn't make it another.
 table Fee | clause: Str {
   absent  | ""
