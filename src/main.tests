@@ -441,6 +441,31 @@ test "a switch is from today by default, and lists its debts in the tariff's ord
   })
 }
 
+test "a switch that's repeated for a later day says that the first still stands" with scenarios {
+  with_meter(() => {
+    _ = printed("switch m plus --on 2025-04-15 --debt 'Meter loan=200'")
+    expect printed("switch m plus --on 2025-05-15 --debt 'Meter loan=200'") == """
+      From 2025-05-15, on the tariff Home Plus.
+      Added to Meter loan: 200.00
+      Still pending: Home Plus from 2025-04-15.
+      Also added to Meter loan: 200.00
+
+      """
+    expect printed("quote m 0 --on 2025-05-15").contains("Still owed for Meter loan: 400.00\n")
+  })
+}
+
+test "a switch is put off by first switching to the old tariff for its day" with scenarios {
+  with_meter(() => {
+    before = printed("quote m 500 --on 2020-05-14")
+    _ = printed("switch m plus --on 2020-04-15 --debt 'Meter loan=200'")
+    _ = printed("switch m t --on 2020-04-15")
+    _ = printed("switch m plus --on 2020-05-15 --debt 'Meter loan=200'")
+    expect printed("quote m 500 --on 2020-05-14") == before
+    expect printed("quote m 0 --on 2020-05-15").contains("Still owed for Meter loan: 200.00\n")
+  })
+}
+
 test "a refused switch changes nothing" with scenarios {
   with_meter(() => {
     expect_refusal(
