@@ -466,6 +466,78 @@ test "a switch is put off by first switching to the old tariff for its day" with
   })
 }
 
+// A switch for one of a few days, so that they often meet. The tariffs list their debts in opposite
+// orders.
+data Move { day: MoveDay, is_reversed: Bool, loan: Added, fine: Added }
+
+type MoveDay = Int where 2 <= it <= 6
+type Added = Int where 0 <= it <= 3
+
+fn Move.date(self) -> Text { "2020-03-0{@day}" }
+
+fn Move.tariff(self) -> Str {
+  if @is_reversed { "Reversed" } else { "Plain" }
+}
+
+fn Move.debts(self) -> List<(Text, Int)> {
+  debts: List<(Text, Int)> = [("Loan", @loan), ("Fine", @fine)]
+  if @is_reversed { debts.reversed() } else { debts }
+}
+
+fn Move.debt_lines(self, words: Str) -> List<Text> {
+  @debts()
+    .filter(((_, amount)) => amount > 0)
+    .map(((name, amount)) => "{words} {name}: {amount}.00")
+}
+
+fn Move.write_tariff(self) {
+  clauses = @debts().map(((name, _)) => "debt \"{name}\" 1 a day\n").join("")
+  write_file("new", "tariff \"{@tariff()}\"\nunit 1 kWh\n{clauses}block \"All\" 1 per kWh")
+}
+
+// Switches the meter "ann", and returns the lines that are printed.
+fn Move.make(self) -> List<Text> {
+  @write_tariff()
+  printed("switch ann new --on {@date()} --debt Fine={@fine} --debt Loan={@loan}")
+    .lines()
+    .map(line => "{line}")
+}
+
+fn open_for_moves() {
+  Move { day: 2, is_reversed: false, loan: 0, fine: 0 }.write_tariff()
+  _ = printed("open ann new --on 2020-03-01")
+}
+
+test "a switch tells of each other one that no purchase has reached" (steps: [(Move, MoveDay?); 4])
+    with scenarios {
+  with_meter(() => {
+    open_for_moves()
+    var pending = List<Move>(), latest = 1
+    for (move, purchase_day) in steps {
+      if move.day <= latest { continue }
+      var lines: List<Text> = ["From {move.date()}, on the tariff {move.tariff()}."]
+      lines += move.debt_lines("Added to")
+      for other in pending.filter(other => other.day >= move.day) {
+        lines.push("Cancelled: {other.tariff()} from {other.date()}.")
+      }
+
+      pending.retain(other => other.day < move.day)
+      for other in pending {
+        lines.push("Still pending: {other.tariff()} from {other.date()}.")
+        lines += other.debt_lines("Also added to")
+      }
+
+      expect move.make() == lines
+      pending.push(move)
+      if purchase_day is some(day) and day >= latest {
+        _ = printed("buy ann 0 --on 2020-03-0{day}")
+        pending.retain(other => other.day > day)
+        latest = day
+      }
+    }
+  })
+}
+
 test "a refused switch changes nothing" with scenarios {
   with_meter(() => {
     expect_refusal(
