@@ -77,6 +77,15 @@ A switch keeps the meter's history, its change, all that's owed and the month's 
 
 A charge can change between `a day` and `a month` only on a 1st, so that no month pays it both ways. A debt's instalments can change on any day. There's a limit: a charge under a new name is another charge. If a switch in mid-month renames a monthly charge and makes it daily, that month pays both.
 
+To put a switch off, first cancel it by switching to the old tariff for its day, and then give it again for the later day. If you only repeat it, both stand and both add their debts, as the output says:
+```console
+$ tariff switch ann.json examples/plus.tariff --on 2025-05-15 --debt 'Meter loan=200'
+From 2025-05-15, on the tariff Home Plus.
+Added to Meter loan: 200.00
+Still pending: Home Plus from 2025-04-15.
+Also added to Meter loan: 200.00
+```
+
 ## The tariff language
 There's one statement on each line, and `#` starts a comment. [examples/lifeline.tariff](examples/lifeline.tariff) is a whole tariff.
 

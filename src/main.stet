@@ -173,11 +173,7 @@ fn switch(file: cli.File, tariff_file: cli.File, switching: Switching) -> Text {
       }
     }
 
-    printed = announce(loaded.switches[loaded.switches.size - 1])
-    for other in cancelled {
-      printed.add("Cancelled: {other.tariff.name} from {other.day}.\n")
-    }
-
+    printed = confirm_switch(loaded, cancelled)
     loaded.encode().into_bytes()
   }) catch io.Error(cause) {
     if printed.is_empty() { fail cause }
@@ -204,11 +200,34 @@ fn explain_objection(objection: Objection, customer: Account) -> Refusal {
 
 fn name_list(names: [Text]) -> Text { names.map(name => "\"{name}\"").join(", ") }
 
+// Tells of the meter's newest switch, those that it cancelled, and those that it leaves pending.
+fn confirm_switch(switched: Meter, cancelled: [Switch]) -> Text {
+  newest = switched.switches.size - 1
+  var lines = announce(switched.switches[newest])
+  for other in cancelled {
+    lines.add("Cancelled: {other.tariff.name} from {other.day}.\n")
+  }
+
+  for other in switched.switches[..newest] {
+    if other.day > switched.account.today {
+      lines.add("Still pending: {other.tariff.name} from {other.day}.\n")
+      lines.add(debt_lines("Also added to", other))
+    }
+  }
+
+  lines
+}
+
 fn announce(move: Switch) -> Text {
-  var lines = "From {move.day}, on the tariff {move.tariff.name}.\n"
+  "From {move.day}, on the tariff {move.tariff.name}.\n{debt_lines("Added to", move)}"
+}
+
+// A line for each debt that the switch adds, which begins with these words.
+fn debt_lines(words: Str, move: Switch) -> Text {
+  var lines = ""
   for index, cents in move.added {
     if cents > 0 {
-      lines.add("Added to {move.tariff.deductions[index].name}: {cents_text(cents)}\n")
+      lines.add("{words} {move.tariff.deductions[index].name}: {cents_text(cents)}\n")
     }
   }
 
