@@ -312,6 +312,7 @@ test "a meter moves to a new tariff, with a purchase on each side" with scenario
       From 2025-04-15, on the tariff Home Plus.
       Added to Meter loan: 200.00
       Cancelled: Home Plus from 2025-05-15.
+      No longer added to Meter loan: 2000.00
 
       """
     expect printed("buy m 140 --on 2025-04-05") == """
@@ -463,6 +464,26 @@ test "a switch is put off by first switching to the old tariff for its day" with
     _ = printed("switch m plus --on 2020-05-15 --debt 'Meter loan=200'")
     expect printed("quote m 500 --on 2020-05-14") == before
     expect printed("quote m 0 --on 2020-05-15").contains("Still owed for Meter loan: 200.00\n")
+  })
+}
+
+test "a cancelled switch's debts are named, before what's still pending" with scenarios {
+  with_meter(() => {
+    _ = printed("open ann t --on 2025-03-01")
+    _ = printed("switch ann t --on 2025-03-05 --debt Arrears=80")
+    _ = printed("buy ann 100 --on 2025-03-05")
+    _ = printed("switch ann plus --on 2025-04-15 --debt 'Meter loan=200'")
+    _ = printed("switch ann plus --on 2025-06-01 --debt 'Meter loan=50' --debt Arrears=100")
+    expect printed("switch ann plus --on 2025-05-15 --debt 'Meter loan=200'") == """
+      From 2025-05-15, on the tariff Home Plus.
+      Added to Meter loan: 200.00
+      Cancelled: Home Plus from 2025-06-01.
+      No longer added to Arrears: 100.00
+      No longer added to Meter loan: 50.00
+      Still pending: Home Plus from 2025-04-15.
+      Also added to Meter loan: 200.00
+
+      """
   })
 }
 
