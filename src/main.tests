@@ -540,6 +540,7 @@ test "a switch tells of each other one that no purchase has reached" (steps: [(M
       lines += move.debt_lines("Added to")
       for other in pending.filter(other => other.day >= move.day) {
         lines.push("Cancelled: {other.tariff()} from {other.date()}.")
+        lines += other.debt_lines("No longer added to")
       }
 
       pending.retain(other => other.day < move.day)
@@ -555,6 +556,28 @@ test "a switch tells of each other one that no purchase has reached" (steps: [(M
         pending.retain(other => other.day > day)
         latest = day
       }
+    }
+  })
+}
+
+// The total, in cents, of the lines that begin this way.
+fn total_of(lines: [Text], start: Str) -> Int {
+  lines.sum(line => {
+    amount = line.strip_prefix(start) else return 0
+    Int(amounts.read_cents(amount) else panic("{line}"))
+  })
+}
+
+test "what's owed is what the switches said that they added, less what they took back" (
+  moves: [Move; 4],
+) with scenarios {
+  with_meter(() => {
+    open_for_moves()
+    told = moves.flat_map(move => move.make())
+    owed = printed("quote ann 0 --on 2020-03-31").lines().map(line => "{line}")
+    for name in ["Loan", "Fine"] {
+      expect total_of(owed, "Still owed for {name}: ")
+        == total_of(told, "Added to {name}: ") - total_of(told, "No longer added to {name}: ")
     }
   })
 }
