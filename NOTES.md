@@ -68,7 +68,7 @@ These were decided here. The owner may want them otherwise.
 - It's refused if it drops a debt that isn't cleared, counting what earlier pending switches add.
 - It's refused if it gives another kind of clause a name that the meter has had for a charge or a debt. Earlier pending switches count, and cancelled ones don't.
 - It's refused if it has a charge daily that's monthly on any earlier day of that calendar month, or the reverse, even if the charge was dropped in between or its amount is 0. Earlier pending switches count, and cancelled ones don't. The refusal names each such charge. Switches that are already recorded stand.
-- A switch cancels any that's recorded for the same day or later, with its added debts. `history` lists only those that stand.
+- A switch cancels any that's recorded for the same day or later, with its added debts. Each "Cancelled" line is followed by those above 0, in its own tariff's order. `history` lists only the switches that stand.
 - A switch's output ends with each earlier switch that stands and is dated after the latest purchase, or the opening if there's none, oldest first, even if its day is past. Each is followed by its debts above 0, in its own tariff's order.
 - Across a switch, `why` has a Tariff row after Payment. It's what the explained purchase's prices, limits, allowances, shares, `if over` amounts and order of clauses gain or lose, with the other's amounts owed, month's count and change. A clause that only one purchase had, or that changed between a share and instalments, counts wholly there. Like any row, it's left out if it comes to nothing.
 - For `why`, a purchase had a clause if its tariff did, or if something was still unpaid under it. So once a dropped charge is paid off, what it cost the other purchase counts in the Tariff row.

@@ -62,7 +62,7 @@ Added to Meter loan: 200.00
 |-|-|
 | `check TARIFF` | Looks for mistakes in a tariff, and shows a new customer's curve. |
 | `open METER TARIFF` | Starts a meter's file. `--debt NAME=AMOUNT` gives the debt that a clause is to recover. |
-| `switch METER TARIFF` | Moves the meter to another tariff from the start of a day, past or future, and cancels any switch for that day or later. `--debt NAME=AMOUNT` adds to a clause's debt. |
+| `switch METER TARIFF` | Moves the meter to another tariff from the start of a day, past or future, and cancels any switch for that day or later. `--debt NAME=AMOUNT` adds to a clause's debt. It lists the switches that it cancels and those that are still pending, with their debts. |
 | `buy METER AMOUNT` | Records a payment, and prints its receipt. |
 | `quote METER AMOUNT` | Shows what a payment would buy. |
 | `price METER KWH` | Shows the least payment that buys that much. |

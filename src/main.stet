@@ -206,6 +206,7 @@ fn confirm_switch(switched: Meter, cancelled: [Switch]) -> Text {
   var lines = announce(switched.switches[newest])
   for other in cancelled {
     lines.add("Cancelled: {other.tariff.name} from {other.day}.\n")
+    lines.add(debt_lines("No longer added to", other))
   }
 
   for other in switched.switches[..newest] {
