@@ -144,6 +144,55 @@ test "the month's count is told in the explained purchase's allowances" {
     == ["+120 kWh {new_tariff}", "-100 kWh Free 100 kWh was already used that month, against 0 kWh"]
 }
 
+// Makes these purchases in March, each a day and a payment. On 04-01 it switches, and repeats the
+// last payment.
+fn switched_in_april(before: Str, purchases: [(time.Day, Cents); 2], after: Str) -> Meter {
+  april = Date { year: 2025, month: 4, day: 1 }
+  var made = Meter.open(before, march(1), Map())
+  for (day, payment) in purchases { _ = made.buy(march(day), payment) }
+  _ = made.switch(after, april, Map())
+  _ = made.buy(april, purchases[1].1)
+  made
+}
+
+test "an allowance that the other purchase's tariff lacked is down to the tariff" {
+  energy = `block "Energy" 2.00 per kWh`
+  made = switched_in_april(
+    "tariff \"Flat\"\nunit 1 kWh\n{energy}",
+    [(1, 20_000), (20, 10_000)],
+    "tariff \"Basic\"\nunit 1 kWh\nfree \"Free units\" 50 kWh a month\n{energy}",
+  )
+  expect text(made.past(2), made.past(3)) == """
+    Purchase 2 on 2025-03-20 got 50 kWh for 100.00.
+    Purchase 3 on 2025-04-01 got 100 kWh for 100.00, which is 50 kWh more.
+
+    +50 kWh  Tariff  Basic from 2025-04-01, against Flat from 2025-03-01
+
+    """
+}
+
+fn with_free(kwh: Int) -> Text {
+  """
+    tariff "Free {kwh}"
+    unit 1 kWh
+    free "Free units" {kwh} kWh a month
+    block "Low" 1.00 per kWh up to 200 kWh
+    block "High" 4.00 per kWh
+    """
+}
+
+test "a row gives the month's total where the receipts don't show what it would say was used" {
+  made = switched_in_april(with_free(100), [(1, 0), (2, 20_000)], with_free(50))
+  expect text(made.past(2), made.past(3)) == """
+    Purchase 2 on 2025-03-02 got 125 kWh for 200.00.
+    Purchase 3 on 2025-04-01 got 212 kWh for 200.00, which is 87 kWh more.
+
+    +37 kWh  Low         the month's total so far was 0 kWh, against 100 kWh
+    +50 kWh  Free units  the month's total so far was 0 kWh, against 100 kWh
+
+    """
+}
+
 // A purchase in the slow model, just before it's made.
 data Trial { meter: ModelMeter, payment: Payment }
 

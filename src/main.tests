@@ -362,7 +362,7 @@ test "a meter moves to a new tariff, with a purchase on each side" with scenario
       -15.4 kWh  Tariff                  Home Plus from 2025-04-15, against Home Lifeline from 2025-03-01
       -15.8 kWh  Service charge          49.80 was owed, against 3.20
        +5.2 kWh  Network charge          29.60 was owed, against 45.00
-      -50.1 kWh  Free basic electricity  50.1 kWh was already used that month, against 0.0 kWh
+      -50.1 kWh  Free basic electricity  the month's total so far was 50.1 kWh, against 0.0 kWh
 
       """
     expect_refusal(
