@@ -3,6 +3,7 @@ import ./meter { Meter }
 import ./model {
   Gap, ModelMeter, ModelTariff, Payment, Plan, Threshold, billionths_per_cent, decimal,
 }
+import ./receipt
 
 const lifeline: [u8] = embed "../examples/lifeline.tariff"
 
@@ -193,6 +194,68 @@ test "a row gives the month's total where the receipts don't show what it would 
     """
 }
 
+// A tariff with three of four names, so that a switch can resize, reorder, add or drop a tier, or
+// turn an allowance into a block.
+data Layout { first_name: NameIndex, is_free: Bool, sizes: [TierSize; 2] }
+
+type NameIndex = Int where 0 <= it < 4
+type TierSize = Int where 1 <= it <= 40
+
+fn Layout.source(self) -> Text {
+  names = List.filled_by(3, i => "\"N{(@first_name + i) % 4}\"")
+  first = if @is_free {
+    "free {names[0]} {@sizes[0]} kWh a month"
+  } else {
+    "block {names[0]} 0.05 per kWh up to {@sizes[0]} kWh"
+  }
+
+  """
+    tariff "T"
+    unit 1 kWh
+    {first}
+    block {names[1]} 0.10 per kWh up to {@sizes[0] + @sizes[1]} kWh
+    block {names[2]} 0.30 per kWh
+    """
+}
+
+// What the printed receipts of a purchase's month show under this name, before that purchase.
+fn Meter.shown_before(self, number: Int, name: Str) -> Text {
+  month = @past(number).after.today.year_month()
+  var kwh = 0
+  for earlier in List.filled_by(number - 1, i => @past(i + 1)) {
+    if earlier.after.today.year_month() != month { continue }
+    for line in receipt.text("purchase", earlier.sale, earlier.after).lines() {
+      words = line.words().list()
+      if words.first() == name { kwh += words[1].to_int() else panic("{line}") }
+    }
+  }
+
+  "{kwh} kWh"
+}
+
+test "what's said to have been used already is what the printed receipts show" (
+  first: Layout,
+  purchases: [(Layout?, Bool, Payment); 5],
+) {
+  var date = march(1)
+  var made = Meter.open(first.source(), date, Map())
+  for (layout, is_next_month, payment) in purchases {
+    date = date.plus_days(if is_next_month { 31 } else { 1 }) else panic("a date")
+    if layout is some(next) { _ = made.switch(next.source(), date, Map()) }
+    _ = made.buy(date, payment)
+  }
+
+  for number in 1..=purchases.size {
+    for against in 1..=purchases.size {
+      for row in made.rows(number, against).filter(row => row.contains("used")) {
+        name = row.words().get(2) else panic("{row}")
+        (now, then) = (made.shown_before(number, name), made.shown_before(against, name))
+        expect row.ends_with(" {now} was already used that month, against {then}")
+      }
+    }
+  }
+}
+
 // A purchase in the slow model, just before it's made.
 data Trial { meter: ModelMeter, payment: Payment }
 
@@ -203,6 +266,8 @@ fn Trial.units(self) -> Int {
 
 fn Trial.kwh(self, units: Int) -> Text { amounts.kwh_text(units, @meter.tariff.unit) }
 fn Trial.tier_at(self, position: Int) -> Text { @meter.tariff.unit_at(position).0 }
+
+fn Trial.issued_under(self, tier: Str) -> Text { @kwh(@meter.month_tiers.get(tier) else 0) }
 
 fn Trial.used(self, tier: Str) -> Text {
   var count = 0
@@ -219,6 +284,7 @@ fn model_rows(base: Trial, subject: Trial) -> List<Text> {
   paid = "{decimal(subject.payment, 2)} was paid, against {decimal(base.payment, 2)}"
   var steps: List<(Int, Text)> = [(trial.units(), "Payment {paid}")]
 
+  tariff_row = "Tariff Model from {subject.meter.since}, against Model from {base.meter.since}"
   if subject.meter.since != base.meter.since {
     trial.meter.tariff = subject.meter.tariff
     trial.meter.dues = subject.meter.dues.map(due => {
@@ -228,8 +294,7 @@ fn model_rows(base: Trial, subject: Trial) -> List<Text> {
       model.ModelDue { ..due, owed: other.owed, fraction: other.fraction }
     })
 
-    days = "Model from {subject.meter.since}, against Model from {base.meter.since}"
-    steps.push((trial.units(), "Tariff {days}"))
+    steps.push((trial.units(), tariff_row))
   }
 
   moved = copy trial
@@ -251,8 +316,16 @@ fn model_rows(base: Trial, subject: Trial) -> List<Text> {
       trial.meter.month_units += direction
     }
 
-    gone = "{subject.used(tier)} was already used that month, against {moved.used(tier)}"
-    steps.push((trial.units(), "{tier} {gone}"))
+    (now, then) = (subject.issued_under(tier), base.issued_under(tier))
+    row = if not base.meter.tariff.has_tier(tier) {
+      tariff_row
+    } else if subject.used(tier) == now and moved.used(tier) == then {
+      "{tier} {now} was already used that month, against {then}"
+    } else {
+      "{tier} the month's total so far was {base.kwh(target)}, against {base.kwh(base.meter.month_units)}"
+    }
+
+    steps.push((trial.units(), row))
   }
 
   kept = decimal(subject.meter.purse / billionths_per_cent, 2)
@@ -261,11 +334,17 @@ fn model_rows(base: Trial, subject: Trial) -> List<Text> {
     (subject.units(), "Change and rounding {kept} was brought forward, against {kept_before}")
   )
 
-  var rows = List<Text>(), before = base.units()
-  for (after, reason) in steps {
-    sign = if after > before { "+" } else { "" }
-    if after != before { rows.push("{sign}{base.kwh(after - before)} {reason}") }
+  var gains = Map<Text, Int>(), before = base.units()
+  for (after, row) in steps {
+    gains.get_or_insert(row, 0) += after - before
     before = after
+  }
+
+  var rows = List<Text>()
+  for row, gain in gains {
+    if gain != 0 {
+      rows.push("{if gain > 0 { "+" } else { "" }}{base.kwh(gain)} {row}")
+    }
   }
 
   rows

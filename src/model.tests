@@ -121,6 +121,8 @@ pub fn ModelTariff.unit_at(self, position: Int) -> (Text, Int) {
   ("Top", @millionths_per_kwh(@top_price) * @unit)
 }
 
+pub fn ModelTariff.has_tier(self, name: Str) -> Bool { @source().contains("\"{name}\"") }
+
 pub data ModelDue {
   name: Text,
   clause: ModelClause,
@@ -185,6 +187,7 @@ pub data ModelMeter {
   date: Date,
   dues: List<ModelDue>,
   month_units: Int = 0,
+  month_tiers: Map<Text, Int> = Map(),  // The same units, by the name that they were issued under.
   purse: Int = 0,
   since: Date,
   pending: List<ModelSwitch> = [],
@@ -274,6 +277,7 @@ pub fn ModelMeter.wait(edit self, days: Gap) {
 fn ModelMeter.start_day(edit self, is_new_month: Bool) {
   if is_new_month {
     @month_units = 0
+    @month_tiers = Map()
     @month_charges.clear()
   }
 
@@ -300,6 +304,7 @@ pub fn ModelMeter.buy(edit self, payment: Payment) -> ModelSale {
     if price > @purse { return sale }
     @purse -= price
     @month_units += 1
+    @month_tiers.increment(tier)
     sale.units.increment(tier)
     sale.costs.get_or_insert(tier, 0) += price
   }
