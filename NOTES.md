@@ -18,8 +18,9 @@ These were decided here. The owner may want them otherwise.
 9. A switch neither forgives anything that I owe nor charges it twice, and a month never gives more free units than its most generous tariff allows.
 10. Switching to the same tariff, with no added debt, changes nothing that I pay or get.
 11. If no more than its `if over` amount reaches a clause, it takes nothing, and I still owe all that I did under it.
-12. A tariff without `if over` gives every answer that it did before there was one, and existing meter files open as before.
+12. A tariff without `if over` gives every answer that it did before there was one, apart from what `switch` refuses and prints, and `why`'s rows for allowances and blocks after a switch. Existing meter files open as before.
 13. No new switch makes one charge both daily and monthly within a calendar month.
+14. What `why` says I'd already used of an allowance or block is what my receipts show.
 
 ## Other rules that a user would notice
 - Charges run from the day that the meter is opened through the day of the purchase, both included, even in a month with no purchase. Months are calendar months.
@@ -71,6 +72,8 @@ These were decided here. The owner may want them otherwise.
 - A switch cancels any that's recorded for the same day or later, with its added debts. Each "Cancelled" line is followed by those above 0, in its own tariff's order. `history` lists only the switches that stand.
 - A switch's output ends with each earlier switch that stands and is dated after the latest purchase, or the opening if there's none, oldest first, even if its day is past. Each is followed by its debts above 0, in its own tariff's order.
 - Across a switch, `why` has a Tariff row after Payment. It's what the explained purchase's prices, limits, allowances, shares, `if over` amounts and order of clauses gain or lose, with the other's amounts owed, month's count and change. A clause that only one purchase had, or that changed between a share and instalments, counts wholly there. Like any row, it's left out if it comes to nothing.
+- If the other purchase's tariff has no allowance or block with a row's name, that row's units are added to the Tariff row. Names match as they do for charges, and an allowance can match a block.
+- Any other allowance's or block's row keeps its units, which come from laying each month's count over the explained purchase's tariff. It says what was "already used" only if both figures are what each month's earlier receipts show under that name. Otherwise it gives each month's total so far, even if the switch came before both purchases.
 - For `why`, a purchase had a clause if its tariff did, or if something was still unpaid under it. So once a dropped charge is paid off, what it cost the other purchase counts in the Tariff row.
 - A file with a switch and no checksum is refused, since no release writes one.
 - An earlier release refuses a file that has a switch.

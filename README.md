@@ -143,10 +143,11 @@ Proved of keeping a meter (src/meter.stet and src/meter_rules.stet):
 
 Proved of `why` (src/comparison_rules.stet):
 - Its rows add up to the difference in units.
-- Each row is just what one change gains or loses: the payment, the tariff, or the clause that it names. "Change and rounding" has only the old change and the carried fractions of a cent.
-- If no switch came between the purchases, owing more under a clause is never shown as a gain, and a clause gets no blame if as much was owed under it, or used of it, both times.
+- Each row is just what one change gains or loses: the payment, the tariff, or the clause that it names. The Tariff row also takes the units of each allowance or block that was found missing from the other purchase's tariff. "Change and rounding" has only the old change and the carried fractions of a cent.
+- If no switch came between the purchases, owing more under a clause is never shown as a gain, and a clause gets no blame if as much was owed under it, or as much of the month's count fell in it, both times.
+- For each name, spelled exactly, the total that it checks "already used" against is just what the month's earlier receipts show.
 
-Across a switch, `why` first restates the other purchase on the explained purchase's tariff. That step is only tested, and it decides what goes in the Tariff row and what the later rows compare with. So an allowance or a block can be blamed for units that the other purchase's month never took from it ([REVIEWS.md](REVIEWS.md)).
+Across a switch, `why` first restates the other purchase on the explained purchase's tariff. That step is only tested, and it decides what goes in the Tariff row and what the later rows compare with. Matching the names of allowances and blocks, and choosing between "already used" and the month's total, are only tested too, against the printed receipts of generated meters.
 
 Checked at run time:
 - Each time that a meter's file is read, its purchases are worked out again. It's refused unless their units match, and its terms, its switches and every figure of its receipts give the 32-bit checksum that was saved with them. That catches an edit, or a later release that calculates differently. It doesn't catch someone who recomputes the checksum, or who uses a copy of the file or puts an older one back. If a file has no checksum, because it was removed or the first release saved the file, only the units are checked, and it's refused if it has a switch.
@@ -156,7 +157,7 @@ Only tested:
 - Reading amounts and a tariff's text, and printing receipts and `why`'s rows. Generated tariffs, switches and purchases are compared with a model that counts every day, cent and unit (src/model.tests). It has any meter unit, prices to six places, fractional percentages, `if over` and several allowances, but payments of only up to 4.00. Larger ones are checked on a flat tariff.
 - Which names count as the same, across a switch or in one tariff.
 - That the checksum covers each figure and switch, and that a file from an earlier release prints the receipts that it did then (src/golden).
-- That a tariff without `if over` prints all that it did before there was one. It's proved only that each of its deductions takes and carries the same.
+- That a tariff without `if over` prints all that it did before there was one, with the exceptions in rule 12 of NOTES.md. It's proved only that each of its deductions takes and carries the same.
 - The command line, today's date, rounding `price`'s kWh up to whole units, the rest of the printed text, and the corners that `curve` lists.
 - That `quote`, `price` and `curve` use the tariff of their own day.
 - That `buy` and `switch` save the meter with their change, including commands at the same moment, a kill, a power loss and a failing disk.

@@ -11,19 +11,27 @@ import ./dues { Due }
 import ./ladder { Units }
 import ./matching
 import ./meter { Replay }
+import ./tariff { Tariff }
 
 type Cause = payment | tariff | deduction(Size) | tier(Size) | change
 
 data Effect { cause: Cause, units: i128 }
 
+// For each of the subject's tiers, what the earlier receipts of each purchase's month show.
+data Received { base: List<Units>, subject: List<Units> }
+
 pub fn text(base: Replay, subject: Replay) -> Text {
   tariff = subject.after.tariff
   var rows = List<List<Text>>()
   moved = on_tariff_of(subject, base)
-  for effect in effects(base.terms, base.sale.payment, moved, subject.terms, subject.sale.payment) {
+  var steps = effects(base.terms, base.sale.payment, moved, subject.terms, subject.sale.payment)
+  in_base = matching.find_tiers(base.after.tariff.tiers, tariff.tiers.map(tier => tier.name))
+  put_new_tiers_down_to_tariff(edit steps, in_base)
+  received = Received { base: received_from(tariff, base), subject: received_from(tariff, subject) }
+  for effect in steps {
     if effect.units == 0 { continue }
     sign = if effect.units > 0 { "+" } else { "" }
-    (name, reason) = describe(effect.cause, base, moved, subject)
+    (name, reason) = describe(effect.cause, base, moved, subject, received)
     rows.push(["{sign}{tariff.kwh_text(effect.units)}", name, reason])
   }
 
@@ -148,7 +156,44 @@ fn Tally.record(edit self, cause: Cause, units: Units) {
   @units = units
 }
 
-// How many of the month's units have come from this tier.
+// Moves to the tariff's step the units of each tier that has no namesake in the base's tariff.
+fn put_new_tiers_down_to_tariff(edit steps: List<Effect>, in_base: [Size?]) {
+  require steps.size >= 2 and steps[1].cause == :tariff
+  claim steps.sum(step => step.units) == (old steps).sum(step => step.units)
+  claim steps.size == (old steps).size
+  claim every i in 0..steps.size {
+    i == 1 or is_kept_unless_new((old steps)[i], in_base, steps[i])
+  }
+
+  claim steps[1].cause == :tariff
+
+  for index in 0..steps.size {
+    invariant every i in 0..index {
+      i == 1 or is_kept_unless_new((old steps)[i], in_base, steps[i])
+    }
+
+    invariant every i in index..steps.size { i == 1 or steps[i] == (old steps)[i] }
+
+    if steps[index].cause is :tier(tier) and in_base[tier] is none {
+      units = replace(edit steps[index].units, 0)
+      steps[1].units += units
+    }
+  }
+}
+
+// What the month's receipts before this purchase show under the name of each of the tariff's tiers.
+fn received_from(tariff: Tariff, purchase: Replay) -> List<Units> {
+  var totals = List.filled(tariff.tiers.size, Units(0))
+  places = matching.find_tiers(tariff.tiers, purchase.earlier_units.keys())
+  for index, units in purchase.earlier_units.values() {
+    if places[index] is some(tier) { totals[tier] += units }
+  }
+
+  totals
+}
+
+// How much of the month's count falls in this tier. Units that were issued on another tariff may
+// have come under other names.
 fn used(terms: Curve, index: Size) -> Units {
   claim result == ladder.units_in(terms.bands, index, terms.issued)
 
@@ -169,7 +214,13 @@ fn summary(purchase: Replay) -> Text {
 
 // Returns what to call a cause, and how it differed between the purchases. `moved` is the base's
 // terms on the subject's tariff.
-fn describe(cause: Cause, base: Replay, moved: Curve, subject: Replay) -> (Text, Text) {
+fn describe(
+  cause: Cause,
+  base: Replay,
+  moved: Curve,
+  subject: Replay,
+  received: Received,
+) -> (Text, Text) {
   tariff = subject.after.tariff
   match cause {
     :payment => (
@@ -188,11 +239,15 @@ fn describe(cause: Cause, base: Replay, moved: Curve, subject: Replay) -> (Text,
       )
     }
     :tier(index) => {
-      gone = tariff.kwh_text(used(subject.terms, index))
-      (
-        tariff.tiers[index].name,
-        "{gone} was already used that month, against {tariff.kwh_text(used(moved, index))}",
-      )
+      (now, then) = (received.subject[index], received.base[index])
+      reason = if now == used(subject.terms, index) and then == used(moved, index) {
+        "{tariff.kwh_text(now)} was already used that month, against {tariff.kwh_text(then)}"
+      } else {
+        total = tariff.kwh_text(subject.terms.issued)
+        "the month's total so far was {total}, against {tariff.kwh_text(base.terms.issued)}"
+      }
+
+      (tariff.tiers[index].name, reason)
     }
     :change => {
       kept = cents_text(subject.sale.change_before)

@@ -139,10 +139,36 @@ test "a dropped charge has its own row until it's paid off" {
   expect made.rows(3, 1) == ["+100 kWh {new_tariff}"]
 }
 
-test "the month's count is told in the explained purchase's allowances" {
+test "what the month's count takes from a new allowance is down to the tariff too" {
+  expect switched_between("", `free "Free" 120 kWh a month`).rows(2, 1) == ["+20 kWh {new_tariff}"]
+  expect switched_between("", `free "Free" 100 kWh a month`).rows(2, 1) == []
+}
+
+test "a tier keeps its row and its reason under a name that reads the same, of either kind" {
+  made = switched_between(
+    `block "First  units" 1 per kWh up to 120 kWh`,
+    `free "First units" 120 kWh a month`,
+  )
+  expect made.rows(2, 1) == [
+    "+120 kWh {new_tariff}",
+    "-100 kWh First units 100 kWh was already used that month, against 0 kWh",
+  ]
+}
+
+test "a row gives the month's total even if the switch came before both purchases" {
   made = switched_between("", `free "Free" 120 kWh a month`)
-  expect made.rows(2, 1)
-    == ["+120 kWh {new_tariff}", "-100 kWh Free 100 kWh was already used that month, against 0 kWh"]
+  expect made.rows(3, 2) == ["-20 kWh Free the month's total so far was 220 kWh, against 100 kWh"]
+}
+
+test "two old allowances whose names read the same each keep their own reason" {
+  twins = "free \"A b\" 5 kWh a month\nfree \"A  b\" 7 kWh a month"
+  var made =
+    Meter.open("tariff \"T\"\nunit 1 kWh\n{twins}\nblock \"Top\" 1 per kWh", march(1), Map())
+  for _ in 0..2 { _ = made.buy(march(1), 0) }
+  expect made.rows(2, 1) == [
+    "-5 kWh A b 5 kWh was already used that month, against 0 kWh",
+    "-7 kWh A b 7 kWh was already used that month, against 0 kWh",
+  ]
 }
 
 // Makes these purchases in March, each a day and a payment. On 04-01 it switches, and repeats the

@@ -109,3 +109,9 @@ spec fn Pair.is_tier_step(self, step: Int, effect: Effect) -> Bool {
     and named == (if @base.issued <= @subject.issued { step } else { @base.bands.size - 1 - step })
     and is_gain(effect.units, @units_after(all, step), @units_after(all, step + 1))
 }
+
+// A step keeps its units, unless it's of a tier that the base's tariff lacks. Then it has none.
+spec fn is_kept_unless_new(before: Effect, in_base: [Size?], after: Effect) -> Bool {
+  is_new = before.cause is :tier(tier) and tier < in_base.size and in_base[tier] is none
+  after.cause == before.cause and after.units == if is_new { 0 } else { before.units }
+}

@@ -76,7 +76,7 @@ pub spec fn is_fairly_priced(bands: [Band], portion: Portion) -> Bool {
 
 // Whether the portions put each unit between these positions down to its own band.
 pub spec fn is_itemized(bands: [Band], from: Int, to: Int, portions: [Portion]) -> Bool {
-  (every portion in portions { is_fairly_priced(bands, portion) })
+  (every portion in portions { portion.units > 0 and is_fairly_priced(bands, portion) })
     and every index in 0..bands.size {
       units_from(portions, index) == units_in(bands, index, to) - units_in(bands, index, from)
     }

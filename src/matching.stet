@@ -1,5 +1,6 @@
-// Matches the charges and debts of one tariff with those of another, by name.
-import ./tariff { Deduction }
+// Matches the clauses of one tariff with those of another, by name.
+import ./language
+import ./tariff { Deduction, Tier }
 
 // For each of the `later` deductions, the index of the `earlier` one that it continues, if any.
 // After those come the earlier ones that nothing continues, in their order.
@@ -93,4 +94,13 @@ pub fn changes_period(earlier: [Deduction], later: Deduction) -> Bool {
   source = earlier.first_where(other => is_match(other, later) and other.name == later.name)
     else earlier.first_where(other => is_match(other, later))
   source?.rule is some(:charge(_, old_period)) and old_period != period
+}
+
+// For each name, the index of the allowance or block that has it, if any. As with deductions, the
+// same spelling comes first.
+pub fn find_tiers(tiers: [Tier], names: [Text]) -> List<Size?> {
+  keys = tiers.map(tier => language.name_key(tier.name))
+  names.map(name => {
+    tiers.find_where(tier => tier.name == name) else keys.find(language.name_key(name))
+  })
 }

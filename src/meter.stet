@@ -11,6 +11,7 @@ import ./amounts { Cents }
 import ./checksum
 import ./curve { Curve, Sale }
 import ./history
+import ./ladder { Portion, Units }
 import ./language
 import ./matching
 import ./tariff { Deduction, Period, Tariff }
@@ -424,7 +425,13 @@ pub fn Meter.buy(edit self, date: Date, payment: Cents) -> Sale {
 }
 
 // A past purchase: the terms that it met, where its money went, and the account that it left.
-pub data Replay { number: Int, terms: Curve, sale: Sale, after: Account }
+pub data Replay {
+  number: Int,
+  terms: Curve,
+  sale: Sale,
+  after: Account,
+  earlier_units: Map<Text, Units>,  // What its month's earlier receipts show under each name.
+}
 
 // Purchases are numbered from 1.
 pub fn Meter.replay(self, number: Int) -> Replay? {
@@ -435,19 +442,59 @@ pub fn Meter.replay(self, number: Int) -> Replay? {
         == Outcome { terms: past.terms, sale: past.sale, after: past.after }
   }
 
-  if not 1 <= number <= @record.purchases.size { return none }
-  var customer = copy @opening
-  for index, earlier in @record.purchases[..number - 1] {
-    invariant account_after(@opening, @switches, @record.purchases[..index]) == customer
-
-    customer.follow(@switches, earlier.date)
-    _ = customer.buy(earlier.date, earlier.cents) catch _ { panic(out_of_order) }
+  claim if result is some(past) {
+    every name: Text {
+      day = @record.purchases[number - 1].date
+      shown = units_shown(@opening, @switches, @record.purchases[..number - 1], day, name)
+      is_total(past.earlier_units.get(name), shown)
+    }
   }
 
+  if not 1 <= number <= @record.purchases.size { return none }
   purchase = @record.purchases[number - 1]
+  var customer = copy @opening, earlier_units = Map<Text, Units>()
+  for index, earlier in @record.purchases[..number - 1] {
+    invariant account_after(@opening, @switches, @record.purchases[..index]) == customer
+    invariant every name: Text {
+      shown = units_shown(@opening, @switches, @record.purchases[..index], purchase.date, name)
+      is_total(earlier_units.get(name), shown)
+    }
+
+    customer.follow(@switches, earlier.date)
+    sale = customer.buy(earlier.date, earlier.cents) catch _ { panic(out_of_order) }
+    if earlier.date.year_month() == purchase.date.year_month() {
+      add_by_name(edit earlier_units, sale, customer.tariff)
+    }
+  }
+
   customer.follow(@switches, purchase.date)
   outcome = customer.outcome(purchase.date, purchase.cents) else panic(out_of_order)
-  Replay { number, terms: outcome.terms, sale: outcome.sale, after: outcome.after }
+  Replay { number, terms: outcome.terms, sale: outcome.sale, after: outcome.after, earlier_units }
+}
+
+fn add_by_name(edit totals: Map<Text, Units>, sale: Sale, terms: Tariff) {
+  proved require every portion in sale.portions { portion.units > 0 }
+  claim every name: Text {
+    if (old totals).get(name) != 0 {
+      is_total(
+        totals.get(name),
+        ((old totals).get(name) else 0) + units_under(terms, sale.portions, name),
+      )
+    }
+  }
+
+  for done, portion in sale.portions {
+    invariant every name: Text {
+      if (old totals).get(name) != 0 {
+        is_total(
+          totals.get(name),
+          ((old totals).get(name) else 0) + units_under(terms, sale.portions[..done], name),
+        )
+      }
+    }
+
+    totals.get_or_insert(terms.tiers[portion.band].name, 0) += portion.units
+  }
 }
 
 const out_of_order = "purchases are only recorded in order"

@@ -36,6 +36,13 @@ pub fn switching_changes_no_receipt(
     meter.record.tariff, meter.opening, meter.switches, later.switches, meter.record.purchases,
     meter.account.today,
   )
+  proof the_same_receipts_show_the_same(
+    meter.opening,
+    meter.switches,
+    later.switches,
+    meter.record.purchases,
+    number - 1,
+  )
   later.replay(number) == meter.replay(number)
 }
 
@@ -166,6 +173,36 @@ spec fn account_after(opening: Account, switches: [Switch], purchases: [Purchase
   if purchases.size == 0 { opening } else { latest_outcome(opening, switches, purchases)?.after }
 }
 
+// The units that these purchases' receipts show under this name, in this day's month.
+spec fn units_shown(
+  opening: Account,
+  switches: [Switch],
+  purchases: [Purchase],
+  day: Date,
+  name: Str,
+) -> Int {
+  last = purchases.last() else return 0
+  earlier = units_shown(opening, switches, purchases[..purchases.size - 1], day, name)
+  if last.date.year != day.year or last.date.month != day.month { return earlier }
+  outcome = latest_outcome(opening, switches, purchases) else return earlier
+  earlier + units_under(outcome.after.tariff, outcome.sale.portions, name)
+}
+
+spec fn units_under(terms: Tariff, portions: [Portion], name: Str) -> Int {
+  portions.sum(portion => {
+    if terms.tiers.get(portion.band) is some(tier) and tier.name == name {
+      portion.units
+    } else {
+      0
+    }
+  })
+}
+
+// A name with no units has no entry.
+spec fn is_total(entry: Units?, units: Int) -> Bool {
+  if entry is some(total) { total == units and units > 0 } else { units == 0 }
+}
+
 spec fn checksum_after(
   source: Str,
   opening: Account,
@@ -256,5 +293,30 @@ proof fn later_switches_change_nothing(
     if account_after(opening, one, earlier) is some(before) {
       later_switches_are_not_followed(before, one, other, last.date)
     }
+  }
+}
+
+proof fn the_same_receipts_show_the_same(
+  opening: Account,
+  one: [Switch],
+  other: [Switch],
+  purchases: [Purchase],
+  count: Int,
+) {
+  require every i in 1..=purchases.size {
+    latest_outcome(opening, one, purchases[..i]) == latest_outcome(opening, other, purchases[..i])
+  }
+
+  claim if 0 <= count <= purchases.size {
+    every day: Date {
+      every name: Text {
+        units_shown(opening, one, purchases[..count], day, name)
+          == units_shown(opening, other, purchases[..count], day, name)
+      }
+    }
+  }
+
+  if count > 0 {
+    the_same_receipts_show_the_same(opening, one, other, purchases, count - 1)
   }
 }
