@@ -781,6 +781,49 @@ test "a cent over the amount buys no less, and the rest of the share is still ow
   })
 }
 
+test "a share that's held back reads as just the part over its amount" with scenarios {
+  with_meter(() => {
+    write_file("gentle", gentle)
+    _ = printed("open ann gentle --on 2025-03-01 --debt Arrears=500")
+    expect printed("quote ann 53.33 --on 2025-03-01") == """
+      Home Gentle: quote on 2025-03-01
+
+      Paid                                                       53.33
+
+      Arrears                 25% of each payment if over 40.00  13.33
+      Service charge          3.20 a day                          3.20
+      Free basic electricity  50.0 kWh free                       0.00
+      Block 1                 19.8 kWh at 1.852                  36.67
+      Change for next time                                        0.13
+
+      Units: 69.8 kWh
+      This month so far: 69.8 kWh
+      Still owed for Arrears: 486.67
+
+      """
+    quoted = printed("quote ann 45 --on 2025-03-01")
+    issued = printed("buy ann 45 --on 2025-03-01")
+    expect issued == """
+      Home Gentle: purchase 1 on 2025-03-01
+
+      Paid                                              45.00
+
+      Arrears                 just the part over 40.00   5.00
+      Service charge          3.20 a day                 3.20
+      Free basic electricity  50.0 kWh free              0.00
+      Block 1                 19.8 kWh at 1.852         36.67
+      Change for next time                               0.13
+
+      Units: 69.8 kWh
+      This month so far: 69.8 kWh
+      Still owed for Arrears: 495.00
+
+      """
+    expect quoted.replace("quote", "purchase 1") == issued
+    expect printed("receipt ann") == issued
+  })
+}
+
 test "`if over` on an instalment is refused with its line" with scenarios {
   with_meter(() => {
     write_file(
