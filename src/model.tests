@@ -70,6 +70,16 @@ pub fn decimal(steps: Int, places: Size) -> Text {
 fn ModelClause.is_debt(self) -> Bool { @kind is not :daily_charge | :monthly_charge }
 fn ModelClause.hundredths_of_percent(self) -> Int { @percent * 100 + @number }
 
+fn ModelClause.terms(self, index: Size, percent: Str) -> Text {
+  base = if index == 0 { "each payment" } else { "the rest" }
+  condition = if @over is some(cents) { " if over {decimal(cents, 2)}" } else { "" }
+  match @kind {
+    :daily_charge | :daily_instalment => "{decimal(@number, 2)} a day"
+    :monthly_charge | :monthly_instalment => "{decimal(@number, 2)} a month"
+    :share => "{percent}% of {base}{condition}"
+  }
+}
+
 fn ModelTariff.millionths_per_kwh(self, price: ModelPrice) -> Int {
   (price.tenths_of_cent * 1_000_000 + price.remainder) / @unit
 }
@@ -78,13 +88,7 @@ pub fn ModelTariff.source(self) -> Text {
   var lines: List<Text> = [`tariff "Model"`, "unit {decimal(@unit, 3)} kWh"]
   for index, clause in @clauses {
     start = "{if clause.is_debt() { "debt" } else { "charge" }} \"{@clause_name(index)}\""
-    base = if index == 0 { "each payment" } else { "the rest" }
-    condition = if clause.over is some(cents) { " if over {decimal(cents, 2)}" } else { "" }
-    lines.push(match clause.kind {
-      :daily_charge | :daily_instalment => "{start} {decimal(clause.number, 2)} a day"
-      :monthly_charge | :monthly_instalment => "{start} {decimal(clause.number, 2)} a month"
-      :share => "{start} {decimal(clause.hundredths_of_percent(), 2)}% of {base}{condition}"
-    })
+    lines.push("{start} {clause.terms(index, decimal(clause.hundredths_of_percent(), 2))}")
   }
 
   var end = 0
@@ -130,9 +134,17 @@ pub data ModelDue {
   debt_not_due: Int = 0,
   fraction: Int = 0,  // The ten-thousandths of a cent that a share has yet to take.
   is_dropped: Bool = false,
+  gave_back: Bool = false,  // Whether `if over` made it give back some of the latest payment.
 }
 
 pub fn ModelDue.is_share(self) -> Bool { @clause.kind == :share and not @is_dropped }
+
+// Its terms on the latest receipt, if it's at this place among the dues.
+pub fn ModelDue.terms(self, index: Size) -> Text {
+  if @is_dropped { return "from an earlier tariff" }
+  if @gave_back and @clause.over is some(cents) { return "just the part over {decimal(cents, 2)}" }
+  @clause.terms(index, decimal(@clause.hundredths_of_percent(), 2).without_trailing_zeros())
+}
 
 fn ModelDue.start_day(edit self, is_new_month: Bool) {
   if @is_dropped { return }
@@ -153,6 +165,7 @@ fn ModelDue.start_day(edit self, is_new_month: Bool) {
 // Offers the clause each cent that reaches it, and returns how many it takes. With `if over`, it's
 // offered none unless there are more than that, and it gives back any that it needs to leave that.
 fn ModelDue.takes(edit self, money: Int) -> Int {
+  @gave_back = false
   over = if @is_share() { @clause.over } else { none }
   if over is some(amount) and money <= amount { return 0 }
 
@@ -164,6 +177,7 @@ fn ModelDue.takes(edit self, money: Int) -> Int {
   while over is some(amount) and left < amount {
     left += 1
     @owed += 1
+    @gave_back = true
   }
 
   money - left

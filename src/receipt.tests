@@ -2,7 +2,9 @@ import time { Date }
 import ./account { Switch }
 import ./language
 import ./meter { Meter }
-import ./model { Gap, ModelMeter, ModelTariff, Payment, Plan, billionths_per_cent, decimal }
+import ./model {
+  Gap, ModelMeter, ModelTariff, Payment, Plan, Threshold, billionths_per_cent, decimal,
+}
 
 const lifeline: [u8] = embed "../examples/lifeline.tariff"
 
@@ -102,9 +104,13 @@ fn name_and_amount(line: Str) -> Text {
   "{words[0]} {words[words.size - 1]}"
 }
 
+fn line_of(printed: Str, start: Str) -> Text {
+  printed.lines().first_where(line => line.starts_with(start)) else panic("no {start}")
+}
+
 // The watt-hours of the first amount in kWh on the line that begins this way.
 fn energy_on(printed: Str, start: Str) -> Int {
-  line = printed.lines().first_where(line => line.starts_with(start)) else panic("no {start}")
+  line = line_of(printed, start)
   number = line.cut_text(" kWh").0.cut_last(' ').1 else panic("{line}")
   amounts.read_kwh(number) else panic("{line}")
 }
@@ -113,6 +119,20 @@ test "a printed receipt agrees with the slow model" (
   terms: ModelTariff,
   purchases: List<(Plan?, Gap, Payment)>,
 ) {
+  expect_model_receipts(terms, purchases)
+}
+
+// A generated tariff seldom has a share that's held back, so these always have a threshold.
+test "a receipt with a threshold agrees with the slow model" (
+  terms: ModelTariff,
+  over: Threshold,
+  payments: List<Payment>,
+) {
+  purchases: List<(Plan?, Gap, Payment)> = payments.map(payment => (none, 0, payment))
+  expect_model_receipts(terms.with_share(over), purchases)
+}
+
+fn expect_model_receipts(terms: ModelTariff, purchases: [(Plan?, Gap, Payment)]) {
   var slow = ModelMeter(terms)
   var made = Meter.open(terms.source(), slow.date, terms.debts())
   for (plan, gap, payment) in purchases {
@@ -129,7 +149,11 @@ test "a printed receipt agrees with the slow model" (
     var rows: List<Text> = ["Paid {decimal(payment, 2)}"], owed = List<Text>()
     if old_change > 0 { rows.push("Change {decimal(old_change, 2)}") }
     for index, due in slow.dues {
-      if expected.taken[index] > 0 { rows.push("{due.name} {decimal(expected.taken[index], 2)}") }
+      if expected.taken[index] > 0 {
+        rows.push("{due.name} {decimal(expected.taken[index], 2)}")
+        expect line_of(printed, "{due.name} ").contains("  {due.terms(index)}  ")
+      }
+
       left = due.owed + due.debt_not_due
       if left > 0 { owed.push("Still owed for {due.name}: {decimal(left, 2)}") }
     }
@@ -147,5 +171,30 @@ test "a printed receipt agrees with the slow model" (
     expect energy_on(printed, "Units:") == expected.units.values().sum() * terms.unit
     expect energy_on(printed, "This month") == slow.month_units * terms.unit
     expect parts[3].lines()[2..].join("\n") == owed.join("\n")
+  }
+}
+
+test "a share's amount can be checked from its receipt alone" (
+  share: amounts.Share,
+  over: Threshold,
+  debt: Payment,
+  payments: List<Payment>,
+) {
+  clause = "debt \"Loan\" {decimal(share, 2)}% of each payment if over {decimal(over, 2)}"
+  source = "tariff \"T\"\nunit 1 kWh\n{clause}\nblock \"All\" 1 per kWh"
+  date = Date { year: 2025, month: 3, day: 1 }
+  var customer = Account(language.parse(source), [debt], date)
+  for payment in payments {
+    sale = customer.buy(date, payment)
+    printed = text("purchase", sale, customer)
+    if not printed.contains("\nLoan ") { continue }
+
+    line = line_of(printed, "Loan ")
+    cents = column_total(line)
+    if line.contains("  just the part over {decimal(over, 2)}  ") {
+      expect cents == payment - over
+    } else if printed.contains("Still owed") {
+      expect (cents * 10_000 - payment * share).abs() < 10_000  // It's the percentage, to a cent.
+    }
   }
 }
