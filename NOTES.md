@@ -1,10 +1,9 @@
 # Notes
 
 ## Open questions about the spec
-These were decided here. The owner may want them otherwise.
+This came up with the rule on daily and monthly charges, and was decided here. The owner may want it otherwise.
 
-1. **What does a share take from a payment just over its `if over` amount?** The ticket says its share of all the money, but that breaks rule 3: with `25% of each payment if over 40.00`, paying 40.00 would leave 40.00, and paying 40.01 only 30.01. The ticket doesn't lift rule 3, so the clause never leaves less than its amount. It takes 0.01 of 40.01 and 5.00 of 45.00, and its whole share from 53.33 on. That goes by the money that it leaves, even if the charges below would take it all. To have the whole share from 40.01, the owner would have to give up rule 3, and `price`, `curve` and `why` would need new rules too.
-2. **Can a meter switch again in a month that an earlier release let have a charge both ways?** Say that Service went from monthly to daily on 2 March. A switch for 10 March that keeps it daily does no new harm, but the charge was "monthly on an earlier day of that calendar month". It's refused, as the ticket's words say, so a tariff with that charge has to wait for 1 April. That goes for a switch that only adds a debt, or cancels another, too.
+1. **Can a meter switch again in a month that an earlier release let have a charge both ways?** Say that Service went from monthly to daily on 2 March. A switch for 10 March that keeps it daily does no new harm, but the charge was "monthly on an earlier day of that calendar month". It's refused, as the ticket's words say, so a tariff with that charge has to wait for 1 April. That goes for a switch that only adds a debt, or cancels another, too.
 
 ## Rules that must always hold
 1. My payment buys the most whole meter units that it can cover.
@@ -13,7 +12,7 @@ These were decided here. The owner may want them otherwise.
 4. A monthly allowance or charge applies once, however I split my purchases.
 5. The price that I'm told for some units is the least payment that buys them.
 6. No clause takes more from me than I owe under it.
-7. A purchase that I have a receipt for is never lost, and never changes.
+7. A purchase that I have a receipt for is never lost, and no figure on its receipt ever changes.
 8. A switch never changes a receipt that I already have.
 9. A switch neither forgives anything that I owe nor charges it twice, and a month never gives more free units than its most generous tariff allows.
 10. Switching to the same tariff, with no added debt, changes nothing that I pay or get.
@@ -49,10 +48,10 @@ These were decided here. The owner may want them otherwise.
 ### Sparing small payments
 - `if over` goes by the money that reaches the clause: the payment, less what the clauses above took. Old change isn't counted.
 - Up to the amount, the clause's carried fraction of a cent stays as it was. Over it, the fraction moves on as for any share.
-- Over the amount, the clause takes its share of all the money, but never leaves less than the amount (question 1). So a share of 100% takes just what's over. What it didn't take is still owed, and isn't added to a later share.
+- Over the amount, the clause takes its share of all the money, but never leaves less than the amount, for the sake of rule 3, even if the charges below would take it all. So a share of 100% takes just what's over. What it didn't take is still owed, and isn't added to a later share.
 - Several small payments may buy more than one for their total.
 - The amount is above 0. `if over` on a charge or an instalment is a mistake in the tariff.
-- A receipt gives the terms as "25% of each payment if over 40.00", even if the clause took less than that share.
+- A clause's terms read "just the part over 40.00" if, without its own `if over`, it would have taken more of the money that reached it, counting its carried fraction of a cent. A reprint of an older receipt has those words too.
 - `curve` starts a piece where the amount is reached, in which further money goes to the debt alone, and another where the whole share is reached.
 - In `why`, what a different payment gains or loses stays in the Payment row, even if it's on the other side of the amount.
 - An earlier release refuses a file that has a tariff with `if over`.

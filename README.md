@@ -105,6 +105,8 @@ A payment meets the charges and debts in the order that they're written, and wha
 
 Over its `if over` amount, a share is of all the money, but it never leaves less than the amount, so that paying more never buys less. The clause above takes nothing of 40.00, 5.00 of 45.00, and a full quarter from 53.33 on. Several small payments may buy more than one for their total. [examples/gentle.tariff](examples/gentle.tariff) has such a clause.
 
+When `if over` makes a clause take less, a receipt, a quote or a price gives its terms as "just the part over 40.00". If it takes its whole share or clears the debt, they're as the tariff has them.
+
 ## What's proved, and what's tested
 The proofs start from a tariff and amounts that have been read, and end at the figures that are to be printed. They cover every tariff, date and payment, but don't rule out a run that stops with a panic, as on an overflow.
 
@@ -113,6 +115,7 @@ Proved of each purchase on a meter:
 - The payment and the old change equal the deductions, the cost of the units and the new change, to the cent, and no part is negative.
 - A charge or an instalment takes what's due under it, as far as the money goes.
 - A share takes its percentage of the money that reaches it, up to the debt, and carries any fraction of a cent. If that would leave less than its `if over` amount, it takes just what's over the amount.
+- A clause is marked as held back just when it takes less than it would without its `if over`. Printing "just the part over" for that mark is only tested.
 - If no more than its `if over` amount reaches a clause, it takes nothing, its fraction of a cent stays as it was, and all of its debt is still owed.
 - Each allowance or block gives just the units that fall in it, at their exact cost to within a cent.
 - Paying more never buys less.
@@ -159,5 +162,6 @@ Only tested:
 - That the checksum covers each figure and switch, and that a file from an earlier release prints the receipts that it did then (src/golden).
 - That a tariff without `if over` prints all that it did before there was one, with the exceptions in rule 12 of NOTES.md. It's proved only that each of its deductions takes and carries the same.
 - The command line, today's date, rounding `price`'s kWh up to whole units, the rest of the printed text, and the corners that `curve` lists.
+- That `switch` lists each switch that it cancels or leaves pending, with its debts.
 - That `quote`, `price` and `curve` use the tariff of their own day.
 - That `buy` and `switch` save the meter with their change, including commands at the same moment, a kill, a power loss and a failing disk.

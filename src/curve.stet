@@ -15,7 +15,8 @@ pub data Curve {
 pub data Sale {
   payment: Cents,
   change_before: i128,
-  taken: List<Cents>,  // One for each due.
+  taken: List<Cents>,     // One for each due.
+  held_back: List<Size>,  // The index of each due that took less because of its threshold.
   portions: List<Portion>,
   change_after: i128,
   units: Units,
@@ -53,6 +54,7 @@ pub spec fn is_itemized(before: Curve, sale: Sale, after: Curve) -> Bool {
   sale.change_before == before.change / exact_per_cent
     and sale.change_after == after.change / exact_per_cent
     and ladder.is_itemized(before.bands, before.issued, after.issued, sale.portions)
+    and dues.lists_held_back(before.dues, before.dues.size, sale.payment, sale.held_back)
     and sale.taken.size == before.dues.size
     and every i in 0..sale.taken.size {
       sale.taken[i] == dues.taken(before.dues[i], sale.reaching(i))
@@ -81,6 +83,7 @@ pub fn Curve.sell(edit self, payment: Cents) -> Sale {
     payment,
     change_before,
     taken: collection.taken,
+    held_back: collection.held_back,
     portions: spending.portions,
     change_after: @change / exact_per_cent,
     units: spending.units,

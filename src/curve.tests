@@ -15,6 +15,7 @@ test "a sale says where each cent went" {
     payment: 1000,
     change_before: 0,
     taken: [250, 300],
+    held_back: [],
     portions: [
       Portion { band: 0, units: 5, cents: 0 },
       Portion { band: 1, units: 5, cents: 250 },

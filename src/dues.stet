@@ -21,7 +21,11 @@ pub data Due {
   carry: Carry = 0,
 } where 0 <= paid <= levied
 
-pub data Collection { taken: List<Cents>, left: Cents }
+pub data Collection {
+  taken: List<Cents>,
+  left: Cents,
+  held_back: List<Size> = [],  // The index of each due that took less because of its threshold.
+}
 
 pub fn Due.owed(self) -> Int { @levied - @paid }
 
@@ -30,6 +34,12 @@ pub fn Due.taken_from(self, money: Cents) -> Cents {
 
   if money <= @threshold { return 0 }
   min(@owed(), min((money * @share + @carry) / whole, money - @threshold))
+}
+
+fn Due.is_held_back(self, money: Cents) -> Bool {
+  claim result == takes_less_for_threshold(self, money)
+
+  @threshold > 0 and max(money - @threshold, 0) < min(@owed(), (money * @share + @carry) / whole)
 }
 
 // Passes a payment through the dues. Returns what each one took, and what's left for units.
@@ -43,10 +53,13 @@ pub fn collect(edit dues: List<Due>, payment: Cents) -> Collection {
     result.taken[..i].sum() + reaching(old dues, i, payment) == payment
   }
 
-  var left = payment, deducted = List<Cents>()
+  claim lists_held_back(old dues, dues.size, payment, result.held_back)
+
+  var left = payment, deducted = List<Cents>(), held_back = List<Size>()
   for index in 0..dues.size {
     // What hasn't been deducted is what reaches the next due.
     invariant left == reaching(old dues, index, payment) and deducted.sum() + left == payment
+    invariant lists_held_back(old dues, index, payment, held_back)
 
     due = dues[index]
     amount = due.taken_from(left)
@@ -56,11 +69,12 @@ pub fn collect(edit dues: List<Due>, payment: Cents) -> Collection {
       carry: if left <= due.threshold { due.carry } else { (left * due.share + due.carry) % whole },
     }
 
+    if due.is_held_back(left) { held_back.push(index) }
     deducted.push(amount)
     left -= amount
   }
 
-  Collection { taken: deducted, left }
+  Collection { taken: deducted, left, held_back }
 }
 
 // The inverse of `collect`: the least payment that leaves `wanted` for units. It's none if even the
@@ -139,6 +153,17 @@ pub spec fn reaching(dues: [Due], count: Int, payment: Int) -> Int {
   if not 0 < count <= dues.size { return payment }
   money = reaching(dues, count - 1, payment)
   money - taken(dues[count - 1], money)
+}
+
+spec fn takes_less_for_threshold(due: Due, money: Int) -> Bool {
+  taken(due, money) < taken(Due { ..due, threshold: 0 }, money)
+}
+
+// Whether these are just the ones among the first `count` dues that take less for their threshold.
+pub spec fn lists_held_back(dues: [Due], count: Int, payment: Int, indexes: [Size]) -> Bool {
+  (every index in indexes { index < count }) and every i in 0..min(count, dues.size) {
+    indexes.has(i) == takes_less_for_threshold(dues[i], reaching(dues, i, payment))
+  }
 }
 
 // With no threshold, a due does just what it did before there were any.

@@ -30,7 +30,8 @@ const gentle = Due { share: 2500, threshold: 4000, levied: 50_000, carry: 5000 }
 test "a due takes nothing up to its threshold, and keeps its fraction of a cent" {
   var dues: List<Due> = [gentle]
   payment = each(0, 1, 3999, 4000)
-  expect collect(edit dues, payment) == Collection { taken: [0], left: payment }
+  held_back: List<Size> = if payment > 1 { [0] } else { [] }  // The share of one cent is nothing.
+  expect collect(edit dues, payment) == Collection { taken: [0], left: payment, held_back }
   expect dues == [gentle]
 }
 
@@ -49,9 +50,22 @@ test "over its threshold, a due takes its share of all the money, but leaves the
 }
 
 // What counts is the money that the dues above have left.
-expect collected([charge, gentle], 4300) == Collection { taken: [300, 0], left: 4000 }
-expect collected([charge, gentle], 4301) == Collection { taken: [300, 1], left: 4000 }
-expect collected([Due { ..gentle, share: whole }], 9000) == Collection { taken: [5000], left: 4000 }
+expect collected([charge, gentle], 4300)
+  == Collection { taken: [300, 0], left: 4000, held_back: [1] }
+
+expect collected([charge, gentle], 4301)
+  == Collection { taken: [300, 1], left: 4000, held_back: [1] }
+
+expect collected([Due { ..gentle, share: whole }], 9000)
+  == Collection { taken: [5000], left: 4000, held_back: [0] }
+
+test "a due isn't held back if it takes its whole share, with its carry, or clears its debt" {
+  expect collected([gentle], 5332).held_back == [0]
+  expect collected([gentle], 5333).held_back == []
+  expect collected([Due { ..gentle, carry: 7500 }], 5333).held_back == [0]
+  expect collected([Due { ..gentle, levied: 500 }], 4500).held_back == []
+  expect collected([Due { ..gentle, levied: 501 }], 4500).held_back == [0]
+}
 
 expect gross_up([gentle, charge], 3700) == 4000
 expect gross_up([gentle, charge], 3701) == 5335

@@ -781,6 +781,9 @@ test "a cent over the amount buys no less, and the rest of the share is still ow
   })
 }
 
+// The same purchase as below, saved by a release that gave its terms as the tariff has them.
+const held_back: [u8] = embed "golden/held_back.json"
+
 test "a share that's held back reads as just the part over its amount" with scenarios {
   with_meter(() => {
     write_file("gentle", gentle)
@@ -821,6 +824,19 @@ test "a share that's held back reads as just the part over its amount" with scen
       """
     expect quoted.replace("quote", "purchase 1") == issued
     expect printed("receipt ann") == issued
+    write_file("old", held_back)
+    expect printed("receipt old") == issued
+  })
+}
+
+test "a price's receipt gives a share's own terms once it clears the debt" with scenarios {
+  with_meter(() => {
+    write_file("gentle", gentle)
+    _ = printed("open ann gentle --on 2025-03-01 --debt Arrears=2")
+    expect printed("quote ann 41.99 --on 2025-03-01")
+      .contains("  just the part over 40.00   1.99\n")
+    expect printed("price ann 69.9 --on 2025-03-01")
+      .contains("  25% of each payment if over 40.00   2.00\n")
   })
 }
 

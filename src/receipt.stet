@@ -3,6 +3,7 @@ import unicode
 import ./account { Account }
 import ./amounts { cents_text }
 import ./curve { Sale }
+import ./tariff { Tariff }
 
 // `after` is the account just after the sale, and `title` says which sale it is.
 pub fn text(title: Str, sale: Sale, after: Account) -> Text {
@@ -16,8 +17,7 @@ pub fn text(title: Str, sale: Sale, after: Account) -> Text {
 
   for index, cents in sale.taken {
     if cents > 0 {
-      is_dropped = index >= tariff.deductions.size
-      terms = if is_dropped { "from an earlier tariff" } else { tariff.deduction_terms(index) }
+      terms = terms_applied(tariff, sale, index)
       rows.push([after.deductions[index].name, terms, cents_text(cents)])
     }
   }
@@ -40,6 +40,16 @@ pub fn text(title: Str, sale: Sale, after: Account) -> Text {
     This month so far: {tariff.kwh_text(after.curve.issued)}
     {still_owed(after)}
     """
+}
+
+// The terms on which a deduction took its part of this sale.
+fn terms_applied(tariff: Tariff, sale: Sale, index: Size) -> Text {
+  deduction = tariff.deductions.get(index) else return "from an earlier tariff"
+  if sale.held_back.has(index) {
+    "just the part over {cents_text(deduction.rule.threshold())}"
+  } else {
+    tariff.deduction_terms(index)
+  }
 }
 
 // A line for each clause that later payments still have to clear.

@@ -102,5 +102,5 @@ test "$("$PROGRAM" buy wide 3000 --on 2025-04-02 | grep -c 'from an earlier tari
 "$PROGRAM" curve steps --on 2025-03-01 | grep -qx ' *1001.00  *1001 kWh  S1'
 "$PROGRAM" buy steps 1001 --on 2025-03-01 | grep -qx 'Units: 1001 kWh'
 "$PROGRAM" buy steps 3000 --on 2025-03-01 > out
-test "$(grep -c ' if over ' out)" = 1000
+test "$(grep -c ' just the part over ' out)" = 1000
 "$PROGRAM" why steps | grep -q 'which is the same'
