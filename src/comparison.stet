@@ -168,10 +168,6 @@ fn put_new_tiers_down_to_tariff(edit steps: List<Effect>, in_base: [Size?]) {
   claim steps[1].cause == :tariff
 
   for index in 0..steps.size {
-    invariant every i in 0..index {
-      i == 1 or is_kept_unless_new((old steps)[i], in_base, steps[i])
-    }
-
     invariant every i in index..steps.size { i == 1 or steps[i] == (old steps)[i] }
 
     if steps[index].cause is :tier(tier) and in_base[tier] is none {

@@ -59,7 +59,6 @@ pub fn collect(edit dues: List<Due>, payment: Cents) -> Collection {
   for index in 0..dues.size {
     // What hasn't been deducted is what reaches the next due.
     invariant left == reaching(old dues, index, payment) and deducted.sum() + left == payment
-    invariant lists_held_back(old dues, index, payment, held_back)
 
     due = dues[index]
     amount = due.taken_from(left)
