@@ -92,6 +92,17 @@ sed 's/"C/"D/' wide.tariff > renamed.tariff
 test "$("$PROGRAM" buy wide 3000 --on 2025-04-02 | grep -c 'from an earlier tariff')" = 1000
 "$PROGRAM" why wide --against 1 | grep -q 'which is the same'
 
+# None of the dropped charges can come back as a daily one that month.
+sed 's/a month/a day/' wide.tariff > daily.tariff
+test "$("$PROGRAM" switch wide daily.tariff --on 2025-04-30 2>&1 | grep -o '"C[0-9]*"' | wc -l)" = 1000
+
+# The blocks are renamed too, so the 500 kWh that they lose go in the Tariff row. The dropped
+# charges, now paid off, gain as much there, which leaves no row at all.
+sed 's/"B/"E/' renamed.tariff > reblocked.tariff
+"$PROGRAM" switch wide reblocked.tariff --on 2025-04-03 > /dev/null
+"$PROGRAM" buy wide 3000 --on 2025-04-03 > /dev/null
+"$PROGRAM" why wide | tail -n 1 | grep -q 'which is the same'
+
 # A thousand debts, each with a lower threshold than the one above. Each cuts the money to its own.
 {
   printf 'tariff "Steps"\nunit 1 kWh\ndebt "S1000" 50%% of each payment if over 2000\n'
