@@ -148,7 +148,7 @@ Proved of `why` (src/comparison_rules.stet):
 - Its rows add up to the difference in units.
 - Each row is just what one change gains or loses: the payment, the tariff, or the clause that it names. The Tariff row also takes the units of each allowance or block that was found missing from the other purchase's tariff. "Change and rounding" has only the old change and the carried fractions of a cent.
 - If no switch came between the purchases, owing more under a clause is never shown as a gain, and a clause gets no blame if as much was owed under it, or as much of the month's count fell in it, both times.
-- For each name, spelled exactly, the total that it checks "already used" against is just what the month's earlier receipts show.
+- Its count of the units already issued under each name, as spelled, is just what that month's earlier receipts show.
 
 Across a switch, `why` first restates the other purchase on the explained purchase's tariff. That step is only tested, and it decides what goes in the Tariff row and what the later rows compare with. Matching the names of allowances and blocks, and choosing between "already used" and the month's total, are only tested too, against the printed receipts of generated meters.
 

@@ -474,24 +474,10 @@ pub fn Meter.replay(self, number: Int) -> Replay? {
 
 fn add_by_name(edit totals: Map<Text, Units>, sale: Sale, terms: Tariff) {
   proved require every portion in sale.portions { portion.units > 0 }
-  claim every name: Text {
-    if (old totals).get(name) != 0 {
-      is_total(
-        totals.get(name),
-        ((old totals).get(name) else 0) + units_under(terms, sale.portions, name),
-      )
-    }
-  }
+  claim are_added(old totals, terms, sale.portions, totals)
 
   for done, portion in sale.portions {
-    invariant every name: Text {
-      if (old totals).get(name) != 0 {
-        is_total(
-          totals.get(name),
-          ((old totals).get(name) else 0) + units_under(terms, sale.portions[..done], name),
-        )
-      }
-    }
+    invariant are_added(old totals, terms, sale.portions[..done], totals)
 
     totals.get_or_insert(terms.tiers[portion.band].name, 0) += portion.units
   }
