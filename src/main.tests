@@ -170,6 +170,21 @@ test "check shows a new customer's curve, or the tariff's first mistake" with sc
   })
 }
 
+test "check leaves a tariff's debts out of a new customer's curve" with scenarios {
+  with_meter(() => {
+    expect printed("check plus") == """
+      Home Plus is valid. On the first day of a meter with no debt:
+
+      Paying       buys  and further money goes to
+        0.00   60.0 kWh  Service charge
+        3.50   60.0 kWh  Access charge
+       53.50   60.0 kWh  Block 1 at 2.10
+      242.50  150.0 kWh  Block 2 at 2.95
+
+      """
+  })
+}
+
 test "a meter's curve starts from where its month has got to" with scenarios {
   with_meter(() => {
     _ = printed("buy m 1000 --on 2020-03-01")
@@ -270,6 +285,19 @@ test "a file whose old receipt would change is refused by every command" with sc
   })
 }
 
+test "a file whose debt was lowered is refused, though its units still match" with scenarios {
+  with_meter(() => {
+    write_file("gentle", gentle)
+    _ = printed("open ann gentle --on 2025-03-01 --debt Arrears=500")
+    expect printed("buy ann 100 --on 2025-03-01").contains("\nUnits: 88.7 kWh\n")
+    write_file("ann", (read_file("ann") else panic("it was opened")).replace("50000", "10000"))
+    expect_refusal(
+      "history ann",
+      "ann isn't a sound meter file: its terms and purchases no longer give the receipts that were issued",
+    )
+  })
+}
+
 // The numbers of the two purchases that an explanation compares.
 fn compared(arguments: Str) -> List<Text> {
   printed(arguments).lines()[..2].map(line => "{line.words().get(1) else panic("a number")}")
@@ -285,6 +313,46 @@ test "why compares a purchase with the one before, unless it's told another" wit
     expect compared("why m 2") == ["1", "2"]
     expect compared("why m --against 1") == ["1", "3"]
     expect_refusal("why m --against 4", "this meter's purchases are numbered 1 to 3")
+  })
+}
+
+test "why follows a charge and a block through a switch that respells them" with scenarios {
+  with_meter(() => {
+    write_file(
+      "winter",
+      """
+        tariff "Winter"
+        unit 1.000 kWh
+        charge "Meter  fee" 2.00 a day
+        block "First  units" 1.000000 per kWh up to 100.000 kWh
+        block "Top" 3.000000 per kWh
+        """,
+    )
+    write_file(
+      "spring",
+      """
+        tariff "Spring"
+        unit 1.000 kWh
+        charge "Meter fee" 4.00 a day
+        block "First units" 1.500000 per kWh up to 100.000 kWh
+        block "Top" 3.000000 per kWh
+        """,
+    )
+    _ = printed("open ann winter --on 2025-03-01")
+    _ = printed("buy ann 82.50 --on 2025-03-01")
+    _ = printed("switch ann spring --on 2025-03-05")
+    _ = printed("buy ann 120.50 --on 2025-03-08")
+    expect printed("why ann") == """
+      Purchase 1 on 2025-03-01 got 80 kWh for 82.50.
+      Purchase 2 on 2025-03-08 got 43 kWh for 120.50, which is 37 kWh less.
+
+      +26 kWh  Payment              120.50 was paid, against 82.50
+      -27 kWh  Tariff               Spring from 2025-03-05, against Winter from 2025-03-01
+      -14 kWh  Meter fee            22.00 was owed, against 2.00
+      -23 kWh  First units          80 kWh was already used that month, against 0 kWh
+       +1 kWh  Change and rounding  0.50 was brought forward, against 0.00
+
+      """
   })
 }
 
@@ -640,6 +708,19 @@ test "a charge changes between monthly and daily only on a 1st" with scenarios {
   })
 }
 
+test "a charge that was dropped can't come back with another period that month" with scenarios {
+  with_meter(() => {
+    write_file("Monthly", service_tariff("Monthly", "31.00 a month"))
+    write_file("Plain", "tariff \"Plain\"\nunit 1 kWh\nblock \"Energy\" 2.00 per kWh\n")
+    write_file("Daily", service_tariff("Daily", "1.00 a day"))
+    _ = printed("open ann Monthly --on 2025-03-01")
+    _ = printed("switch ann Plain --on 2025-03-05")
+    expect_refusal("switch ann Daily --on 2025-03-31", mixed_service)
+    expect printed("switch ann Daily --on 2025-04-02")
+      == "From 2025-04-02, on the tariff Daily.\nStill pending: Plain from 2025-03-05.\n"
+  })
+}
+
 // An earlier release let its charge go from monthly to daily on 2025-03-02.
 const mixed_month: [u8] = embed "golden/mixed_month.json"
 
@@ -662,6 +743,17 @@ test "a recorded switch stands, even if it made a monthly charge daily in mid-mo
       """
     write_file("dearer", service_tariff("Dearer", "2.00 a day"))
     expect printed("switch m dearer --on 2025-04-02") == "From 2025-04-02, on the tariff Dearer.\n"
+  })
+}
+
+// The same meter, before its purchase.
+const mixed_month_pending: [u8] = embed "golden/mixed_month_pending.json"
+
+test "a month that already has a charge both ways takes no new switch with it" with scenarios {
+  with_meter(() => {
+    write_file("m", mixed_month_pending)
+    write_file("Daily", service_tariff("Daily", "1.00 a day"))
+    expect_refusal("switch m Daily --on 2025-03-10", mixed_service)
   })
 }
 
@@ -778,6 +870,43 @@ test "a cent over the amount buys no less, and the rest of the share is still ow
       .ends_with("This month so far: 69.8 kWh\nStill owed for Arrears: {owed}\n")
     expect printed("price ann 69.8 --on 2025-03-01").contains(" kWh is 39.87.\n")
     expect printed("price ann 69.9 --on 2025-03-01").contains(" kWh is 53.41.\n")
+  })
+}
+
+test "a curve shows where a share is held back, and a price goes past it" with scenarios {
+  with_meter(() => {
+    write_file("gentle", gentle)
+    _ = printed("open ann gentle --on 2025-03-01 --debt Arrears=500")
+    expect printed("curve ann --on 2025-03-01") == """
+      Home Gentle on 2025-03-01:
+
+       Paying       buys  and further money goes to
+         0.00   50.0 kWh  Service charge
+         3.20   50.0 kWh  Block 1 at 1.852
+        40.00   69.8 kWh  Arrears
+        53.33   69.8 kWh  25% Arrears, then Block 1 at 1.852
+       374.66  200.0 kWh  25% Arrears, then Block 2 at 2.641
+      2000.00  661.5 kWh  Block 2 at 2.641
+
+      """
+    expect printed("price ann 69.801 --on 2025-03-01") == """
+      The least payment that buys 69.9 kWh is 53.41.
+
+      Home Gentle: quote on 2025-03-01
+
+      Paid                                                       53.41
+
+      Arrears                 25% of each payment if over 40.00  13.35
+      Service charge          3.20 a day                          3.20
+      Free basic electricity  50.0 kWh free                       0.00
+      Block 1                 19.9 kWh at 1.852                  36.86
+      Change for next time                                        0.00
+
+      Units: 69.9 kWh
+      This month so far: 69.9 kWh
+      Still owed for Arrears: 486.65
+
+      """
   })
 }
 
