@@ -5,7 +5,6 @@ import time { Date }
 import ./amounts { Cents }
 import ./curve { Curve, Sale }
 import ./dues { Due }
-import ./language
 import ./matching
 import ./tariff { Deduction, Rule, Span, Tariff, opening_day }
 

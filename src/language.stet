@@ -1,8 +1,8 @@
 // Reads the tariff language, which has one statement on each line. README.md describes it.
 import scan { Scanner }
-import unicode
 import ./amounts
 import ./ladder { Units }
+import ./matching { name_key }
 import ./tariff { Deduction, MeterUnit, Period, Rule, Tariff, Tier, Tiers }
 
 // What's wrong with a tariff. A mistake with no line is in the tariff as a whole.
@@ -18,7 +18,7 @@ type Draft {
   unit: MeterUnit? = none,
   deductions: List<Deduction> = [],
   tiers: List<Tier> = [],
-  clause_keys: Set<Text> = Set(),  // The `name_key` of each clause.
+  clause_names: Set<Text> = Set(),  // Each clause's name, as `compared_form` gives it.
 }
 
 const letters = ascii_set_where(c => c is 'a'..='z' | 'A'..='Z')
@@ -164,8 +164,8 @@ fn Draft.tiers_end(self) -> Units {
 // A receipt names its clauses, so no two can have the same name.
 fn Draft.read_clause_name(edit self, edit line: Scanner) -> Text {
   name = @read_name(edit line)
-  key = @name_key(name)
-  if not @clause_keys.add(key) { fail mistake("there's already a clause named \"{key}\"") }
+  form = @compared_form(name)
+  if not @clause_names.add(form) { fail mistake("there's already a clause named \"{form}\"") }
   name
 }
 
@@ -183,7 +183,7 @@ fn Draft.read_name(self, edit line: Scanner) -> Text {
   if not line.eat_token("\"") { fail mistake("expected a name in double quotes") }
   name = line.eat_until('"').trim()
   if not line.eat("\"") { fail mistake("the name has no closing quote") }
-  if @name_key(name).is_empty() { fail mistake("a name can't be blank") }
+  if @compared_form(name).is_empty() { fail mistake("a name can't be blank") }
   if name.chars.any(c => c.is_unsafe_to_print() or c == '\t') {
     fail mistake("a name can't have control characters")
   }
@@ -191,19 +191,10 @@ fn Draft.read_name(self, edit line: Scanner) -> Text {
   name
 }
 
-fn Draft.name_key(self, name: Str) -> Text {
+// The form in which a name is checked for being blank or taken. Earlier releases went by spelling
+// alone, and a tariff that they accepted still has to be read.
+fn Draft.compared_form(self, name: Str) -> Text {
   if @is_vetting { name_key(name) } else { name }
-}
-
-// How a name reads on a receipt, whatever its spacing, its invisible characters and the way that
-// its accents were typed. Saved switches match their clauses by this, so it can't change.
-pub fn name_key(name: Str) -> Text {
-  var visible = ""
-  for c in name.chars {
-    if not unicode.is_default_ignorable(c) { visible.push_char(c) }
-  }
-
-  unicode.nfc(unicode.words(visible).join(" "))
 }
 
 fn Draft.read_energy(self, edit line: Scanner) -> amounts.WattHours {

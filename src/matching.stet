@@ -1,6 +1,28 @@
-// Matches the clauses of one tariff with those of another, by name.
-import ./language
+// Says which names are the same, and matches the clauses of one tariff with those of another.
+import unicode
 import ./tariff { Deduction, Tier }
+
+// How a name reads on a receipt, whatever its spacing, its invisible characters and the way that
+// its accents were typed. Saved switches match their clauses by this, so it can't change.
+pub fn name_key(name: Str) -> Text {
+  var visible = ""
+  for c in name.chars {
+    if not unicode.is_default_ignorable(c) { visible.push_char(c) }
+  }
+
+  unicode.nfc(unicode.words(visible).join(" "))
+}
+
+// The place of the candidate that a name refers to, among those that match it. An old meter may
+// have two names that read the same, so one with the same spelling comes first.
+fn find_namesake<T>(
+  candidates: [T],
+  is_matching: fn(T) -> Bool,
+  is_spelled_alike: fn(T) -> Bool,
+) -> Size? {
+  candidates.find_where(candidate => is_spelled_alike(candidate) and is_matching(candidate))
+    else candidates.find_where(is_matching)
+}
 
 // For each of the `later` deductions, the index of the `earlier` one that it continues, if any.
 // After those come the earlier ones that nothing continues, in their order.
@@ -37,10 +59,11 @@ pub fn sources(earlier: [Deduction], later: [Deduction]) -> List<Size?> {
         and every j in 0..unmatched.size { unmatched[j] == done + j }
     }
 
-    // An old meter may have two names that read the same, so the same spelling comes first.
-    place = unmatched.find_where(i => {
-      is_match(earlier[i], deduction) and earlier[i].name == deduction.name
-    }) else unmatched.find_where(i => is_match(earlier[i], deduction))
+    place = find_namesake(
+      unmatched,
+      is_matching: i => is_match(earlier[i], deduction),
+      is_spelled_alike: i => earlier[i].name == deduction.name,
+    )
 
     found.push(if place is some(at) { unmatched.remove(at) } else { none })
   }
@@ -91,16 +114,24 @@ pub fn is_match(one: Deduction, other: Deduction) -> Bool {
 // Whether it's a charge that's daily where the earlier one of its name was monthly, or the reverse.
 pub fn changes_period(earlier: [Deduction], later: Deduction) -> Bool {
   :charge(_, period) = later.rule else return false
-  source = earlier.first_where(other => is_match(other, later) and other.name == later.name)
-    else earlier.first_where(other => is_match(other, later))
-  source?.rule is some(:charge(_, old_period)) and old_period != period
+  source = find_namesake(
+    earlier,
+    is_matching: other => is_match(other, later),
+    is_spelled_alike: other => other.name == later.name,
+  ) else return false
+
+  earlier[source].rule is :charge(_, old_period) and old_period != period
 }
 
-// For each name, the index of the allowance or block that has it, if any. As with deductions, the
-// same spelling comes first.
+// For each name, the index of the allowance or block that has it, if any.
 pub fn find_tiers(tiers: [Tier], names: [Text]) -> List<Size?> {
-  keys = tiers.map(tier => language.name_key(tier.name))
+  keyed: List<(Text, Text)> = tiers.map(tier => (tier.name, name_key(tier.name)))
   names.map(name => {
-    tiers.find_where(tier => tier.name == name) else keys.find(language.name_key(name))
+    key = name_key(name)
+    find_namesake(
+      keyed,
+      is_matching: ((_, tier_key)) => tier_key == key,
+      is_spelled_alike: ((spelling, _)) => spelling == name,
+    )
   })
 }

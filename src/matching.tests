@@ -1,7 +1,5 @@
-import ./language
-
 fn charges(names: [Str]) -> List<Deduction> {
-  names.map(name => Deduction { name, key: language.name_key(name), rule: :charge(1, :day) })
+  names.map(name => Deduction { name, key: name_key(name), rule: :charge(1, :day) })
 }
 
 expect sources([], []) == []
@@ -26,4 +24,9 @@ test "of two old names that read the same, only one is continued" {
 test "a debt never continues a charge" {
   debt = Deduction { name: "A", key: "A", rule: :debt_share(1, 0) }
   expect sources(charges(["A"]), [debt]) == [none, 0]
+}
+
+test "a tier is found by its spelling first, and then by how its name reads" {
+  tiers = ["A  b", "A b", "C"].map(name => Tier { name, price: 1, end: none })
+  expect find_tiers(tiers, ["A b", "A   b", "c"]) == [1, 0, none]
 }

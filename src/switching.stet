@@ -42,7 +42,7 @@ pub fn Account.objection(self, next: Tariff) -> Objection? {
 
   if not uncleared.is_empty() { return :drops_debts(uncleared) }
 
-  tier_keys = next.tiers.map(tier => language.name_key(tier.name))
+  tier_keys = next.tiers.map(tier => matching.name_key(tier.name))
   reused = try @deductions.first_where(earlier => {
     tier_keys.has(earlier.key)
       or next.deductions.any(

@@ -12,7 +12,9 @@ pub data Tariff {
   tiers: Tiers,                 // In the order that a month's units are issued.
 }
 
-// Names that read the same have the same key, which is `language.name_key`.
+// Names that read the same have the same key, which is `matching.name_key`. A deduction keeps its
+// key, since every command matches deductions at each switch in a meter's file. A tier doesn't,
+// since only `why` and a new switch match tiers, and keying them all would slow the other commands.
 pub data Deduction { name: Text, key: Text, rule: Rule }
 
 pub type Rule =
