@@ -1,4 +1,5 @@
 import ./language
+import ./objections { Objection }
 
 const lifeline: [u8] = embed "../examples/lifeline.tariff"
 
@@ -174,9 +175,20 @@ test "the month's count meets a new allowance where it stands" {
   expect account.buy(day(date), 0).units == free
 }
 
+// Why the account can't move to this tariff on the next 1st, when any charge can change its period.
+fn Account.objection(self, terms: Tariff) -> Objection? {
+  added = List.filled(terms.deductions.size, Cents(0))
+  objections.find(self, self, [], Switch {
+    day: day("2025-04-01"),
+    source: "",
+    tariff: terms,
+    added,
+  })
+}
+
 test "the meter unit can't change" {
   other = language.parse("tariff \"T\"\nunit 0.5 kWh\nblock \"Top\" 1 per kWh")
-  expect opened_with("").objection(other) == :other_unit
+  expect opened_with("").objection(other) == :other_unit(1000)
 }
 
 test "a debt can be dropped only once it's cleared, even if none of it is due" {

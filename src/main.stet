@@ -5,11 +5,12 @@ import system
 import time { Date }
 import unicode
 import zone
-import ./account { Account, Objection, Switch }
+import ./account { Switch }
 import ./amounts { Cents, cents_text }
 import ./comparison
 import ./language
 import ./meter { Meter }
+import ./objections
 import ./pieces
 import ./receipt
 
@@ -163,13 +164,7 @@ fn switch(file: cli.File, tariff_file: cli.File, switching: Switching) -> Text {
       fail match failure {
         language.Mistake(mistake) => locate(tariff_file, mistake)
         meter.NoSuchDebt(debt) => no_such_debt(debt.name)
-        meter.TooEarlyToSwitch(e) => refusal(
-          "a switch has to be after {e.latest}, since this meter's history runs to that day"
-        )
-        meter.MixesPeriods(e) => refusal(
-          "a charge can't be both daily and monthly in one month, but it can change on a 1st: {name_list(e.charges)}"
-        )
-        Objection(objection) => explain_objection(objection, loaded.account)
+        objections.Objection(objection) => refusal(objection.message())
       }
     }
 
@@ -182,23 +177,6 @@ fn switch(file: cli.File, tariff_file: cli.File, switching: Switching) -> Text {
 
   printed
 }
-
-fn explain_objection(objection: Objection, customer: Account) -> Refusal {
-  match objection {
-    :other_unit =>
-      refusal("the tariff has to keep this meter's unit, {customer.tariff.kwh_text(1)}")
-    :drops_debts(names) =>
-      refusal("the tariff can't drop a debt that isn't cleared: {name_list(names)}")
-    :reuses_name(earlier) => {
-      kind = if earlier.rule.is_debt() { "debt" } else { "charge" }
-      refusal(
-        "\"{earlier.name}\" has been a {kind} on this meter, so no other kind of clause can have that name"
-      )
-    }
-  }
-}
-
-fn name_list(names: [Text]) -> Text { names.map(name => "\"{name}\"").join(", ") }
 
 // Tells of the meter's newest switch, those that it cancelled, and those that it leaves pending.
 fn confirm_switch(switched: Meter, cancelled: [Switch]) -> Text {

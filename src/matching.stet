@@ -111,16 +111,13 @@ pub fn is_match(one: Deduction, other: Deduction) -> Bool {
   one.key == other.key and one.rule.is_debt() == other.rule.is_debt()
 }
 
-// Whether it's a charge that's daily where the earlier one of its name was monthly, or the reverse.
-pub fn changes_period(earlier: [Deduction], later: Deduction) -> Bool {
-  :charge(_, period) = later.rule else return false
-  source = find_namesake(
+// The index of the earlier deduction that this one would continue, if any.
+pub fn find_deduction(earlier: [Deduction], later: Deduction) -> Size? {
+  find_namesake(
     earlier,
     is_matching: other => is_match(other, later),
     is_spelled_alike: other => other.name == later.name,
-  ) else return false
-
-  earlier[source].rule is :charge(_, old_period) and old_period != period
+  )
 }
 
 // For each name, the index of the allowance or block that has it, if any.

@@ -6,15 +6,15 @@ part meter_rules
 
 import json { Json }
 import time { Date }
-import ./account { Account, Outcome, Switch }
+import ./account { Account, Outcome, Switch, are_in_order }
 import ./amounts { Cents }
 import ./checksum
 import ./curve { Curve, Sale }
 import ./history
 import ./ladder { Portion, Units }
 import ./language
-import ./matching
-import ./tariff { Deduction, Period, Tariff }
+import ./objections
+import ./tariff { Tariff }
 
 data Record {
   tariff: Text,  // A copy of the source, so that editing the tariff's file can't rewrite history.
@@ -60,8 +60,6 @@ pub type Meter {
       and outcome.sale.units == @record.purchases[i].units
   }
 
-pub data TooEarlyToSwitch { latest: Date }
-pub data MixesPeriods { charges: List<Text> }  // A month would have these both daily and monthly.
 pub data NoSuchDebt { name: Text }
 pub data Damaged { reason: Text }
 
@@ -290,6 +288,7 @@ pub fn Meter.account_on(self, date: Date) -> Account {
 }
 
 // Records a move to this tariff from the start of this day. Returns the switches that it cancels.
+// objections.stet has the reasons to refuse it.
 pub fn Meter.switch(edit self, source: Str, day: Date, debts: Map<Text, Cents>) -> List<Switch> {
   claim if fails { identical(self, old self) }
   claim @opening == old @opening and @account == old @account
@@ -306,30 +305,24 @@ pub fn Meter.switch(edit self, source: Str, day: Date, debts: Map<Text, Cents>) 
       and old @switches == @switches[..kept] + result
       and (every cancelled in result { cancelled.day >= day })
       and @record.switches[kept] == SavedSwitch { date: day, tariff: source, debts_in_cents: debts }
-      and account.followed(@account, @switches[..kept], day).objection(@switches[kept].tariff)
-        is none
+      and objections.find(@opening, @account, @switches[..kept], @switches[kept]) is none
   }
 
   // It never makes one charge both daily and monthly within a calendar month.
   claim if succeeds {
     every earlier: Date {
       if earlier < day and earlier.year == day.year and earlier.month == day.month {
-        keeps_periods(@tariff_on(earlier), @tariff_on(day))
+        objections.keeps_periods(@tariff_on(earlier), @tariff_on(day))
       }
     }
   }
 
   saved = SavedSwitch { date: day, tariff: source, debts_in_cents: debts }
   switch = read_switch(saved)
-  if day <= @account.today { fail TooEarlyToSwitch { latest: @account.today } }
-
   kept = @switches.find_where(other => other.day >= day) else @switches.size
-  var before = copy @account
-  before.follow(@switches[..kept], day)
-  if before.objection(switch.tariff) is some(objection) { fail objection }
-
-  mixed = mixed_charges(@opening.tariff, @switches[..kept], switch)
-  if not mixed.is_empty() { fail MixesPeriods { charges: mixed } }
+  if objections.find(@opening, @account, @switches[..kept], switch) is some(objection) {
+    fail objection
+  }
 
   cancelled = copy @switches[kept..]
   var all_saved = copy @record.switches[..kept], all = copy @switches[..kept]
@@ -342,38 +335,6 @@ pub fn Meter.switch(edit self, source: Str, day: Date, debts: Map<Text, Cents>) 
   prove @record.opened < day
   @set_switches(all_saved, all)
   cancelled
-}
-
-// The names of the switch's charges that have the other period earlier in its month, on a meter
-// that opened on the `first` tariff and then made these switches.
-fn mixed_charges(first: Tariff, switches: [Switch], next: Switch) -> List<Text> {
-  proved require lead_up_to(switches, next.day)
-  claim if result.is_empty() {
-    every later in next.tariff.deductions { suits_month(first, switches, next.day, later) }
-  }
-
-  var names = List<Text>()
-  for later in next.tariff.deductions {
-    if mixes_periods(first, switches, next.day, later) { names.push(later.name) }
-  }
-
-  names
-}
-
-fn mixes_periods(first: Tariff, switches: [Switch], day: Date, later: Deduction) -> Bool {
-  proved require lead_up_to(switches, day)
-  claim result or suits_month(first, switches, day, later)
-
-  month_start = day.with_day(1)
-  if day == month_start { return false }
-
-  // It goes back through the tariffs, as far as the one that the month began on.
-  for switch in reverse switches {
-    if matching.changes_period(switch.tariff.deductions, later) { return true }
-    if switch.day <= month_start { return false }
-  }
-
-  matching.changes_period(first.deductions, later)
 }
 
 fn Meter.set_switches(edit self, take saved: List<SavedSwitch>, take switches: List<Switch>) {

@@ -138,12 +138,9 @@ test "a purchase is on the tariff of its own day, and replays on it" {
 
 test "a switch has to come after the opening and the latest purchase" {
   var meter = flat_meter()
-  expect meter.switch(flat_at(2), march(1), Map()) fails TooEarlyToSwitch { latest: march(1) }
+  expect meter.switch(flat_at(2), march(1), Map()) fails :too_early(march(1))
   _ = meter.buy(march(5), 0)
-  expect meter.switch(flat_at(2), march(each(4, 5)), Map()) fails TooEarlyToSwitch {
-    latest: march(5),
-  }
-
+  expect meter.switch(flat_at(2), march(each(4, 5)), Map()) fails :too_early(march(5))
   expect meter.switch(flat_at(2), march(6), Map()) == []
 }
 
@@ -240,7 +237,7 @@ test "a refusal names each charge that would change its period, and no debt or n
     """
   var meter = Meter.open(flat_at(1, clauses), march(1), lent(100))
   monthly = flat_at(1, clauses.replace("day", "month").replace("Old", "New"))
-  expect meter.switch(monthly, march(31), Map()) fails MixesPeriods { charges: ["A", "B"] }
+  expect meter.switch(monthly, march(31), Map()) fails :mixes_periods(["A", "B"])
   expect meter.accepts(monthly, Date { year: 2026, month: 3, day: 1 }, Map())
   expect meter.accepts(monthly, Date { year: 2026, month: 3, day: 2 }, Map())
 }

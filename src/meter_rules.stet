@@ -95,47 +95,9 @@ spec fn are_read(saved: [SavedSwitch], switches: [Switch]) -> Bool {
   saved.size == switches.size and every i in 0..saved.size { is_read(saved[i], switches[i]) }
 }
 
-spec fn are_in_order(opened: Date, switches: [Switch]) -> Bool {
-  every i in 0..switches.size {
-    opened < switches[i].day and every j in 0..i { switches[j].day < switches[i].day }
-  }
-}
-
-spec fn lead_up_to(switches: [Switch], day: Date) -> Bool {
-  every i in 0..switches.size {
-    switches[i].day < day and every j in 0..i { switches[j].day < switches[i].day }
-  }
-}
-
 spec fn Meter.tariff_on(self, day: Date) -> Tariff {
   index = @switches.find_last_where(switch => switch.day <= day) else return @opening.tariff
   @switches[index].tariff
-}
-
-// Whether each charge that both tariffs have is daily in both, or monthly in both.
-spec fn keeps_periods(earlier: Tariff, later: Tariff) -> Bool {
-  every charge in later.deductions { keeps_period(earlier, charge) }
-}
-
-spec fn keeps_period(earlier: Tariff, charge: Deduction) -> Bool {
-  :charge(_, period) = charge.rule else return true
-  charges(earlier, charge.key, period)
-    or not (charges(earlier, charge.key, :day) or charges(earlier, charge.key, :month))
-}
-
-// Whether the charge keeps its period from each tariff that lasts into this day's month.
-spec fn suits_month(first: Tariff, switches: [Switch], day: Date, charge: Deduction) -> Bool {
-  month_start = Date { ..day, day: 1 }
-  ((switches.first()?.day else day) <= month_start or keeps_period(first, charge))
-    and every i in 0..switches.size {
-      (switches.get(i + 1)?.day else day) <= month_start or keeps_period(switches[i].tariff, charge)
-    }
-}
-
-spec fn charges(terms: Tariff, key: Str, period: Period) -> Bool {
-  any charge in terms.deductions {
-    charge.key == key and charge.rule is :charge(_, own) and own == period
-  }
 }
 
 // Whether a file with these contents reads as this record.

@@ -9,50 +9,6 @@ pub data Switch {
   added: List<Cents>,  // What it adds to the debt of each of the tariff's deductions.
 } where added.size == tariff.deductions.size
 
-// Why an account can't move to a tariff.
-pub type Objection = other_unit | drops_debts(names: List<Text>) | reuses_name(earlier: Deduction)
-
-pub fn Account.objection(self, next: Tariff) -> Objection? {
-  claim if result is none {
-    next.unit == @tariff.unit and every i in 0..@deductions.size {
-      if @deductions[i].rule.is_debt() and @curve.dues[i].paid < @debts[i] {
-        any later in next.deductions { matching.is_match(@deductions[i], later) }
-      }
-    }
-  }
-
-  if next.unit != @tariff.unit { return :other_unit }
-
-  var uncleared = List<Text>()
-  sources = matching.sources(@deductions, next.deductions)
-  for place in next.deductions.size..sources.size {
-    invariant if uncleared.size == 0 {
-      every j in next.deductions.size..place {
-        if sources[j] is some(i) and @deductions[i].rule.is_debt() {
-          @curve.dues[i].paid == @debts[i]
-        }
-      }
-    }
-
-    source = sources[place]
-    if source is some(index) and @deductions[index].rule.is_debt() and @still_owed(index) > 0 {
-      uncleared.push(@deductions[index].name)
-    }
-  }
-
-  if not uncleared.is_empty() { return :drops_debts(uncleared) }
-
-  tier_keys = next.tiers.map(tier => matching.name_key(tier.name))
-  reused = try @deductions.first_where(earlier => {
-    tier_keys.has(earlier.key)
-      or next.deductions.any(
-        later => later.key == earlier.key and not matching.is_match(earlier, later)
-      )
-  })
-
-  :reuses_name(reused)
-}
-
 // The account on the switch's day, before any purchase. It's none if that isn't a later day.
 pub fn Account.switched(self, switch: Switch) -> Account? {
   claim (result is none) == (switch.day <= @today)

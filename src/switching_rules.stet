@@ -1,6 +1,13 @@
 // What a switch has to do to an account. No command runs any of this.
 part of account
 
+// Whether each switch is for a later day than the opening and the switch before it.
+pub spec fn are_in_order(opened: Date, switches: [Switch]) -> Bool {
+  every i in 0..switches.size {
+    opened < switches[i].day and every j in 0..i { switches[j].day < switches[i].day }
+  }
+}
+
 // A switch keeps the change, and the month's count unless it's in a later month.
 spec fn is_moved(before: Account, switch: Switch, after: Account) -> Bool {
   after.tariff == switch.tariff
