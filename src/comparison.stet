@@ -180,8 +180,8 @@ fn put_new_tiers_down_to_tariff(edit steps: List<Effect>, in_base: [Size?]) {
 // What the month's receipts before this purchase show under the name of each of the tariff's tiers.
 fn received_from(tariff: Tariff, purchase: Replay) -> List<Units> {
   var totals = List.filled(tariff.tiers.size, Units(0))
-  places = matching.find_tiers(tariff.tiers, purchase.earlier_units.keys())
-  for index, units in purchase.earlier_units.values() {
+  places = matching.find_tiers(tariff.tiers, purchase.units_on_receipts.keys())
+  for index, units in purchase.units_on_receipts.values() {
     if places[index] is some(tier) { totals[tier] += units }
   }
 

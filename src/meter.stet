@@ -8,9 +8,10 @@ import ./amounts { Cents }
 import ./checksum
 import ./curve { Curve, Sale }
 import ./history
-import ./ladder { Portion, Units }
+import ./ladder { Units }
 import ./language
 import ./objections
+import ./receipt_totals { is_total, units_under }
 import ./tariff { Tariff }
 
 pub type Meter {

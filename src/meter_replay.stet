@@ -7,7 +7,10 @@ pub data Replay {
   terms: Curve,
   sale: Sale,
   after: Account,
-  earlier_units: Map<Text, Units>,  // What its month's earlier receipts show under each name.
+
+  // What its month's earlier receipts show under each name. Only `why` needs this, and gathering it
+  // here saves going over the purchases twice.
+  units_on_receipts: Map<Text, Units>,
 }
 
 // Purchases are numbered from 1.
@@ -23,40 +26,35 @@ pub fn Meter.replay(self, number: Int) -> Replay? {
     every name: Text {
       day = @record.purchases[number - 1].date
       shown = units_shown(@opening, @switches, @record.purchases[..number - 1], day, name)
-      is_total(past.earlier_units.get(name), shown)
+      is_total(past.units_on_receipts.get(name), shown)
     }
   }
 
   if not 1 <= number <= @record.purchases.size { return none }
   purchase = @record.purchases[number - 1]
-  var customer = copy @opening, earlier_units = Map<Text, Units>()
+  var customer = copy @opening, units_on_receipts = Map<Text, Units>()
   for index, earlier in @record.purchases[..number - 1] {
     invariant account_after(@opening, @switches, @record.purchases[..index]) == customer
     invariant every name: Text {
       shown = units_shown(@opening, @switches, @record.purchases[..index], purchase.date, name)
-      is_total(earlier_units.get(name), shown)
+      is_total(units_on_receipts.get(name), shown)
     }
 
     customer.follow(@switches, earlier.date)
     sale = customer.buy(earlier.date, earlier.cents) catch _ { panic(out_of_order) }
     if earlier.date.year_month() == purchase.date.year_month() {
-      add_by_name(edit earlier_units, sale, customer.tariff)
+      receipt_totals.add_sale(edit units_on_receipts, sale, customer.tariff)
     }
   }
 
   customer.follow(@switches, purchase.date)
   outcome = customer.outcome(purchase.date, purchase.cents) else panic(out_of_order)
-  Replay { number, terms: outcome.terms, sale: outcome.sale, after: outcome.after, earlier_units }
-}
-
-fn add_by_name(edit totals: Map<Text, Units>, sale: Sale, terms: Tariff) {
-  proved require every portion in sale.portions { portion.units > 0 }
-  claim are_added(old totals, terms, sale.portions, totals)
-
-  for done, portion in sale.portions {
-    invariant are_added(old totals, terms, sale.portions[..done], totals)
-
-    totals.get_or_insert(terms.tiers[portion.band].name, 0) += portion.units
+  Replay {
+    number,
+    terms: outcome.terms,
+    sale: outcome.sale,
+    after: outcome.after,
+    units_on_receipts,
   }
 }
 

@@ -150,36 +150,6 @@ spec fn units_shown(
   earlier + units_under(outcome.after.tariff, outcome.sale.portions, name)
 }
 
-spec fn units_under(terms: Tariff, portions: [Portion], name: Str) -> Int {
-  portions.sum(portion => {
-    if terms.tiers.get(portion.band) is some(tier) and tier.name == name {
-      portion.units
-    } else {
-      0
-    }
-  })
-}
-
-// A name with no units has no entry.
-spec fn is_total(entry: Units?, units: Int) -> Bool {
-  if entry is some(total) { total == units and units > 0 } else { units == 0 }
-}
-
-// Whether each name's total has grown by just the units that these portions have under it.
-spec fn are_added(
-  before: Map<Text, Units>,
-  terms: Tariff,
-  portions: [Portion],
-  after: Map<Text, Units>,
-) -> Bool {
-  every name: Text {
-    earlier = before.get(name) else 0
-    if is_total(before.get(name), earlier) {
-      is_total(after.get(name), earlier + units_under(terms, portions, name))
-    }
-  }
-}
-
 spec fn checksum_after(
   source: Str,
   opening: Account,
