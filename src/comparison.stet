@@ -1,11 +1,12 @@
-// Explains why one purchase bought more or fewer units than another.
+// Works out why one purchase, the subject, bought more or fewer units than another.
 //
-// It starts from the terms of one, and changes them a clause at a time into those of the other. The
-// units that each step gains or loses are put down to that clause.
+// It starts from the other's terms, restates them on the subject's tariff, and then changes them a
+// clause at a time into the subject's. The units that each step gains or loses are put down to what
+// it changed. The exception is an allowance or a block that the other's tariff lacked, whose units
+// are put down to the tariff.
 part comparison_rules
 
-import unicode
-import ./amounts { Cents, cents_text }
+import ./amounts { Cents }
 import ./curve { Curve }
 import ./dues { Due }
 import ./ladder { Units }
@@ -13,59 +14,49 @@ import ./matching
 import ./meter { Replay }
 import ./tariff { Tariff }
 
-type Cause = payment | tariff | deduction(Size) | tier(Size) | change
+// An index is of one of the subject's clauses.
+pub type Cause = payment | tariff | deduction(Size) | tier(Size) | change
 
-data Effect { cause: Cause, units: i128 }
+pub data Effect { cause: Cause, units: i128 }
 
-// For each of the subject's tiers, what the earlier receipts of each purchase's month show.
-data Received { base: List<Units>, subject: List<Units> }
-
-pub fn text(base: Replay, subject: Replay) -> Text {
-  tariff = subject.after.tariff
-  var rows = List<List<Text>>()
-  moved = on_tariff_of(subject, base)
-  var steps = effects(base.terms, base.sale.payment, moved, subject.terms, subject.sale.payment)
-  in_base = matching.find_tiers(base.after.tariff.tiers, tariff.tiers.map(tier => tier.name))
-  put_new_tiers_down_to_tariff(edit steps, in_base)
-  received = Received { base: received_from(tariff, base), subject: received_from(tariff, subject) }
-  for effect in steps {
-    if effect.units == 0 { continue }
-    sign = if effect.units > 0 { "+" } else { "" }
-    (name, reason) = describe(effect.cause, base, moved, subject, received)
-    rows.push(["{sign}{tariff.kwh_text(effect.units)}", name, reason])
-  }
-
-  difference = subject.sale.units - base.sale.units
-  verdict = if difference == 0 {
-    "the same"
-  } else {
-    "{tariff.kwh_text(difference.abs())} {if difference < 0 { "less" } else { "more" }}"
-  }
-
-  reasons = if rows.is_empty() { "" } else { "\n{unicode.format_table(rows, [:right])}" }
-  "{summary(base)}.\n{summary(subject)}, which is {verdict}.\n{reasons}"
+pub data Comparison {
+  rows: List<Effect>,        // They add up to the difference in units. Some may come to nothing.
+  restated: Curve,           // The other's terms, on the subject's tariff.
+  already_used: List<Use?>,  // One for each of the subject's tiers.
 }
 
-// The base's terms as they'd be on the subject's tariff. The amounts owed, the month's count and
-// the change are still the base's, except under a clause that has no like in the base.
-fn on_tariff_of(subject: Replay, base: Replay) -> Curve {
-  if subject.after.since == base.after.since { return base.terms }
+// How much of one tier each purchase's month had used.
+pub data Use { subject: Units, other: Units }
 
-  sources = matching.sources(base.after.deductions, subject.after.deductions)
-  moved = List.filled_by(subject.terms.dues.size, index => {
+pub fn compare(other: Replay, subject: Replay) -> Comparison {
+  restated = restate(other, subject)
+  var rows = effects(other.terms, other.sale.payment, restated, subject.terms, subject.sale.payment)
+  tier_names = subject.after.tariff.tiers.map(tier => tier.name)
+  put_new_tiers_down_to_tariff(edit rows, matching.find_tiers(other.after.tariff.tiers, tier_names))
+  already_used = confirmed_uses(other, restated, subject)
+  Comparison { rows, restated, already_used }
+}
+
+// The other's terms as they'd be on the subject's tariff. The amounts owed, the month's count and
+// the change are still the other's, except under a clause that has no like in the other.
+fn restate(other: Replay, subject: Replay) -> Curve {
+  if subject.after.since == other.after.since { return other.terms }
+
+  sources = matching.sources(other.after.deductions, subject.after.deductions)
+  restated_dues = List.filled_by(subject.terms.dues.size, index => {
     due = subject.terms.dues[index]
     source = sources[index] else return due
-    is_like = had(base, source)
+    is_like = had(other, source)
       and had(subject, index)
-      and is_share(base, source) == is_share(subject, index)
+      and is_share(other, source) == is_share(subject, index)
     if is_like {
-      Due { ..base.terms.dues[source], share: due.share, threshold: due.threshold }
+      Due { ..other.terms.dues[source], share: due.share, threshold: due.threshold }
     } else {
       due
     }
   })
 
-  Curve { ..base.terms, dues: moved, bands: subject.terms.bands }
+  Curve { ..other.terms, dues: restated_dues, bands: subject.terms.bands }
 }
 
 // A purchase had its tariff's clauses, and any dropped charge that was still unpaid.
@@ -77,28 +68,28 @@ fn is_share(purchase: Replay, index: Size) -> Bool {
   purchase.after.deductions[index].rule is :debt_share(..)
 }
 
-// `base` is the `original` terms on the subject's tariff, so it has the subject's clauses.
+// `restated` is the `other` terms on the subject's tariff, so it has the subject's clauses.
 fn effects(
-  original: Curve,
-  original_payment: Cents,
-  base: Curve,
+  other: Curve,
+  other_payment: Cents,
+  restated: Curve,
   subject: Curve,
   payment: Cents,
 ) -> List<Effect> {
-  require base.dues.size == subject.dues.size and base.bands == subject.bands
+  require restated.dues.size == subject.dues.size and restated.bands == subject.bands
   claim result.sum(effect => effect.units)
-    == subject.units_for(payment) - original.units_for(original_payment)
+    == subject.units_for(payment) - other.units_for(other_payment)
 
   // Each step changes only what it's put down to, so the last is left with only the change and the
   // fractions of a cent.
-  spec pair = Pair { base, subject, payment }
-  spec due_count = base.dues.size
-  spec tier_count = base.bands.size
+  spec pair = Pair { restated, subject, payment }
+  spec due_count = restated.dues.size
+  spec tier_count = restated.bands.size
   claim result.size == due_count + tier_count + 3
   claim result[0].cause == :payment
-    and result[0].units == original.units_for(payment) - original.units_for(original_payment)
+    and result[0].units == other.units_for(payment) - other.units_for(other_payment)
   claim result[1].cause == :tariff
-    and result[1].units == base.units_for(payment) - original.units_for(payment)
+    and result[1].units == restated.units_for(payment) - other.units_for(payment)
   claim every i in 0..due_count { pair.is_deduction_step(i, result[2 + i]) }
   claim every i in 0..tier_count { pair.is_tier_step(i, result[2 + due_count + i]) }
   claim result[result.size - 1].cause == :change
@@ -108,17 +99,18 @@ fn effects(
       known_units(subject, payment),
     )
 
-  var terms = copy base
-  var tally = Tally { units: original.units_for(original_payment), effects: [] }
+  var terms = copy restated
+  var tally = Tally { units: other.units_for(other_payment), effects: [] }
   spec start = tally.units
-  tally.record(:payment, original.units_for(payment))
+  tally.record(:payment, other.units_for(payment))
   tally.record(:tariff, terms.units_for(payment))
   spec first = tally.effects[0]
   spec second = tally.effects[1]
 
   for index, due in subject.dues {
     invariant tally.start() == start
-    invariant terms == pair.blend(index, base.issued) and known_units(terms, payment) == tally.units
+    invariant terms == pair.blend(index, restated.issued)
+      and known_units(terms, payment) == tally.units
     invariant tally.effects.size == 2 + index
     invariant tally.effects[0] == first and tally.effects[1] == second
     invariant every i in 0..index { pair.is_deduction_step(i, tally.effects[2 + i]) }
@@ -128,7 +120,7 @@ fn effects(
   }
 
   // The month's count moves through the tiers in turn, which is downward if it has to fall.
-  for step in 0..base.bands.size {
+  for step in 0..restated.bands.size {
     invariant tally.start() == start
     invariant terms == pair.blend(due_count, pair.issued_after(step))
     invariant known_units(terms, payment) == tally.units
@@ -137,8 +129,8 @@ fn effects(
     invariant every i in 0..due_count { pair.is_deduction_step(i, tally.effects[2 + i]) }
     invariant every i in 0..step { pair.is_tier_step(i, tally.effects[2 + due_count + i]) }
 
-    index = if subject.issued >= base.issued { step } else { base.bands.size - 1 - step }
-    terms.issued += used(subject, index) - used(base, index)
+    index = if subject.issued >= restated.issued { step } else { restated.bands.size - 1 - step }
+    terms.issued += calculated_use(subject, index) - calculated_use(restated, index)
     tally.record(:tier(index), terms.units_for(payment))
   }
 
@@ -156,13 +148,13 @@ fn Tally.record(edit self, cause: Cause, units: Units) {
   @units = units
 }
 
-// Moves to the tariff's step the units of each tier that has no namesake in the base's tariff.
-fn put_new_tiers_down_to_tariff(edit steps: List<Effect>, in_base: [Size?]) {
+// Moves to the tariff's step the units of each tier that has no namesake in the other's tariff.
+fn put_new_tiers_down_to_tariff(edit steps: List<Effect>, in_other: [Size?]) {
   require steps.size >= 2 and steps[1].cause == :tariff
   claim steps.sum(step => step.units) == (old steps).sum(step => step.units)
   claim steps.size == (old steps).size
   claim every i in 0..steps.size {
-    i == 1 or is_kept_unless_new((old steps)[i], in_base, steps[i])
+    i == 1 or is_kept_unless_new((old steps)[i], in_other, steps[i])
   }
 
   claim steps[1].cause == :tariff
@@ -170,15 +162,31 @@ fn put_new_tiers_down_to_tariff(edit steps: List<Effect>, in_base: [Size?]) {
   for index in 0..steps.size {
     invariant every i in index..steps.size { i == 1 or steps[i] == (old steps)[i] }
 
-    if steps[index].cause is :tier(tier) and in_base[tier] is none {
+    if steps[index].cause is :tier(tier) and in_other[tier] is none {
       units = replace(edit steps[index].units, 0)
       steps[1].units += units
     }
   }
 }
 
+// For each of the subject's tiers, the use that the steps were calculated with. It's none unless
+// both months' receipts show just that.
+fn confirmed_uses(other: Replay, restated: Curve, subject: Replay) -> List<Use?> {
+  tariff = subject.after.tariff
+  (on_subjects, on_others) = (use_on_receipts(tariff, subject), use_on_receipts(tariff, other))
+  List.filled_by(tariff.tiers.size, index => {
+    calculated = Use {
+      subject: calculated_use(subject.terms, index),
+      other: calculated_use(restated, index),
+    }
+
+    on_receipts = Use { subject: on_subjects[index], other: on_others[index] }
+    if calculated == on_receipts { calculated } else { none }
+  })
+}
+
 // What the month's receipts before this purchase show under the name of each of the tariff's tiers.
-fn received_from(tariff: Tariff, purchase: Replay) -> List<Units> {
+fn use_on_receipts(tariff: Tariff, purchase: Replay) -> List<Units> {
   var totals = List.filled(tariff.tiers.size, Units(0))
   places = matching.find_tiers(tariff.tiers, purchase.units_on_receipts.keys())
   for index, units in purchase.units_on_receipts.values() {
@@ -190,7 +198,7 @@ fn received_from(tariff: Tariff, purchase: Replay) -> List<Units> {
 
 // How much of the month's count falls in this tier. Units that were issued on another tariff may
 // have come under other names.
-fn used(terms: Curve, index: Size) -> Units {
+fn calculated_use(terms: Curve, index: Size) -> Units {
   claim result == ladder.units_in(terms.bands, index, terms.issued)
 
   start = if index == 0 {
@@ -201,56 +209,4 @@ fn used(terms: Curve, index: Size) -> Units {
 
   end = terms.bands[index].end else terms.issued
   max(min(terms.issued, end) - start, 0)
-}
-
-fn summary(purchase: Replay) -> Text {
-  units = purchase.after.tariff.kwh_text(purchase.sale.units)
-  "Purchase {purchase.number} on {purchase.after.today} got {units} for {cents_text(purchase.sale.payment)}"
-}
-
-// Returns what to call a cause, and how it differed between the purchases. `moved` is the base's
-// terms on the subject's tariff.
-fn describe(
-  cause: Cause,
-  base: Replay,
-  moved: Curve,
-  subject: Replay,
-  received: Received,
-) -> (Text, Text) {
-  tariff = subject.after.tariff
-  match cause {
-    :payment => (
-      "Payment",
-      "{cents_text(subject.sale.payment)} was paid, against {cents_text(base.sale.payment)}",
-    )
-    :tariff => (
-      "Tariff",
-      "{tariff.name} from {subject.after.since}, against {base.after.tariff.name} from {base.after.since}",
-    )
-    :deduction(index) => {
-      owed = cents_text(subject.terms.dues[index].owed())
-      (
-        subject.after.deductions[index].name,
-        "{owed} was owed, against {cents_text(moved.dues[index].owed())}",
-      )
-    }
-    :tier(index) => {
-      (now, then) = (received.subject[index], received.base[index])
-      reason = if now == used(subject.terms, index) and then == used(moved, index) {
-        "{tariff.kwh_text(now)} was already used that month, against {tariff.kwh_text(then)}"
-      } else {
-        total = tariff.kwh_text(subject.terms.issued)
-        "the month's total so far was {total}, against {tariff.kwh_text(base.terms.issued)}"
-      }
-
-      (tariff.tiers[index].name, reason)
-    }
-    :change => {
-      kept = cents_text(subject.sale.change_before)
-      (
-        "Change and rounding",
-        "{kept} was brought forward, against {cents_text(base.sale.change_before)}",
-      )
-    }
-  }
 }

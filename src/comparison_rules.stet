@@ -4,25 +4,25 @@ part of comparison
 // Owing more under a clause is never shown as a gain, nor owing less as a loss. So a clause under
 // which the same was owed gets no blame.
 pub proof fn a_deduction_is_blamed_fairly(
-  original: Curve,
-  original_payment: Cents,
-  base: Curve,
+  other: Curve,
+  other_payment: Cents,
+  restated: Curve,
   subject: Curve,
   payment: Cents,
   index: Size,
 ) {
-  require index < base.dues.size == subject.dues.size and base.bands == subject.bands
-  require base.dues[index].share == subject.dues[index].share
-  require base.dues[index].threshold == subject.dues[index].threshold
-  claim if effects(original, original_payment, base, subject, payment) returns steps {
-    (was, now) = (base.dues[index].owed(), subject.dues[index].owed())
+  require index < restated.dues.size == subject.dues.size and restated.bands == subject.bands
+  require restated.dues[index].share == subject.dues[index].share
+  require restated.dues[index].threshold == subject.dues[index].threshold
+  claim if effects(other, other_payment, restated, subject, payment) returns steps {
+    (was, now) = (restated.dues[index].owed(), subject.dues[index].owed())
     (if now >= was { steps[2 + index].units <= 0 })
       and (if now <= was { steps[2 + index].units >= 0 })
   }
 
-  pair = Pair { base, subject, payment }
-  before = pair.blend(index, base.issued)
-  after = pair.blend(index + 1, base.issued)
+  pair = Pair { restated, subject, payment }
+  before = pair.blend(index, restated.issued)
+  after = pair.blend(index + 1, restated.issued)
   if known_units(before, payment) is some(from) and known_units(after, payment) is some(to) {
     curve.owing_more_never_buys_more(before, after, payment, from, to)
     curve.owing_more_never_buys_more(after, before, payment, to, from)
@@ -31,33 +31,33 @@ pub proof fn a_deduction_is_blamed_fairly(
 
 // An allowance or a block of which as much had been used both times gets no blame.
 pub proof fn a_tier_is_blamed_fairly(
-  original: Curve,
-  original_payment: Cents,
-  base: Curve,
+  other: Curve,
+  other_payment: Cents,
+  restated: Curve,
   subject: Curve,
   payment: Cents,
   step: Size,
 ) {
-  require base.dues.size == subject.dues.size and base.bands == subject.bands
-  require step < base.bands.size
-  claim if effects(original, original_payment, base, subject, payment) returns steps {
-    effect = steps[2 + base.dues.size + step]
+  require restated.dues.size == subject.dues.size and restated.bands == subject.bands
+  require step < restated.bands.size
+  claim if effects(other, other_payment, restated, subject, payment) returns steps {
+    effect = steps[2 + restated.dues.size + step]
     effect.cause is :tier(index)
-      and if ladder.units_in(base.bands, index, base.issued)
-          == ladder.units_in(base.bands, index, subject.issued) {
+      and if ladder.units_in(restated.bands, index, restated.issued)
+          == ladder.units_in(restated.bands, index, subject.issued) {
             effect.units == 0
           }
   }
 }
 
 // Two purchases on one meter, and the payment that every step after the first is tried with.
-spec data Pair { base: Curve, subject: Curve, payment: Cents }
+spec data Pair { restated: Curve, subject: Curve, payment: Cents }
 
-// The base's terms, with the subject's debts under the first `changed` dues, and this many of the
-// month's units gone. The fractions of a cent are still the base's.
+// The restated terms, with the subject's debts under the first `changed` dues, and this many of the
+// month's units gone. The fractions of a cent are still the other's.
 spec fn Pair.blend(self, changed: Int, issued: Units) -> Curve {
-  blended = range_list(0, @base.dues.size).map(i => {
-    own = @base.dues[i]
+  blended = range_list(0, @restated.dues.size).map(i => {
+    own = @restated.dues[i]
     if i < changed and @subject.dues.get(i) is some(due) {
       Due { ..due, carry: own.carry }
     } else {
@@ -65,18 +65,19 @@ spec fn Pair.blend(self, changed: Int, issued: Units) -> Curve {
     }
   })
 
-  Curve { ..@base, dues: blended, issued }
+  Curve { ..@restated, dues: blended, issued }
 }
 
-// The month's count once it has moved from the base's toward the subject's through this many tiers.
+// The month's count once it has moved from the other's toward the subject's through this many
+// tiers.
 spec fn Pair.issued_after(self, steps: Int) -> Units {
-  (from, to, tiers) = (@base.issued, @subject.issued, @base.bands.size)
+  (from, to, tiers) = (@restated.issued, @subject.issued, @restated.bands.size)
   if steps <= 0 { return from }
   if steps >= tiers { return to }
   if from <= to {
-    min(max(from, ladder.start_of(@base.bands, steps)), to)
+    min(max(from, ladder.start_of(@restated.bands, steps)), to)
   } else {
-    max(min(from, ladder.start_of(@base.bands, tiers - steps)), to)
+    max(min(from, ladder.start_of(@restated.bands, tiers - steps)), to)
   }
 }
 
@@ -104,14 +105,15 @@ spec fn Pair.is_deduction_step(self, index: Int, effect: Effect) -> Bool {
 
 // A tier's step is what moving the month's count through that one tier gains or loses.
 spec fn Pair.is_tier_step(self, step: Int, effect: Effect) -> Bool {
-  all = @base.dues.size
+  all = @restated.dues.size
   effect.cause is :tier(named)
-    and named == (if @base.issued <= @subject.issued { step } else { @base.bands.size - 1 - step })
+    and named
+      == (if @restated.issued <= @subject.issued { step } else { @restated.bands.size - 1 - step })
     and is_gain(effect.units, @units_after(all, step), @units_after(all, step + 1))
 }
 
-// A step keeps its units, unless it's of a tier that the base's tariff lacks. Then it has none.
-spec fn is_kept_unless_new(before: Effect, in_base: [Size?], after: Effect) -> Bool {
-  is_new = before.cause is :tier(tier) and tier < in_base.size and in_base[tier] is none
+// A step keeps its units, unless it's of a tier that the other's tariff lacks. Then it has none.
+spec fn is_kept_unless_new(before: Effect, in_other: [Size?], after: Effect) -> Bool {
+  is_new = before.cause is :tier(tier) and tier < in_other.size and in_other[tier] is none
   after.cause == before.cause and after.units == if is_new { 0 } else { before.units }
 }

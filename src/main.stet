@@ -7,7 +7,7 @@ import unicode
 import zone
 import ./account { Switch }
 import ./amounts { Cents, cents_text }
-import ./comparison
+import ./explanation
 import ./language
 import ./meter { Meter }
 import ./objections
@@ -292,7 +292,7 @@ fn explain(loaded: Meter, number: Int?, against: Int?) -> Text {
     fail refusal("purchase 1 has none before it to compare with")
   }
 
-  comparison.text(find_purchase(loaded, against else (subject.number - 1)), subject)
+  explanation.text(find_purchase(loaded, against else (subject.number - 1)), subject)
 }
 
 // Returns the latest purchase if there's no number.

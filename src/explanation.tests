@@ -1,4 +1,5 @@
 import time { Date }
+import ./amounts { Cents }
 import ./meter { Meter }
 import ./model {
   Gap, ModelMeter, ModelTariff, Payment, Plan, Threshold, billionths_per_cent, decimal,
@@ -57,12 +58,10 @@ test "the last step is left with no more than change can explain" (
 ) {
   days = [gaps[0] % 20, gaps[0] % 20 + gaps[1] % 20, gaps[0] % 20 + gaps[1] % 20 + gaps[2] % 20]
   made = meter_with(arrears, List.filled_by(3, i => (Int(days[i]), Cents(payments[i]))))
-  base = made.past(each(1..=3))
-  subject = made.past(each(1..=3))
-  steps = effects(base.terms, base.sale.payment, base.terms, subject.terms, subject.sale.payment)
+  rows = comparison.compare(made.past(each(1..=3)), made.past(each(1..=3))).rows
 
   // The change is under 31 cents, rounding adds one, and no paid unit costs less than 18.
-  expect steps[steps.size - 1].units.abs() <= 2
+  expect rows[rows.size - 1].units.abs() <= 2
 }
 
 fn march(day: time.Day) -> Date { Date { year: 2025, month: 3, day } }
@@ -305,25 +304,25 @@ fn Trial.used(self, tier: Str) -> Text {
 }
 
 // The rows that `why` should print, with single spaces, by NOTES.md's order of changes.
-fn model_rows(base: Trial, subject: Trial) -> List<Text> {
-  var trial = Trial { ..base, payment: subject.payment }
-  paid = "{decimal(subject.payment, 2)} was paid, against {decimal(base.payment, 2)}"
+fn model_rows(other: Trial, subject: Trial) -> List<Text> {
+  var trial = Trial { ..other, payment: subject.payment }
+  paid = "{decimal(subject.payment, 2)} was paid, against {decimal(other.payment, 2)}"
   var steps: List<(Int, Text)> = [(trial.units(), "Payment {paid}")]
 
-  tariff_row = "Tariff Model from {subject.meter.since}, against Model from {base.meter.since}"
-  if subject.meter.since != base.meter.since {
+  tariff_row = "Tariff Model from {subject.meter.since}, against Model from {other.meter.since}"
+  if subject.meter.since != other.meter.since {
     trial.meter.tariff = subject.meter.tariff
     trial.meter.dues = subject.meter.dues.map(due => {
-      other = base.meter.dues.first_where(other => other.name == due.name) else return due
-      is_in_both = [due, other].all(one => not one.is_dropped or one.owed > 0)
-      if not is_in_both or due.is_share() != other.is_share() { return due }
-      model.ModelDue { ..due, owed: other.owed, fraction: other.fraction }
+      source = other.meter.dues.first_where(own => own.name == due.name) else return due
+      is_in_both = [due, source].all(one => not one.is_dropped or one.owed > 0)
+      if not is_in_both or due.is_share() != source.is_share() { return due }
+      model.ModelDue { ..due, owed: source.owed, fraction: source.fraction }
     })
 
     steps.push((trial.units(), tariff_row))
   }
 
-  moved = copy trial
+  restated = copy trial
 
   for index, due in subject.meter.dues {
     was = replace(edit trial.meter.dues[index].owed, due.owed)
@@ -342,25 +341,25 @@ fn model_rows(base: Trial, subject: Trial) -> List<Text> {
       trial.meter.month_units += direction
     }
 
-    (now, then) = (subject.issued_under(tier), base.issued_under(tier))
-    row = if not base.meter.tariff.has_tier(tier) {
+    (now, then) = (subject.issued_under(tier), other.issued_under(tier))
+    row = if not other.meter.tariff.has_tier(tier) {
       tariff_row
-    } else if subject.used(tier) == now and moved.used(tier) == then {
+    } else if subject.used(tier) == now and restated.used(tier) == then {
       "{tier} {now} was already used that month, against {then}"
     } else {
-      "{tier} the month's total so far was {base.kwh(target)}, against {base.kwh(base.meter.month_units)}"
+      "{tier} the month's total so far was {other.kwh(target)}, against {other.kwh(other.meter.month_units)}"
     }
 
     steps.push((trial.units(), row))
   }
 
   kept = decimal(subject.meter.purse / billionths_per_cent, 2)
-  kept_before = decimal(base.meter.purse / billionths_per_cent, 2)
+  kept_before = decimal(other.meter.purse / billionths_per_cent, 2)
   steps.push(
     (subject.units(), "Change and rounding {kept} was brought forward, against {kept_before}")
   )
 
-  var gains = Map<Text, Int>(), before = base.units()
+  var gains = Map<Text, Int>(), before = other.units()
   for (after, row) in steps {
     gains.get_or_insert(row, 0) += after - before
     before = after
@@ -369,7 +368,7 @@ fn model_rows(base: Trial, subject: Trial) -> List<Text> {
   var rows = List<Text>()
   for row, gain in gains {
     if gain != 0 {
-      rows.push("{if gain > 0 { "+" } else { "" }}{base.kwh(gain)} {row}")
+      rows.push("{if gain > 0 { "+" } else { "" }}{other.kwh(gain)} {row}")
     }
   }
 
@@ -413,14 +412,14 @@ fn expect_model_explanations(terms: ModelTariff, purchases: [(Plan?, Gap, Paymen
     _ = made.buy(slow.date, payment)
   }
 
-  for i, base in trials {
+  for i, other in trials {
     for j, subject in trials {
       lines =
         text(made.past(i + 1), made.past(j + 1)).lines().map(line => line.words().list().join(" "))
-      expect lines[min(3, lines.size)..] == model_rows(base, subject)
+      expect lines[min(3, lines.size)..] == model_rows(other, subject)
 
-      gain = subject.units() - base.units()
-      verdict = "{base.kwh(gain.abs())} {if gain < 0 { "less" } else { "more" }}"
+      gain = subject.units() - other.units()
+      verdict = "{other.kwh(gain.abs())} {if gain < 0 { "less" } else { "more" }}"
       expect lines[1].ends_with("which is {if gain == 0 { "the same" } else { verdict }}.")
     }
   }
