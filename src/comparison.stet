@@ -30,9 +30,11 @@ pub data Use { subject: Units, other: Units }
 
 pub fn compare(other: Replay, subject: Replay) -> Comparison {
   restated = restate(other, subject)
-  var rows = effects(other.terms, other.sale.payment, restated, subject.terms, subject.sale.payment)
+  steps =
+    steps_between(other.terms, other.sale.payment, restated, subject.terms, subject.sale.payment)
   tier_names = subject.after.tariff.tiers.map(tier => tier.name)
-  put_new_tiers_down_to_tariff(edit rows, matching.find_tiers(other.after.tariff.tiers, tier_names))
+  in_other = matching.find_tiers(other.after.tariff.tiers, tier_names)
+  rows = steps.rows(in_other)
   already_used = confirmed_uses(other, restated, subject)
   Comparison { rows, restated, already_used }
 }
@@ -68,105 +70,109 @@ fn is_share(purchase: Replay, index: Size) -> Bool {
   purchase.after.deductions[index].rule is :debt_share(..)
 }
 
+// The units that each step gains or loses, in the order that they're taken.
+data Steps {
+  payment: i128,
+  tariff: i128,
+  deductions: List<Effect>,
+  tiers: List<Effect>,
+  change: i128,
+}
+
 // `restated` is the `other` terms on the subject's tariff, so it has the subject's clauses.
-fn effects(
+fn steps_between(
   other: Curve,
   other_payment: Cents,
   restated: Curve,
   subject: Curve,
   payment: Cents,
-) -> List<Effect> {
+) -> Steps {
   require restated.dues.size == subject.dues.size and restated.bands == subject.bands
-  claim result.sum(effect => effect.units)
-    == subject.units_for(payment) - other.units_for(other_payment)
+  claim result.total() == subject.units_for(payment) - other.units_for(other_payment)
 
   // Each step changes only what it's put down to, so the last is left with only the change and the
   // fractions of a cent.
   spec pair = Pair { restated, subject, payment }
   spec due_count = restated.dues.size
   spec tier_count = restated.bands.size
-  claim result.size == due_count + tier_count + 3
-  claim result[0].cause == :payment
-    and result[0].units == other.units_for(payment) - other.units_for(other_payment)
-  claim result[1].cause == :tariff
-    and result[1].units == restated.units_for(payment) - other.units_for(payment)
-  claim every i in 0..due_count { pair.is_deduction_step(i, result[2 + i]) }
-  claim every i in 0..tier_count { pair.is_tier_step(i, result[2 + due_count + i]) }
-  claim result[result.size - 1].cause == :change
-    and is_gain(
-      result[result.size - 1].units,
-      pair.units_after(due_count, tier_count),
-      known_units(subject, payment),
-    )
+  claim result.payment == other.units_for(payment) - other.units_for(other_payment)
+  claim result.tariff == restated.units_for(payment) - other.units_for(payment)
+  claim result.deductions.size == due_count and result.tiers.size == tier_count
+  claim every i in 0..due_count { pair.is_deduction_step(i, result.deductions[i]) }
+  claim every i in 0..tier_count { pair.is_tier_step(i, result.tiers[i]) }
+  claim is_gain(
+    result.change,
+    pair.units_after(due_count, tier_count),
+    known_units(subject, payment),
+  )
 
-  var terms = copy restated
-  var tally = Tally { units: other.units_for(other_payment), effects: [] }
-  spec start = tally.units
-  tally.record(:payment, other.units_for(payment))
-  tally.record(:tariff, terms.units_for(payment))
-  spec first = tally.effects[0]
-  spec second = tally.effects[1]
+  var terms = copy restated, units: Units = other.units_for(other_payment)
+  by_payment = step_to(edit units, other.units_for(payment))
+  by_tariff = step_to(edit units, terms.units_for(payment))
+  spec start = units
 
+  var deductions = List<Effect>()
   for index, due in subject.dues {
-    invariant tally.start() == start
-    invariant terms == pair.blend(index, restated.issued)
-      and known_units(terms, payment) == tally.units
-    invariant tally.effects.size == 2 + index
-    invariant tally.effects[0] == first and tally.effects[1] == second
-    invariant every i in 0..index { pair.is_deduction_step(i, tally.effects[2 + i]) }
+    invariant units == start + total_of(deductions)
+    invariant terms == pair.blend(index, restated.issued) and known_units(terms, payment) == units
+    invariant deductions.size == index
+    invariant every i in 0..index { pair.is_deduction_step(i, deductions[i]) }
 
     terms.dues[index] = Due { ..due, carry: terms.dues[index].carry }
-    tally.record(:deduction(index), terms.units_for(payment))
+    gain = step_to(edit units, terms.units_for(payment))
+    deductions.push(Effect { cause: :deduction(index), units: gain })
   }
 
   // The month's count moves through the tiers in turn, which is downward if it has to fall.
+  var tiers = List<Effect>()
   for step in 0..restated.bands.size {
-    invariant tally.start() == start
+    invariant units == start + total_of(deductions) + total_of(tiers)
     invariant terms == pair.blend(due_count, pair.issued_after(step))
-    invariant known_units(terms, payment) == tally.units
-    invariant tally.effects.size == 2 + due_count + step
-    invariant tally.effects[0] == first and tally.effects[1] == second
-    invariant every i in 0..due_count { pair.is_deduction_step(i, tally.effects[2 + i]) }
-    invariant every i in 0..step { pair.is_tier_step(i, tally.effects[2 + due_count + i]) }
+    invariant known_units(terms, payment) == units
+    invariant tiers.size == step
+    invariant every i in 0..step { pair.is_tier_step(i, tiers[i]) }
 
     index = if subject.issued >= restated.issued { step } else { restated.bands.size - 1 - step }
     terms.issued += calculated_use(subject, index) - calculated_use(restated, index)
-    tally.record(:tier(index), terms.units_for(payment))
+    gain = step_to(edit units, terms.units_for(payment))
+    tiers.push(Effect { cause: :tier(index), units: gain })
   }
 
-  tally.record(:change, subject.units_for(payment))
-  tally.effects
+  by_change = step_to(edit units, subject.units_for(payment))
+  Steps { payment: by_payment, tariff: by_tariff, deductions, tiers, change: by_change }
 }
 
-// The steps so far, and the units that they've led to.
-type Tally { units: Units, effects: List<Effect> }
+// Moves the units on to what the next step buys, and returns the gain.
+fn step_to(edit units: Units, next: Units) -> i128 { next - replace(edit units, next) }
 
-spec fn Tally.start(self) -> Int { @units - @effects.sum(effect => effect.units) }
+// Each step has a row, except that a new tier's units go in the tariff's row. A tier is new if
+// `in_other` has no namesake for it in the other's tariff.
+fn Steps.rows(self, in_other: [Size?]) -> List<Effect> {
+  claim total_of(result) == @total()
+  claim are_rows(self, in_other, result)
 
-fn Tally.record(edit self, cause: Cause, units: Units) {
-  @effects.push(Effect { cause, units: units - @units })
-  @units = units
-}
+  var by_tariff = @tariff, shared_tiers = List<Effect>()
+  for done, step in @tiers {
+    invariant shared_tiers == @tiers[..done].filter(tier => not is_new(tier, in_other))
+    invariant by_tariff == @tariff + total_of(@tiers[..done].filter(tier => is_new(tier, in_other)))
+    invariant by_tariff + total_of(shared_tiers) == @tariff + total_of(@tiers[..done])
 
-// Moves to the tariff's step the units of each tier that has no namesake in the other's tariff.
-fn put_new_tiers_down_to_tariff(edit steps: List<Effect>, in_other: [Size?]) {
-  require steps.size >= 2 and steps[1].cause == :tariff
-  claim steps.sum(step => step.units) == (old steps).sum(step => step.units)
-  claim steps.size == (old steps).size
-  claim every i in 0..steps.size {
-    i == 1 or is_kept_unless_new((old steps)[i], in_other, steps[i])
-  }
-
-  claim steps[1].cause == :tariff
-
-  for index in 0..steps.size {
-    invariant every i in index..steps.size { i == 1 or steps[i] == (old steps)[i] }
-
-    if steps[index].cause is :tier(tier) and in_other[tier] is none {
-      units = replace(edit steps[index].units, 0)
-      steps[1].units += units
+    if step.cause is :tier(index) and in_other[index] is none {
+      by_tariff += step.units
+    } else {
+      shared_tiers.push(step)
     }
   }
+
+  var rows: List<Effect> = [
+    Effect { cause: :payment, units: @payment },
+    Effect { cause: :tariff, units: by_tariff },
+  ]
+
+  rows.extend(@deductions)
+  rows.extend(shared_tiers)
+  rows.push(Effect { cause: :change, units: @change })
+  rows
 }
 
 // For each of the subject's tiers, the use that the steps were calculated with. It's none unless

@@ -14,10 +14,10 @@ pub proof fn a_deduction_is_blamed_fairly(
   require index < restated.dues.size == subject.dues.size and restated.bands == subject.bands
   require restated.dues[index].share == subject.dues[index].share
   require restated.dues[index].threshold == subject.dues[index].threshold
-  claim if effects(other, other_payment, restated, subject, payment) returns steps {
+  claim if steps_between(other, other_payment, restated, subject, payment) returns steps {
     (was, now) = (restated.dues[index].owed(), subject.dues[index].owed())
-    (if now >= was { steps[2 + index].units <= 0 })
-      and (if now <= was { steps[2 + index].units >= 0 })
+    (if now >= was { steps.deductions[index].units <= 0 })
+      and (if now <= was { steps.deductions[index].units >= 0 })
   }
 
   pair = Pair { restated, subject, payment }
@@ -40,8 +40,8 @@ pub proof fn a_tier_is_blamed_fairly(
 ) {
   require restated.dues.size == subject.dues.size and restated.bands == subject.bands
   require step < restated.bands.size
-  claim if effects(other, other_payment, restated, subject, payment) returns steps {
-    effect = steps[2 + restated.dues.size + step]
+  claim if steps_between(other, other_payment, restated, subject, payment) returns steps {
+    effect = steps.tiers[step]
     effect.cause is :tier(index)
       and if ladder.units_in(restated.bands, index, restated.issued)
           == ladder.units_in(restated.bands, index, subject.issued) {
@@ -112,8 +112,29 @@ spec fn Pair.is_tier_step(self, step: Int, effect: Effect) -> Bool {
     and is_gain(effect.units, @units_after(all, step), @units_after(all, step + 1))
 }
 
-// A step keeps its units, unless it's of a tier that the other's tariff lacks. Then it has none.
-spec fn is_kept_unless_new(before: Effect, in_other: [Size?], after: Effect) -> Bool {
-  is_new = before.cause is :tier(tier) and tier < in_other.size and in_other[tier] is none
-  after.cause == before.cause and after.units == if is_new { 0 } else { before.units }
+spec fn total_of(effects: [Effect]) -> Int { effects.sum(effect => effect.units) }
+
+spec fn Steps.total(self) -> Int {
+  @payment + @tariff + total_of(@deductions) + total_of(@tiers) + @change
+}
+
+// Whether the rows are the steps in their order, with the new tiers' units in the tariff's row.
+spec fn are_rows(steps: Steps, in_other: [Size?], rows: [Effect]) -> Bool {
+  new_tiers = steps.tiers.filter(tier => is_new(tier, in_other))
+  shared_tiers = steps.tiers.filter(tier => not is_new(tier, in_other))
+  last = rows.size - 1
+  last >= 2
+    and is_row(rows[0], :payment, steps.payment)
+    and is_row(rows[1], :tariff, steps.tariff + total_of(new_tiers))
+    and rows[2..last] == steps.deductions + shared_tiers
+    and is_row(rows[last], :change, steps.change)
+}
+
+spec fn is_row(row: Effect, cause: Cause, units: Int) -> Bool {
+  row.cause == cause and row.units == units
+}
+
+// Whether it's the step of a tier that the other's tariff lacks.
+spec fn is_new(step: Effect, in_other: [Size?]) -> Bool {
+  step.cause is :tier(tier) and tier < in_other.size and in_other[tier] is none
 }
