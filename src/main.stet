@@ -1,14 +1,15 @@
-// The command line, the files and the clock. The other modules use no ports.
+// The command line, the files and the clock. The other modules use no ports, and lay out all the
+// receipts, tables and lists that a command prints.
 import cli
 import io
 import system
 import time { Date }
-import unicode
 import zone
-import ./account { Switch }
+import ./account
 import ./amounts { Cents, cents_text }
 import ./explanation
 import ./language
+import ./listing
 import ./meter { Meter }
 import ./objections
 import ./pieces
@@ -112,7 +113,7 @@ fn run(command: Command) -> Text {
     :quote(file, amount, dated) => quote(load(file), read_amount(amount), dated.on else today())
     :price(file, kwh, dated) => price(load(file), kwh, dated.on else today())
     :curve(file, dated) => show_curve(load(file), dated.on else today())
-    :history(file) => history(load(file))
+    :history(file) => listing.history(load(file))
     :receipt(file, number) => reprint(load(file), number)
     :why(file, number, comparing) => explain(load(file), number, comparing.against)
   }
@@ -168,7 +169,7 @@ fn switch(file: cli.File, tariff_file: cli.File, switching: Switching) -> Text {
       }
     }
 
-    printed = confirm_switch(loaded, cancelled)
+    printed = listing.confirm_switch(loaded, cancelled)
     loaded.encode().into_bytes()
   }) catch io.Error(cause) {
     if printed.is_empty() { fail cause }
@@ -176,41 +177,6 @@ fn switch(file: cli.File, tariff_file: cli.File, switching: Switching) -> Text {
   }
 
   printed
-}
-
-// Tells of the meter's newest switch, those that it cancelled, and those that it leaves pending.
-fn confirm_switch(switched: Meter, cancelled: [Switch]) -> Text {
-  newest = switched.switches.size - 1
-  var lines = announce(switched.switches[newest])
-  for other in cancelled {
-    lines.add("Cancelled: {other.tariff.name} from {other.day}.\n")
-    lines.add(debt_lines("No longer added to", other))
-  }
-
-  for other in switched.switches[..newest] {
-    if other.day > switched.account.today {
-      lines.add("Still pending: {other.tariff.name} from {other.day}.\n")
-      lines.add(debt_lines("Also added to", other))
-    }
-  }
-
-  lines
-}
-
-fn announce(move: Switch) -> Text {
-  "From {move.day}, on the tariff {move.tariff.name}.\n{debt_lines("Added to", move)}"
-}
-
-// A line for each debt that the switch adds, which begins with these words.
-fn debt_lines(words: Str, move: Switch) -> Text {
-  var lines = ""
-  for index, cents in move.added {
-    if cents > 0 {
-      lines.add("{words} {move.tariff.deductions[index].name}: {cents_text(cents)}\n")
-    }
-  }
-
-  lines
 }
 
 fn buy(file: cli.File, payment: Cents, on: Date?) -> Text {
@@ -257,28 +223,6 @@ fn price(loaded: Meter, kwh: Str, date: Date) -> Text {
 fn show_curve(loaded: Meter, date: Date) -> Text {
   customer = loaded.account_on(date)
   "{customer.tariff.name} on {date}:\n\n{pieces.text(customer, customer.curve_on(date))}"
-}
-
-fn history(loaded: Meter) -> Text {
-  customer = loaded.opening
-  var rows: List<List<Text>> = [["Purchase", "Date", "Paid", "Units"]]
-  for index, purchase in loaded.purchases() {
-    rows.push([
-      "{index + 1}",
-      "{purchase.date}",
-      cents_text(purchase.cents),
-      customer.tariff.kwh_text(purchase.units),
-    ])
-  }
-
-  listing = unicode.format_table(rows, [:right, :left, :right, :right])
-  switches = if loaded.switches.is_empty() {
-    ""
-  } else {
-    "\n" + loaded.switches.map(announce).join("")
-  }
-
-  "{customer.tariff.name}, opened on {customer.opened}\n\n{listing}{switches}"
 }
 
 fn reprint(loaded: Meter, number: Int?) -> Text {
