@@ -154,9 +154,7 @@ fn switch(file: cli.File, tariff_file: cli.File, switching: Switching) -> Text {
 
   debts = read_debts(switching.debt)
   source = io.read_text(tariff_file.path())
-  var printed = ""
-  io.update(file.path(), contents => {
-    var loaded = decode(file, contents else fail io.error(file.path(), :missing))
+  change_meter(file, (edit loaded) => {
     day = switching.on else today()
     cancelled = {
       language.vet(source)
@@ -169,14 +167,8 @@ fn switch(file: cli.File, tariff_file: cli.File, switching: Switching) -> Text {
       }
     }
 
-    printed = listing.confirm_switch(loaded, cancelled)
-    loaded.encode().into_bytes()
-  }) catch io.Error(cause) {
-    if printed.is_empty() { fail cause }
-    fail UncertainSave { cause }
-  }
-
-  printed
+    listing.confirm_switch(loaded, cancelled)
+  })
 }
 
 fn buy(file: cli.File, payment: Cents, on: Date?) -> Text {
@@ -184,21 +176,30 @@ fn buy(file: cli.File, payment: Cents, on: Date?) -> Text {
   claim if succeeds { io.update returned _ }
   claim io.update.calls.size <= 1
 
-  var printed = ""
-  io.update(file.path(), contents => {
-    var loaded = decode(file, contents else fail io.error(file.path(), :missing))
-
+  change_meter(file, (edit loaded) => {
     // Purchases have to be in order, so one with a mistyped year would block all the real ones.
     now = today()
     date = on else now
     if date > now { fail refusal("a purchase can't be dated after today, {now}") }
 
     sale = loaded.buy(date, payment)
-    printed = receipt.text("purchase {loaded.purchases().size}", sale, loaded.account)
+    receipt.text("purchase {loaded.purchases().size}", sale, loaded.account)
+  })
+}
+
+// Changes a meter and saves it, taking turns with other runs. Returns what `change` gave to print.
+fn change_meter<E>(file: cli.File, change: readonly fn(edit Meter) -> Text fails E) -> Text {
+  var printed = "", has_begun_saving = false
+  io.update(file.path(), contents => {
+    var loaded = decode(file, contents else fail io.error(file.path(), :missing))
+    printed = change(edit loaded)
+    has_begun_saving = true
     loaded.encode().into_bytes()
   }) catch io.Error(cause) {
-    if printed.is_empty() { fail cause }
-    fail UncertainSave { cause }
+    // Until the save begins, a failure leaves the file as it was. After that, the new file may be
+    // in place, so the user has to look before trying again.
+    if has_begun_saving { fail UncertainSave { cause } }
+    fail cause
   }
 
   printed
