@@ -1,90 +1,81 @@
 import ./language
-import ./objections { Objection }
-
-const lifeline: [u8] = embed "../examples/lifeline.tariff"
-
-fn day(text: Str) -> Date { Date.read(text) else panic("that's a date") }
+import ./samples { date_of, lifeline, small_tariff }
 
 fn opened(date: Str, arrears: Cents) -> Account {
-  Account(language.parse(lifeline.utf8_lossy()), [arrears, 0, 0], day(date))
+  Account(language.parse(lifeline), [arrears, 0, 0], date_of(date))
 }
 
 test "the month's charge and free units come with its first purchase only" {
   var account = opened("2025-03-01", 0)
-  first = account.buy(day("2025-03-01"), 10_000)
+  first = account.buy(date_of("2025-03-01"), 10_000)
   expect first.taken == [0, 320, 4500]
   expect first.units == 500 + 279
 
-  second = account.buy(day("2025-03-31"), 10_000)
+  second = account.buy(date_of("2025-03-31"), 10_000)
   expect second.taken == [0, 9600, 0]
   expect second.units == 22
 
-  third = account.buy(day("2025-04-01"), 10_000)
+  third = account.buy(date_of("2025-04-01"), 10_000)
   expect third.taken == [0, 320, 4500]
   expect third.units == 500 + 279
 }
 
 test "the same month of another year is a new month, and missed free units are lost" {
   var account = opened("2024-03-01", 0)
-  expect account.buy(day("2024-03-01"), 0).units == 500
-  expect account.buy(day("2024-03-02"), 0).units == 0
-  expect account.buy(day("2025-03-02"), 0).units == 500
+  expect account.buy(date_of("2024-03-01"), 0).units == 500
+  expect account.buy(date_of("2024-03-02"), 0).units == 0
+  expect account.buy(date_of("2025-03-02"), 0).units == 500
   expect account.curve.dues[2].owed() == 13 * 4500
 }
 
 test "a debt stops taking its share once it's cleared" {
   var account = opened("2025-03-01", 3000)
-  expect account.buy(day("2025-03-01"), 10_000).taken[0] == 2500
-  expect account.buy(day("2025-03-01"), 10_000).taken[0] == 500
-  expect account.buy(day("2025-04-01"), 10_000).taken[0] == 0
+  expect account.buy(date_of("2025-03-01"), 10_000).taken[0] == 2500
+  expect account.buy(date_of("2025-03-01"), 10_000).taken[0] == 500
+  expect account.buy(date_of("2025-04-01"), 10_000).taken[0] == 0
   expect account.still_owed(0) == 0
 }
 
 test "a purchase can't go back to an earlier month for its free units" {
   var account = opened("2025-03-01", 0)
-  _ = account.buy(day("2025-04-01"), 0)
-  expect account.buy(day("2025-03-31"), 0) fails TooEarly { earliest: day("2025-04-01") }
+  _ = account.buy(date_of("2025-04-01"), 0)
+  expect account.buy(date_of("2025-03-31"), 0) fails TooEarly { earliest: date_of("2025-04-01") }
 }
 
 test "a month's payments buy the same, however they're split" (payments: List<u16>, arrears: u16) {
   // The last payment is enough to clear the month's daily charges, whenever the others came.
   var split = opened("2025-03-01", arrears), joined = copy split
-  var units = split.buy(day("2025-03-01"), 20_000).units
+  var units = split.buy(date_of("2025-03-01"), 20_000).units
   for index, payment in payments {
-    units += split.buy(day("2025-03-{min(index + 1, 31).zero_pad(2)}"), payment).units
+    units += split.buy(date_of("2025-03-{min(index + 1, 31).zero_pad(2)}"), payment).units
   }
 
-  units += split.buy(day("2025-03-31"), 20_000).units
-  expect joined.buy(day("2025-03-31"), 40_000 + payments.sum(payment => Int(payment))).units
+  units += split.buy(date_of("2025-03-31"), 20_000).units
+  expect joined.buy(date_of("2025-03-31"), 40_000 + payments.sum(payment => Int(payment))).units
     == units
   expect split == joined
 }
 
-// A tariff with these clauses, whose units then cost 1.00 each.
-fn tariff_with(clauses: Str) -> Tariff {
-  language.parse("tariff \"T\"\nunit 1 kWh\n{clauses}\nblock \"Top\" 1 per kWh")
-}
-
 // An account that opens on 2025-03-01, with this debt under each debt clause.
-fn opened_with(clauses: Str, debt: Cents = 0) -> Account {
-  terms = tariff_with(clauses)
+pub fn opened_with(clauses: Str, debt: Cents = 0) -> Account {
+  terms = language.parse(small_tariff(clauses))
   Account(
     terms,
     terms.deductions.map(d => if d.rule.is_debt() { debt } else { 0 }),
-    day("2025-03-01"),
+    date_of("2025-03-01"),
   )
 }
 
 fn Account.moved(self, date: Str, clauses: Str, added: Cents = 0) -> Account {
-  terms = tariff_with(clauses)
+  terms = language.parse(small_tariff(clauses))
   debts: List<Cents> = terms.deductions.map(d => if d.rule.is_debt() { added } else { 0 })
-  @switched(Switch { day: day(date), source: clauses, tariff: terms, added: debts })
+  @switched(Switch { day: date_of(date), source: clauses, tariff: terms, added: debts })
     else panic("it's later")
 }
 
 // What's due under each deduction on this day.
 fn Account.owed_on(self, date: Str) -> Text {
-  terms = @curve_on(day(date))
+  terms = @curve_on(date_of(date))
   List.filled_by(@debts.size, i => "{@deductions[i].name} {terms.dues[i].owed()}").join(", ")
 }
 
@@ -135,10 +126,10 @@ test "debts can add up to more than one amount can be" {
 test "change and a share's fraction of a cent are kept, even through instalments" {
   share = `debt "L" 50% of each payment`
   var account = opened_with(share, 5000)
-  expect account.buy(day("2025-03-01"), 199).taken == [99]
-  _ = account.buy(day("2025-03-01"), 100)
+  expect account.buy(date_of("2025-03-01"), 199).taken == [99]
+  _ = account.buy(date_of("2025-03-01"), 100)
   account = account.moved("2025-03-02", `debt "L" 1 a month`).moved("2025-04-01", share)
-  sale = account.buy(day("2025-04-01"), 1)
+  sale = account.buy(date_of("2025-04-01"), 1)
   expect (sale.change_before, sale.taken) == (50, [1])
 }
 
@@ -151,71 +142,26 @@ test "a switch can add, change or remove a threshold, and the debt goes on" {
   )
   share = `debt "L" 50% of each payment`
   var account = opened_with(share + before, 50_000)
-  expect account.buy(day("2025-03-01"), 10_001).taken == [5000]
+  expect account.buy(date_of("2025-03-01"), 10_001).taken == [5000]
   account = account.moved("2025-03-02", share + after)
-  expect account.buy(day("2025-03-02"), 4000).taken == [cents]
-  expect account.buy(day("2025-03-02"), 10_001).taken == [5001]
+  expect account.buy(date_of("2025-03-02"), 4000).taken == [cents]
+  expect account.buy(date_of("2025-03-02"), 10_001).taken == [5001]
   expect account.still_owed(0) == 39_999 - cents
 }
 
 test "a threshold comes with a new debt, and doesn't outlast a share" {
   share = `debt "L" 50% of each payment if over 40`
   var account = opened_with("").moved("2025-03-02", share, 5000)
-  expect account.buy(day("2025-03-02"), 4000).taken == [0]
+  expect account.buy(date_of("2025-03-02"), 4000).taken == [0]
   account = account.moved("2025-03-03", `debt "L" 1 a day`)
-  expect account.buy(day("2025-03-03"), 4000).taken == [100]
+  expect account.buy(date_of("2025-03-03"), 4000).taken == [100]
 }
 
 test "the month's count meets a new allowance where it stands" {
   var account = opened_with(`free "F" 50 kWh a month`)
-  expect account.buy(day("2025-03-01"), 1000).units == 60
+  expect account.buy(date_of("2025-03-01"), 1000).units == 60
   (date, allowance, free) =
     each(("2025-03-31", 100, 40), ("2025-03-31", 55, 0), ("2025-04-01", 55, 55))
   account = account.moved(date, "free \"G\" {allowance} kWh a month")
-  expect account.buy(day(date), 0).units == free
-}
-
-// Why the account can't move to this tariff on the next 1st, when any charge can change its period.
-fn Account.objection(self, terms: Tariff) -> Objection? {
-  added = List.filled(terms.deductions.size, Cents(0))
-  objections.find(self, self, [], Switch {
-    day: day("2025-04-01"),
-    source: "",
-    tariff: terms,
-    added,
-  })
-}
-
-test "the meter unit can't change" {
-  other = language.parse("tariff \"T\"\nunit 0.5 kWh\nblock \"Top\" 1 per kWh")
-  expect opened_with("").objection(other) == :other_unit(1000)
-}
-
-test "a debt can be dropped only once it's cleared, even if none of it is due" {
-  var account = opened_with("debt \"L\" 100% of each payment\ndebt \"M\" 0 a day", 100)
-  expect account.objection(tariff_with("")) == :drops_debts(["L", "M"])
-  _ = account.buy(day("2025-03-01"), 99)
-  expect account.objection(tariff_with(`debt "M" 1 a day`)) == :drops_debts(["L"])
-  _ = account.buy(day("2025-03-01"), 1)
-  expect account.objection(tariff_with(`debt "M" 1 a day`)) is none
-}
-
-test "the name of a charge or a debt never goes to another kind of clause" {
-  first = opened_with("charge \"C\" 1 a day\ndebt \"D\" 1 a day")
-  account = each(first, first.moved("2025-03-02", ""))
-  (name, clause) = each(
-    ("C", `debt "C" 1 a day`),
-    ("C", `free "C" 1 kWh a month`),
-    ("C", "block \"C\u{a0}\" 1 per kWh up to 1 kWh"),
-    ("D", "charge \"\u{a0}D\" 1 a day"),
-    ("D", `free "D" 1 kWh a month`),
-  )
-  expect account.objection(tariff_with(clause)) is some(:reuses_name(earlier))
-    and earlier.name == name
-}
-
-test "a clause can change its terms, and an allowance's name is free to be reused" {
-  account = opened_with("charge \"C\" 1 a day\ndebt \"D\" 1 a day\nfree \"F\" 1 kWh a month", 100)
-  later = "debt \"D\" 5% of each payment\ncharge \"C\" 1 a month\ncharge \"F\" 1 a day"
-  expect account.objection(tariff_with(later)) is none
+  expect account.buy(date_of(date), 0).units == free
 }

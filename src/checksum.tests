@@ -1,13 +1,9 @@
-import time { Date }
 import ./language
 import ./amounts
-
-const lifeline: [u8] = embed "../examples/lifeline.tariff"
-
-fn march(day: time.Day) -> Date { Date { year: 2025, month: 3, day } }
+import ./samples { lifeline, march }
 
 fn opened(arrears: amounts.Cents) -> Account {
-  Account(language.parse(lifeline.utf8_lossy()), [arrears, 0, 0], march(1))
+  Account(language.parse(lifeline), [arrears, 0, 0], march(1))
 }
 
 // No edit to a file changes just one of these, but a slip in the calculation could.

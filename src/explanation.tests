@@ -5,13 +5,12 @@ import ./model {
   Gap, ModelMeter, ModelTariff, Payment, Plan, Threshold, billionths_per_cent, decimal,
 }
 import ./receipt
-
-const lifeline: [u8] = embed "../examples/lifeline.tariff"
+import ./samples { date_of, lifeline, march, small_tariff }
 
 // Makes these purchases, each a number of days after 2025-03-01 and a payment.
 fn meter_with(arrears: Cents, purchases: [(Int, Cents)]) -> Meter {
-  opened = Date { year: 2025, month: 3, day: 1 }
-  var made = Meter.open(lifeline.utf8_lossy(), opened, Map.of_pairs([("Arrears", arrears)]))
+  opened = march(1)
+  var made = Meter.open(lifeline, opened, Map.of_pairs([("Arrears", arrears)]))
   for (days, payment) in purchases {
     _ = made.buy(opened.plus_days(days) else panic("a date"), payment)
   }
@@ -64,8 +63,6 @@ test "the last step is left with no more than change can explain" (
   expect rows[rows.size - 1].units.abs() <= 2
 }
 
-fn march(day: time.Day) -> Date { Date { year: 2025, month: 3, day } }
-
 // Opens on 03-01 and switches on 03-02. It buys for 100.00 on 03-01, 03-03 and 03-04. Units cost
 // 1.00, and a debt named Loan is 500.00.
 fn switched_between(before: Str, after: Str) -> Meter {
@@ -75,9 +72,8 @@ fn switched_between(before: Str, after: Str) -> Meter {
     Map()
   }
 
-  top = `block "Top" 1 per kWh`
-  var made = Meter.open("tariff \"Old\"\nunit 1 kWh\n{before}\n{top}", march(1), debts)
-  _ = made.switch("tariff \"New\"\nunit 1 kWh\n{after}\n{top}", march(2), Map())
+  var made = Meter.open(small_tariff(before, name: "Old"), march(1), debts)
+  _ = made.switch(small_tariff(after, name: "New"), march(2), Map())
   for day in [1, 3, 4] { _ = made.buy(march(day), 10_000) }
   made
 }
@@ -124,7 +120,7 @@ test "a threshold that's added, changed or removed is down to the tariff" {
 }
 
 test "what a small payment is spared is down to the payment" {
-  source = "tariff \"T\"\nunit 1 kWh\ndebt \"Loan\" 25% of each payment if over 40\nblock \"Top\" 1 per kWh"
+  source = small_tariff(`debt "Loan" 25% of each payment if over 40`)
   var made = Meter.open(source, march(1), Map.of_pairs([("Loan", 50_000)]))
   for payment in [10_000, 4000] { _ = made.buy(march(1), payment) }
   expect made.rows(2, 1) == ["-35 kWh Payment 40.00 was paid, against 100.00"]
@@ -161,8 +157,7 @@ test "a row gives the month's total even if the switch came before both purchase
 
 test "two old allowances whose names read the same each keep their own reason" {
   twins = "free \"A b\" 5 kWh a month\nfree \"A  b\" 7 kWh a month"
-  var made =
-    Meter.open("tariff \"T\"\nunit 1 kWh\n{twins}\nblock \"Top\" 1 per kWh", march(1), Map())
+  var made = Meter.open(small_tariff(twins), march(1), Map())
   for _ in 0..2 { _ = made.buy(march(1), 0) }
   expect made.rows(2, 1) == [
     "-5 kWh A b 5 kWh was already used that month, against 0 kWh",
@@ -173,7 +168,7 @@ test "two old allowances whose names read the same each keep their own reason" {
 // Makes these purchases in March, each a day and a payment. On 04-01 it switches, and repeats the
 // last payment.
 fn switched_in_april(before: Str, purchases: [(time.Day, Cents); 2], after: Str) -> Meter {
-  april = Date { year: 2025, month: 4, day: 1 }
+  april = date_of("2025-04-01")
   var made = Meter.open(before, march(1), Map())
   for (day, payment) in purchases { _ = made.buy(march(day), payment) }
   _ = made.switch(after, april, Map())
@@ -182,11 +177,10 @@ fn switched_in_april(before: Str, purchases: [(time.Day, Cents); 2], after: Str)
 }
 
 test "an allowance that the other purchase's tariff lacked is down to the tariff" {
-  energy = `block "Energy" 2.00 per kWh`
   made = switched_in_april(
-    "tariff \"Flat\"\nunit 1 kWh\n{energy}",
+    small_tariff(name: "Flat", price: 2),
     [(1, 20_000), (20, 10_000)],
-    "tariff \"Basic\"\nunit 1 kWh\nfree \"Free units\" 50 kWh a month\n{energy}",
+    small_tariff(`free "Free units" 50 kWh a month`, name: "Basic", price: 2),
   )
   expect text(made.past(2), made.past(3)) == """
     Purchase 2 on 2025-03-20 got 50 kWh for 100.00.
@@ -198,13 +192,8 @@ test "an allowance that the other purchase's tariff lacked is down to the tariff
 }
 
 fn with_free(kwh: Int) -> Text {
-  """
-    tariff "Free {kwh}"
-    unit 1 kWh
-    free "Free units" {kwh} kWh a month
-    block "Low" 1.00 per kWh up to 200 kWh
-    block "High" 4.00 per kWh
-    """
+  clauses = "free \"Free units\" {kwh} kWh a month\nblock \"Low\" 1.00 per kWh up to 200 kWh"
+  small_tariff(clauses, name: "Free {kwh}", price: 4)
 }
 
 test "a row gives the month's total where the receipts don't show what it would say was used" {
@@ -414,13 +403,13 @@ fn expect_model_explanations(terms: ModelTariff, purchases: [(Plan?, Gap, Paymen
 
   for i, other in trials {
     for j, subject in trials {
-      lines =
-        text(made.past(i + 1), made.past(j + 1)).lines().map(line => line.words().list().join(" "))
-      expect lines[min(3, lines.size)..] == model_rows(other, subject)
+      expect made.rows(j + 1, i + 1) == model_rows(other, subject)
 
       gain = subject.units() - other.units()
       verdict = "{other.kwh(gain.abs())} {if gain < 0 { "less" } else { "more" }}"
-      expect lines[1].ends_with("which is {if gain == 0 { "the same" } else { verdict }}.")
+      printed = text(made.past(i + 1), made.past(j + 1))
+      expect printed.lines()[1]
+        .ends_with("which is {if gain == 0 { "the same" } else { verdict }}.")
     }
   }
 }

@@ -1,6 +1,5 @@
 import unicode
-
-const lifeline: [u8] = embed "../examples/lifeline.tariff"
+import ./samples { lifeline }
 
 test "every kind of clause is read" {
   source = """
@@ -170,16 +169,14 @@ const other_line_ends: List<Text> = ["\r", "\u{b}", "\u{c}", "\u{85}", "\u{2028}
 // The lifeline tariff, with this in place of the end of one of its lines.
 fn with_line_end(index: Size, end: Str) -> Text {
   var source = ""
-  for i, line in lifeline.utf8_lossy().lines() {
-    source.add("{line} {if i == index { end } else { "\n" }}")
-  }
+  for i, line in lifeline.lines() { source.add("{line} {if i == index { end } else { "\n" }}") }
 
   source
 }
 
 test "a line that ends any other way is refused, so that no clause is lost in a comment" {
   comment = each("", "# A note.")
-  for index in 0..lifeline.utf8_lossy().lines().size {
+  for index in 0..lifeline.lines().size {
     for end in other_line_ends {
       expect complaint(with_line_end(index, "{comment}{end} "))
         == "{index + 1}: a line has to end with LF or CR LF"
@@ -190,14 +187,14 @@ test "a line that ends any other way is refused, so that no clause is lost in a 
 test "a comment can hold anything but the end of a line" (note: Text, index: u8) {
   var one_line = note.replace("\n", "")
   for end in other_line_ends { one_line = one_line.replace(end, "") }
-  line_count = lifeline.utf8_lossy().lines().size
+  line_count = lifeline.lines().size
   source = with_line_end(Int(index) % line_count, "#{one_line}{each("\n", "\r\n")}")
   expect complaint(source) == "accepted"
-  expect parse(source) == parse(lifeline.utf8_lossy())
+  expect parse(source) == parse(lifeline)
 }
 
 test "a damaged tariff is read or refused, and never panics" (position: u16, new_byte: u8?) {
-  var input = copy lifeline
+  var input = copy lifeline.bytes
   index = Int(position) % input.size
   if new_byte is some(byte) { input[index] = byte } else { input.truncate(index) }
   _ = complaint(input.utf8_lossy())

@@ -3,9 +3,7 @@ import server/scenarios {
   CommandResult, check_all_or_nothing, check_concurrent, main_host, read_file, run_command,
   start_command, write_file,
 }
-
-const lifeline: [u8] = embed "../examples/lifeline.tariff"
-const plus: [u8] = embed "../examples/plus.tariff"
+import ./samples { gentle, lifeline, plus, small_tariff }
 
 // Runs a test's commands on a machine where the meter "m" has been opened.
 fn with_meter(scene: fn()) {
@@ -104,7 +102,7 @@ test "a no-break space doesn't let a charge in twice, or without a name" with sc
       ("Network charge\u{a0}", `there's already a clause named "Network charge"`),
       ("\u{a0}", "a name can't be blank"),
     )
-    write_file("t", concat([lifeline, "charge \"{name}\" 45.00 a month\n"]))
+    write_file("t", "{lifeline}charge \"{name}\" 45.00 a month\n")
     expect_refusal(each("check t", "open n t"), "t:15: {complaint}")
   })
 }
@@ -581,7 +579,7 @@ fn Move.debt_lines(self, words: Str) -> List<Text> {
 
 fn Move.write_tariff(self) {
   clauses = @debts().map(((name, _)) => "debt \"{name}\" 1 a day\n").join("")
-  write_file("new", "tariff \"{@tariff()}\"\nunit 1 kWh\n{clauses}block \"All\" 1 per kWh")
+  write_file("new", small_tariff(clauses, name: @tariff()))
 }
 
 // Switches the meter "ann", and returns the lines that are printed.
@@ -681,15 +679,11 @@ test "a meter from any earlier release can switch, and keeps its receipts" with 
     issued = printed("receipt old")
     unit = if issued.starts_with("Loose") { "0.1" } else { "0.25" }
     debts = ["Arrears", "Loan", "Fine", "Tamper"].map(name => "debt \"{name}\" 1 a day\n").join("")
-    write_file("new", "tariff \"New\"\nunit {unit} kWh\n{debts}block \"All\" 1 per kWh")
+    write_file("new", small_tariff(debts, name: "New", unit: unit))
     _ = printed("switch old new --on 2025-03-03")
     expect printed("receipt old") == issued
     expect printed("quote old 5 --on 2025-03-03").starts_with("New: quote")
   })
-}
-
-fn service_tariff(name: Str, terms: Str) -> Text {
-  "tariff \"{name}\"\nunit 1 kWh\ncharge \"Service\" {terms}\nblock \"Energy\" 2.00 per kWh\n"
 }
 
 const mixed_service =
@@ -697,8 +691,8 @@ const mixed_service =
 
 test "a charge changes between monthly and daily only on a 1st" with scenarios {
   with_meter(() => {
-    write_file("Monthly", service_tariff("Monthly", "31.00 a month"))
-    write_file("Daily", service_tariff("Daily", "1.00 a day"))
+    write_file("Monthly", small_tariff(`charge "Service" 31.00 a month`, name: "Monthly", price: 2))
+    write_file("Daily", small_tariff(`charge "Service" 1.00 a day`, name: "Daily", price: 2))
     (from, to) = each(("Monthly", "Daily"), ("Daily", "Monthly"))
     _ = printed("open ann {from} --on 2025-03-01")
     write_file("m", read_file("ann") else panic("it was opened"))
@@ -710,9 +704,9 @@ test "a charge changes between monthly and daily only on a 1st" with scenarios {
 
 test "a charge that was dropped can't come back with another period that month" with scenarios {
   with_meter(() => {
-    write_file("Monthly", service_tariff("Monthly", "31.00 a month"))
-    write_file("Plain", "tariff \"Plain\"\nunit 1 kWh\nblock \"Energy\" 2.00 per kWh\n")
-    write_file("Daily", service_tariff("Daily", "1.00 a day"))
+    write_file("Monthly", small_tariff(`charge "Service" 31.00 a month`, name: "Monthly", price: 2))
+    write_file("Plain", small_tariff(name: "Plain", price: 2))
+    write_file("Daily", small_tariff(`charge "Service" 1.00 a day`, name: "Daily", price: 2))
     _ = printed("open ann Monthly --on 2025-03-01")
     _ = printed("switch ann Plain --on 2025-03-05")
     expect_refusal("switch ann Daily --on 2025-03-31", mixed_service)
@@ -741,7 +735,7 @@ test "a recorded switch stands, even if it made a monthly charge daily in mid-mo
       This month so far: 19 kWh
 
       """
-    write_file("dearer", service_tariff("Dearer", "2.00 a day"))
+    write_file("dearer", small_tariff(`charge "Service" 2.00 a day`, name: "Dearer", price: 2))
     expect printed("switch m dearer --on 2025-04-02") == "From 2025-04-02, on the tariff Dearer.\n"
   })
 }
@@ -752,12 +746,10 @@ const mixed_month_pending: [u8] = embed "golden/mixed_month_pending.json"
 test "a month that already has a charge both ways takes no new switch with it" with scenarios {
   with_meter(() => {
     write_file("m", mixed_month_pending)
-    write_file("Daily", service_tariff("Daily", "1.00 a day"))
+    write_file("Daily", small_tariff(`charge "Service" 1.00 a day`, name: "Daily", price: 2))
     expect_refusal("switch m Daily --on 2025-03-10", mixed_service)
   })
 }
-
-const gentle: [u8] = embed "../examples/gentle.tariff"
 
 const gentle_flat = """
   tariff "Home Flat"
@@ -971,15 +963,7 @@ test "a price's receipt gives a share's own terms once it clears the debt" with 
 
 test "`if over` on an instalment is refused with its line" with scenarios {
   with_meter(() => {
-    write_file(
-      "loan",
-      """
-        tariff "Loan"
-        unit 0.1 kWh
-        debt "Meter loan" 1.00 a day if over 40.00
-        block "Energy" 2.50 per kWh
-        """,
-    )
+    write_file("loan", small_tariff(`debt "Meter loan" 1.00 a day if over 40.00`, unit: "0.1"))
     expect_refusal(
       each("check loan", "open n loan", "switch m loan"),
       "loan:3: expected the end of the line",

@@ -1,12 +1,11 @@
 import ./model { Gap, ModelMeter, ModelTariff, Payment, Plan, billionths_per_cent, decimal }
+import ./samples { lifeline, march, small_tariff }
 import ./tariff
 
-const lifeline: [u8] = embed "../examples/lifeline.tariff"
-
-fn march(day: time.Day) -> Date { Date { year: 2025, month: 3, day } }
+fn flat_meter() -> Meter { Meter.open(small_tariff(), march(1), Map()) }
 
 fn with_debt(name: Str) -> Meter {
-  Meter.open(lifeline.utf8_lossy(), march(1), Map.of_pairs([(name, 50_000)]))
+  Meter.open(lifeline, march(1), Map.of_pairs([(name, 50_000)]))
 }
 
 test "a saved meter reads back with the same account" (payments: List<Cents>) {
@@ -51,8 +50,7 @@ test "an edit that leaves the units alone is still refused" {
 const changed_receipts = "its terms and purchases no longer give the receipts that were issued"
 
 test "a purchase can't be dropped from a file, or moved to another day" {
-  flat = "tariff \"Flat\"\nunit 1 kWh\nblock \"All\" 1 per kWh"
-  var meter = Meter.open(flat, march(1), Map())
+  var meter = flat_meter()
   for day in 1..=3 { _ = meter.buy(march(day), 100) }
   var edited = copy meter.record
   match each(0..5) {
@@ -114,12 +112,6 @@ test "a flat price is exact at sizes that the model can't count" (
   expect meter.buy(march(1), payment).units == payment * billionths_per_cent / (price * unit)
 }
 
-fn flat_at(price: Int, clauses: Str = "") -> Text {
-  "tariff \"At {price}\"\nunit 1 kWh\n{clauses}\nblock \"All\" {price} per kWh"
-}
-
-fn flat_meter() -> Meter { Meter.open(flat_at(1), march(1), Map()) }
-
 const loan = `debt "Loan" 100% of each payment`
 
 fn lent(cents: Cents) -> Map<Text, Cents> { Map.of_pairs([("Loan", cents)]) }
@@ -127,7 +119,7 @@ fn lent(cents: Cents) -> Map<Text, Cents> { Map.of_pairs([("Loan", cents)]) }
 test "a purchase is on the tariff of its own day, and replays on it" {
   var meter = flat_meter()
   for (day, price) in [(5, 2), (6, 3), (7, 4), (9, 6)] {
-    _ = meter.switch(flat_at(price), march(day), Map())
+    _ = meter.switch(small_tariff(price: price), march(day), Map())
   }
 
   sales = [4, 5, 8, 9].map(day => meter.buy(march(day), 1200))
@@ -138,50 +130,50 @@ test "a purchase is on the tariff of its own day, and replays on it" {
 
 test "a switch has to come after the opening and the latest purchase" {
   var meter = flat_meter()
-  expect meter.switch(flat_at(2), march(1), Map()) fails :too_early(march(1))
+  expect meter.switch(small_tariff(price: 2), march(1), Map()) fails :too_early(march(1))
   _ = meter.buy(march(5), 0)
-  expect meter.switch(flat_at(2), march(each(4, 5)), Map()) fails :too_early(march(5))
-  expect meter.switch(flat_at(2), march(6), Map()) == []
+  expect meter.switch(small_tariff(price: 2), march(each(4, 5)), Map()) fails :too_early(march(5))
+  expect meter.switch(small_tariff(price: 2), march(6), Map()) == []
 }
 
 test "a switch cancels those on its day or later, as if they'd never been" {
   var mended = flat_meter(), direct = flat_meter()
-  _ = mended.switch(flat_at(2), march(4), Map())
-  _ = mended.switch(flat_at(3, loan), march(5), lent(100))
-  _ = mended.switch(flat_at(4, loan), march(6), lent(100))
-  charged = flat_at(5, `charge "Loan" 1 a day`)
+  _ = mended.switch(small_tariff(price: 2), march(4), Map())
+  _ = mended.switch(small_tariff(loan, name: "At 3", price: 3), march(5), lent(100))
+  _ = mended.switch(small_tariff(loan, name: "At 4", price: 4), march(6), lent(100))
+  charged = small_tariff(`charge "Loan" 1 a day`, price: 5)
   expect mended.switch(charged, march(5), Map()).map(switch => switch.tariff.name)
     == ["At 3", "At 4"]
 
-  _ = direct.switch(flat_at(2), march(4), Map())
+  _ = direct.switch(small_tariff(price: 2), march(4), Map())
   _ = direct.switch(charged, march(5), Map())
   expect mended.encode() == direct.encode()
 }
 
 test "a pending switch's debt and names count, and a refusal cancels nothing" {
   var meter = flat_meter()
-  _ = meter.switch(flat_at(2, "{loan}\ncharge \"Levy\" 0 a day"), march(5), lent(100))
-  _ = meter.switch(flat_at(3, loan), march(9), Map())
+  _ = meter.switch(small_tariff("{loan}\ncharge \"Levy\" 0 a day", price: 2), march(5), lent(100))
+  _ = meter.switch(small_tariff(loan, price: 3), march(9), Map())
   before = meter.encode()
-  expect meter.switch(flat_at(4), march(6), Map()) fails :drops_debts(["Loan"])
+  expect meter.switch(small_tariff(price: 4), march(6), Map()) fails :drops_debts(["Loan"])
   expect meter.switch(
-    flat_at(4, "{loan}\ndebt \"Levy\" 1 a day"),
+    small_tariff("{loan}\ndebt \"Levy\" 1 a day", price: 4),
     march(10),
     Map(),
   ) fails :reuses_name(_)
   expect meter.encode() == before
 
   _ = meter.buy(march(5), 100)
-  expect meter.switch(flat_at(4), march(6), Map()).size == 1
+  expect meter.switch(small_tariff(price: 4), march(6), Map()).size == 1
   expect Meter.decode(meter.encode()) == meter
 }
 
 // It has a purchase under one switch, and another switch to come.
 fn switched_meter() -> Meter {
   var meter = flat_meter()
-  _ = meter.switch(flat_at(2, loan), march(5), lent(100))
+  _ = meter.switch(small_tariff(loan, price: 2), march(5), lent(100))
   _ = meter.buy(march(7), 1000)
-  _ = meter.switch(flat_at(3, loan), march(20), lent(250))
+  _ = meter.switch(small_tariff(loan, price: 3), march(20), lent(250))
   meter
 }
 
@@ -193,7 +185,7 @@ test "a switch can't be edited, added or dropped by hand, even while it's pendin
     2 => edited.switches[0].date = march(6)
     3 => edited.switches[1].date = march(21)
     4 => edited.switches[1].debts_in_cents = Map()
-    5 => edited.switches[1].tariff = flat_at(1, loan)
+    5 => edited.switches[1].tariff = small_tariff(loan)
     else => edited.switches[1].tariff.add("  # A comment.")
   }
 
@@ -216,7 +208,7 @@ test "a file with a switch that makes no sense, or with no checksum for it, is r
       "switch 2 is out of order"
     }
     3 => {
-      edited.switches[1].tariff = flat_at(3)
+      edited.switches[1].tariff = small_tariff(price: 3)
       `switch 2 has no debt named "Loan"`
     }
     else => {
@@ -235,8 +227,8 @@ test "a refusal names each charge that would change its period, and no debt or n
     charge "B" 1 a day
     charge "Old" 1 a day
     """
-  var meter = Meter.open(flat_at(1, clauses), march(1), lent(100))
-  monthly = flat_at(1, clauses.replace("day", "month").replace("Old", "New"))
+  var meter = Meter.open(small_tariff(clauses), march(1), lent(100))
+  monthly = small_tariff(clauses.replace("day", "month").replace("Old", "New"))
   expect meter.switch(monthly, march(31), Map()) fails :mixes_periods(["A", "B"])
   expect meter.accepts(monthly, Date { year: 2026, month: 3, day: 1 }, Map())
   expect meter.accepts(monthly, Date { year: 2026, month: 3, day: 2 }, Map())
@@ -244,23 +236,23 @@ test "a refusal names each charge that would change its period, and no debt or n
 
 test "of two old charges whose names read the same, the one that's continued keeps its period" {
   twins = "charge \"A  b\" 1 a month\ncharge \"A b\" 1 a day"
-  var meter = Meter.open(flat_at(1, twins), march(1), Map())
-  expect meter.accepts(flat_at(1, `charge "A b" 2 a day`), march(2), Map())
-  expect not meter.accepts(flat_at(1, `charge "A b" 2 a month`), march(2), Map())
+  var meter = Meter.open(small_tariff(twins), march(1), Map())
+  expect meter.accepts(small_tariff(`charge "A b" 2 a day`), march(2), Map())
+  expect not meter.accepts(small_tariff(`charge "A b" 2 a month`), march(2), Map())
 }
 
 test "a month that an earlier release let have a charge both ways takes no new switch with it" {
-  var meter = Meter.open(flat_at(1, Fee.monthly.clause), march(1), Map())
+  var meter = Meter.open(small_tariff(Fee.monthly.clause), march(1), Map())
   saved = SavedSwitch {
     date: march(2),
-    tariff: flat_at(1, Fee.daily.clause),
+    tariff: small_tariff(Fee.daily.clause),
     debts_in_cents: Map(),
   }
 
   meter.set_switches([saved], [read_switch(saved)])
   fee = each(Fee.all)
-  expect meter.accepts(flat_at(1, fee.clause), march(3), Map()) == (fee == :absent)
-  expect meter.accepts(flat_at(1, Fee.monthly.clause), march(2), Map())
+  expect meter.accepts(small_tariff(fee.clause), march(3), Map()) == (fee == :absent)
+  expect meter.accepts(small_tariff(Fee.monthly.clause), march(2), Map())
 }
 
 // One charge, in each form that it can take. The extra space doesn't make it another.
@@ -287,14 +279,14 @@ test "a switch is refused just if some month would have a charge both ways" (
   first: Fee,
   steps: List<(Offset, Fee, Bool)>,
 ) {
-  var meter = Meter.open(flat_at(1, first.clause), after_opening(0), Map())
+  var meter = Meter.open(small_tariff(first.clause), after_opening(0), Map())
   var calendar = List.filled(last_offset + 1, first)
   for (offset, fee, then_buys) in steps {
     day = after_opening(offset)
     if day <= meter.account.today { continue }
 
     planned = List.filled_by(calendar.size, i => if i < offset { calendar[i] } else { fee })
-    is_accepted = meter.accepts(flat_at(1, fee.clause), day, Map())
+    is_accepted = meter.accepts(small_tariff(fee.clause), day, Map())
     expect is_accepted == not has_mixed_month(planned)
     if is_accepted { calendar = planned }
     if then_buys { _ = meter.buy(day, 0) }

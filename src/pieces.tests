@@ -1,6 +1,6 @@
-import time { Date }
 import ./account { Switch }
 import ./language
+import ./samples { march, small_tariff }
 
 const tangled = """
   tariff "Tangled"
@@ -31,7 +31,7 @@ test "the corners are just the payments at which the takers change" (
       "50% of the rest",
       "{each(50, 100)}% of the rest{condition(each(0, second_threshold))}",
     )
-  date = Date { year: 2025, month: 3, day: 1 }
+  date = march(1)
   var customer = Account(language.parse(source), [first_debt, 0, second_debt], date)
   _ = customer.buy(date, earlier_payment)
 
@@ -47,14 +47,9 @@ test "the corners are just the payments at which the takers change" (
 }
 
 test "a dropped charge is a piece of its own" {
-  flat = language.parse("tariff \"Flat\"\nunit 1 kWh\nblock \"All\" 1 per kWh")
-  customer = Account(language.parse(tangled), [0, 0, 0], Date { year: 2025, month: 3, day: 1 })
-      .switched(Switch {
-        day: Date { year: 2025, month: 3, day: 3 },
-        source: "",
-        tariff: flat,
-        added: [],
-      })
+  flat = language.parse(small_tariff())
+  customer = Account(language.parse(tangled), [0, 0, 0], march(1))
+      .switched(Switch { day: march(3), source: "", tariff: flat, added: [] })
     else panic("it's later")
   expect text(customer, customer.curve) == """
     Paying   buys  and further money goes to
@@ -66,14 +61,9 @@ test "a dropped charge is a piece of its own" {
 
 // The curve of a new meter with this much of Arrears.
 fn gentle_curve(share: Str, arrears: Cents) -> Text {
-  source = """
-    tariff "Gentle"
-    unit 1 kWh
-    charge "Daily" 3.00 a day
-    debt "Arrears" {share} of the rest if over 30.00
-    block "All" 1 per kWh
-    """
-  customer = Account(language.parse(source), [0, arrears], Date { year: 2025, month: 3, day: 1 })
+  source =
+    small_tariff("charge \"Daily\" 3.00 a day\ndebt \"Arrears\" {share} of the rest if over 30.00")
+  customer = Account(language.parse(source), [0, arrears], march(1))
   text(customer, customer.curve)
 }
 

@@ -1,16 +1,14 @@
-import time { Date }
 import ./account { Switch }
 import ./language
 import ./meter { Meter }
 import ./model {
   Gap, ModelMeter, ModelTariff, Payment, Plan, Threshold, billionths_per_cent, decimal,
 }
-
-const lifeline: [u8] = embed "../examples/lifeline.tariff"
+import ./samples { lifeline, march, small_tariff }
 
 fn receipts(payments: [amounts.Cents]) -> List<Text> {
-  date = Date { year: 2025, month: 3, day: 1 }
-  var customer = Account(language.parse(lifeline.utf8_lossy()), [50_000, 0, 0], date)
+  date = march(1)
+  var customer = Account(language.parse(lifeline), [50_000, 0, 0], date)
   payments.map(payment => {
     sale = customer.buy(date, payment)
     text("purchase", sale, customer)
@@ -60,10 +58,9 @@ test "a payment that doesn't clear the charges says what's left of them" {
 }
 
 test "a dropped charge is taken last, as from an earlier tariff" {
-  source = lifeline.utf8_lossy()
-  date = Date { year: 2025, month: 3, day: 2 }
-  later = language.parse(source.replace("Service charge", "Daily charge"))
-  var customer = Account(language.parse(source), [0, 0, 0], date.with_day(1))
+  date = march(2)
+  later = language.parse(lifeline.replace("Service charge", "Daily charge"))
+  var customer = Account(language.parse(lifeline), [0, 0, 0], date.with_day(1))
       .switched(Switch { day: date, source: "", tariff: later, added: [0, 0, 0] })
     else panic("it's later")
   sale = customer.buy(date, 5000)
@@ -181,9 +178,8 @@ test "a share's amount can be checked from its receipt alone" (
   payments: List<Payment>,
 ) {
   clause = "debt \"Loan\" {decimal(share, 2)}% of each payment if over {decimal(over, 2)}"
-  source = "tariff \"T\"\nunit 1 kWh\n{clause}\nblock \"All\" 1 per kWh"
-  date = Date { year: 2025, month: 3, day: 1 }
-  var customer = Account(language.parse(source), [debt], date)
+  date = march(1)
+  var customer = Account(language.parse(small_tariff(clause)), [debt], date)
   for payment in payments {
     sale = customer.buy(date, payment)
     printed = text("purchase", sale, customer)

@@ -1,5 +1,7 @@
+import ./samples { date_of }
+
 fn levied(rule: Rule, opened: Str, today: Str) -> Int {
-  span = Span.between(Date.read(opened) else panic("a date"), Date.read(today) else panic("a date"))
+  span = Span.between(date_of(opened), date_of(today))
   rule.levied(250, rule.levied(250, 0, opening_day), span)
 }
 
