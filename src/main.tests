@@ -5,9 +5,15 @@ import server/scenarios {
 }
 import ./samples { gentle, lifeline, plus, small_tariff }
 
-// Runs a test's commands on a machine where the meter "m" has been opened.
+// Runs a test's commands on a machine that has the example tariffs. The lifeline one is "t".
+fn with_tariffs(scene: fn()) {
+  files: [(Str, [u8]); 3] = [("t", lifeline), ("plus", plus), ("gentle", gentle)]
+  scenarios.run(main, autostart: false, files: files, scene)
+}
+
+// The same, once the meter "m" has been opened.
 fn with_meter(scene: fn()) {
-  scenarios.run(main, autostart: false, files: [("t", lifeline), ("plus", plus)], () => {
+  with_tariffs(() => {
     expect printed("open m t --on 2020-03-01 --debt Arrears=500") == """
       Opened on 2020-03-01, on the tariff Home Lifeline.
       Still owed for Arrears: 500.00
@@ -26,11 +32,14 @@ fn printed(arguments: Str) -> Text {
   outcome.stdout
 }
 
+// The command has to print just this message, and leave every file as it was.
 fn expect_refusal(arguments: Str, message: Str, exit_code: u8 = 1) {
-  before = read_file("m")
+  before = all_files()
   expect run_command(arguments) == CommandResult { exit_code, stderr: "tariff: {message}\n" }
-  expect read_file("m") == before
+  expect all_files() == before
 }
+
+fn all_files() -> Map<Text, List<u8>> { main_host().edit_disk(disk => disk.files) }
 
 test "each run carries on from the one before" with scenarios {
   with_meter(() => {
@@ -49,7 +58,7 @@ test "editing a tariff's file doesn't change the meters that are on it" with sce
 }
 
 test "the date is today's in the local time zone, unless it's given" with scenarios {
-  with_meter(() => {
+  with_tariffs(() => {
     for (setting, offset) in [("EAST-14", 14h), ("WEST+12", -12h)] {
       date = time.date(Clock.now() + offset)
       expect printed("TZ={setting} open {setting} t").starts_with("Opened on {date},")
@@ -90,14 +99,14 @@ test "1.500 isn't taken for 1.50, since it may mean 1500" with scenarios {
 }
 
 test "a charge isn't lost in the comment above it, when that ends in a lone CR" with scenarios {
-  with_meter(() => {
+  with_tariffs(() => {
     write_file("t", lifeline.replace("payment\ncharge", "payment  # Agreed in May.\rcharge"))
     expect_refusal(each("check t", "open n t"), "t:6: a line has to end with LF or CR LF")
   })
 }
 
 test "a no-break space doesn't let a charge in twice, or without a name" with scenarios {
-  with_meter(() => {
+  with_tariffs(() => {
     (name, complaint) = each(
       ("Network charge\u{a0}", `there's already a clause named "Network charge"`),
       ("\u{a0}", "a name can't be blank"),
@@ -151,7 +160,7 @@ test "a price is for whole meter units, and has to be payable" with scenarios {
 }
 
 test "check shows a new customer's curve, or the tariff's first mistake" with scenarios {
-  with_meter(() => {
+  with_tariffs(() => {
     expect printed("check t") == """
       Home Lifeline is valid. On the first day of a meter with no debt:
 
@@ -169,7 +178,7 @@ test "check shows a new customer's curve, or the tariff's first mistake" with sc
 }
 
 test "check leaves a tariff's debts out of a new customer's curve" with scenarios {
-  with_meter(() => {
+  with_tariffs(() => {
     expect printed("check plus") == """
       Home Plus is valid. On the first day of a meter with no debt:
 
@@ -232,7 +241,7 @@ fn reprinted(file: Str, count: Int) -> Text {
 
 test "a file from the first release prints the same receipts, even after more purchases"
     with scenarios {
-  with_meter(() => {
+  with_tariffs(() => {
     write_file("old", first_release)
     expect reprinted("old", 5) == issued_receipts.utf8_lossy()
     _ = printed("buy old 50 --on 2024-03-02")
@@ -242,7 +251,7 @@ test "a file from the first release prints the same receipts, even after more pu
 
 test "a file gets its checksum with its next purchase, and later releases agree with it"
     with scenarios {
-  with_meter(() => {
+  with_tariffs(() => {
     write_file("old", first_release)
     issued = printed("buy old 50 --on 2024-03-02")
     expect read_file("old") == with_checksum.utf8_lossy()
@@ -256,7 +265,7 @@ const loose_tariff: [u8] = embed "golden/loose_tariff.json"
 const loose_receipt: [u8] = embed "golden/loose_receipt.txt"
 
 test "a meter on a loosely written tariff keeps its receipts, and can still buy" with scenarios {
-  with_meter(() => {
+  with_tariffs(() => {
     write_file("old", loose_tariff)
     expect printed("receipt old") == loose_receipt.utf8_lossy()
     expect printed("buy old 4 --on 2025-03-02").contains("\nUnits: 1.0 kWh\n")
@@ -284,8 +293,7 @@ test "a file whose old receipt would change is refused by every command" with sc
 }
 
 test "a file whose debt was lowered is refused, though its units still match" with scenarios {
-  with_meter(() => {
-    write_file("gentle", gentle)
+  with_tariffs(() => {
     _ = printed("open ann gentle --on 2025-03-01 --debt Arrears=500")
     expect printed("buy ann 100 --on 2025-03-01").contains("\nUnits: 88.7 kWh\n")
     write_file("ann", (read_file("ann") else panic("it was opened")).replace("50000", "10000"))
@@ -315,7 +323,7 @@ test "why compares a purchase with the one before, unless it's told another" wit
 }
 
 test "why follows a charge and a block through a switch that respells them" with scenarios {
-  with_meter(() => {
+  with_tariffs(() => {
     write_file(
       "winter",
       """
@@ -365,7 +373,7 @@ const flat = """
   """
 
 test "a meter moves to a new tariff, with a purchase on each side" with scenarios {
-  with_meter(() => {
+  with_tariffs(() => {
     write_file("m", before_switching)
     write_file("flat", flat)
     issued = reprinted("m", 2)
@@ -534,7 +542,7 @@ test "a switch is put off by first switching to the old tariff for its day" with
 }
 
 test "a cancelled switch's debts are named, before what's still pending" with scenarios {
-  with_meter(() => {
+  with_tariffs(() => {
     _ = printed("open ann t --on 2025-03-01")
     _ = printed("switch ann t --on 2025-03-05 --debt Arrears=80")
     _ = printed("buy ann 100 --on 2025-03-05")
@@ -597,7 +605,7 @@ fn open_for_moves() {
 
 test "a switch tells of each other one that no purchase has reached" (steps: [(Move, MoveDay?); 4])
     with scenarios {
-  with_meter(() => {
+  with_tariffs(() => {
     open_for_moves()
     var pending = List<Move>(), latest = 1
     for (move, purchase_day) in steps {
@@ -637,7 +645,7 @@ fn total_of(lines: [Text], start: Str) -> Int {
 test "what's owed is what the switches said that they added, less what they took back" (
   moves: [Move; 4],
 ) with scenarios {
-  with_meter(() => {
+  with_tariffs(() => {
     open_for_moves()
     told = moves.flat_map(move => move.make())
     owed = printed("quote ann 0 --on 2020-03-31").lines().map(line => "{line}")
@@ -674,7 +682,7 @@ test "a refused switch changes nothing" with scenarios {
 }
 
 test "a meter from any earlier release can switch, and keeps its receipts" with scenarios {
-  with_meter(() => {
+  with_tariffs(() => {
     write_file("old", each(first_release, with_checksum, loose_tariff))
     issued = printed("receipt old")
     unit = if issued.starts_with("Loose") { "0.1" } else { "0.25" }
@@ -690,20 +698,19 @@ const mixed_service =
   `a charge can't be both daily and monthly in one month, but it can change on a 1st: "Service"`
 
 test "a charge changes between monthly and daily only on a 1st" with scenarios {
-  with_meter(() => {
+  with_tariffs(() => {
     write_file("Monthly", small_tariff(`charge "Service" 31.00 a month`, name: "Monthly", price: 2))
     write_file("Daily", small_tariff(`charge "Service" 1.00 a day`, name: "Daily", price: 2))
     (from, to) = each(("Monthly", "Daily"), ("Daily", "Monthly"))
     _ = printed("open ann {from} --on 2025-03-01")
-    write_file("m", read_file("ann") else panic("it was opened"))
-    expect_refusal("switch m {to} --on 2025-03-02", mixed_service)
-    expect printed("switch m {to} --on 2025-04-01") == "From 2025-04-01, on the tariff {to}.\n"
-    expect printed("quote m 0 --on 2025-03-31").ends_with("Still owed for Service: 31.00\n")
+    expect_refusal("switch ann {to} --on 2025-03-02", mixed_service)
+    expect printed("switch ann {to} --on 2025-04-01") == "From 2025-04-01, on the tariff {to}.\n"
+    expect printed("quote ann 0 --on 2025-03-31").ends_with("Still owed for Service: 31.00\n")
   })
 }
 
 test "a charge that was dropped can't come back with another period that month" with scenarios {
-  with_meter(() => {
+  with_tariffs(() => {
     write_file("Monthly", small_tariff(`charge "Service" 31.00 a month`, name: "Monthly", price: 2))
     write_file("Plain", small_tariff(name: "Plain", price: 2))
     write_file("Daily", small_tariff(`charge "Service" 1.00 a day`, name: "Daily", price: 2))
@@ -720,7 +727,7 @@ const mixed_month: [u8] = embed "golden/mixed_month.json"
 
 test "a recorded switch stands, even if it made a monthly charge daily in mid-month"
     with scenarios {
-  with_meter(() => {
+  with_tariffs(() => {
     write_file("m", mixed_month)
     expect printed("receipt m") == """
       Daily: purchase 1 on 2025-03-31
@@ -744,7 +751,7 @@ test "a recorded switch stands, even if it made a monthly charge daily in mid-mo
 const mixed_month_pending: [u8] = embed "golden/mixed_month_pending.json"
 
 test "a month that already has a charge both ways takes no new switch with it" with scenarios {
-  with_meter(() => {
+  with_tariffs(() => {
     write_file("m", mixed_month_pending)
     write_file("Daily", small_tariff(`charge "Service" 1.00 a day`, name: "Daily", price: 2))
     expect_refusal("switch m Daily --on 2025-03-10", mixed_service)
@@ -760,8 +767,7 @@ const gentle_flat = """
   """
 
 test "small top-ups are spared a debt's share, on each side of a switch" with scenarios {
-  with_meter(() => {
-    write_file("gentle", gentle)
+  with_tariffs(() => {
     write_file("flat", gentle_flat)
     expect printed("open ann gentle --on 2025-03-01 --debt Arrears=500") == """
       Opened on 2025-03-01, on the tariff Home Gentle.
@@ -854,8 +860,7 @@ test "small top-ups are spared a debt's share, on each side of a switch" with sc
 }
 
 test "a cent over the amount buys no less, and the rest of the share is still owed" with scenarios {
-  with_meter(() => {
-    write_file("gentle", gentle)
+  with_tariffs(() => {
     _ = printed("open ann gentle --on 2025-03-01 --debt Arrears=500")
     (amount, owed) = each(("40", "500.00"), ("40.01", "499.99"), ("53.33", "486.67"))
     expect printed("quote ann {amount} --on 2025-03-01")
@@ -866,8 +871,7 @@ test "a cent over the amount buys no less, and the rest of the share is still ow
 }
 
 test "a curve shows where a share is held back, and a price goes past it" with scenarios {
-  with_meter(() => {
-    write_file("gentle", gentle)
+  with_tariffs(() => {
     _ = printed("open ann gentle --on 2025-03-01 --debt Arrears=500")
     expect printed("curve ann --on 2025-03-01") == """
       Home Gentle on 2025-03-01:
@@ -906,8 +910,7 @@ test "a curve shows where a share is held back, and a price goes past it" with s
 const held_back: [u8] = embed "golden/held_back.json"
 
 test "a share that's held back reads as just the part over its amount" with scenarios {
-  with_meter(() => {
-    write_file("gentle", gentle)
+  with_tariffs(() => {
     _ = printed("open ann gentle --on 2025-03-01 --debt Arrears=500")
     expect printed("quote ann 53.33 --on 2025-03-01") == """
       Home Gentle: quote on 2025-03-01
@@ -951,8 +954,7 @@ test "a share that's held back reads as just the part over its amount" with scen
 }
 
 test "a price's receipt gives a share's own terms once it clears the debt" with scenarios {
-  with_meter(() => {
-    write_file("gentle", gentle)
+  with_tariffs(() => {
     _ = printed("open ann gentle --on 2025-03-01 --debt Arrears=2")
     expect printed("quote ann 41.99 --on 2025-03-01")
       .contains("  just the part over 40.00   1.99\n")
@@ -976,7 +978,7 @@ test "`if over` on an instalment is refused with its line" with scenarios {
 const before_thresholds: [u8] = embed "golden/before_thresholds.json"
 
 test "a meter from before `if over` gives the answers that it did" with scenarios {
-  with_meter(() => {
+  with_tariffs(() => {
     write_file("m", before_thresholds)
     expect printed("why m --against 1") == """
       Purchase 1 on 2025-03-01 got 50.0 kWh for 39.99.
@@ -1033,7 +1035,7 @@ test "whatever fails, a switch is recorded whole or not at all" with scenarios {
 }
 
 test "whatever fails, a meter is opened whole or not at all" with scenarios {
-  with_meter(() => check_all_or_nothing("open n t --on 2020-03-01"))
+  with_tariffs(() => check_all_or_nothing("open n t --on 2020-03-01"))
 }
 
 test "a purchase whose receipt can't be printed says that it was recorded" with scenarios {
