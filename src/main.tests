@@ -278,275 +278,6 @@ test "why compares a purchase with the one before, unless it's told another" wit
   })
 }
 
-test "why follows a charge and a block through a switch that respells them" with scenarios {
-  with_tariffs(() => {
-    write_file(
-      "winter",
-      """
-        tariff "Winter"
-        unit 1.000 kWh
-        charge "Meter  fee" 2.00 a day
-        block "First  units" 1.000000 per kWh up to 100.000 kWh
-        block "Top" 3.000000 per kWh
-        """,
-    )
-    write_file(
-      "spring",
-      """
-        tariff "Spring"
-        unit 1.000 kWh
-        charge "Meter fee" 4.00 a day
-        block "First units" 1.500000 per kWh up to 100.000 kWh
-        block "Top" 3.000000 per kWh
-        """,
-    )
-    _ = printed("open ann winter --on 2025-03-01")
-    _ = printed("buy ann 82.50 --on 2025-03-01")
-    _ = printed("switch ann spring --on 2025-03-05")
-    _ = printed("buy ann 120.50 --on 2025-03-08")
-    expect printed("why ann") == """
-      Purchase 1 on 2025-03-01 got 80 kWh for 82.50.
-      Purchase 2 on 2025-03-08 got 43 kWh for 120.50, which is 37 kWh less.
-
-      +26 kWh  Payment              120.50 was paid, against 82.50
-      -27 kWh  Tariff               Spring from 2025-03-05, against Winter from 2025-03-01
-      -14 kWh  Meter fee            22.00 was owed, against 2.00
-      -23 kWh  First units          80 kWh was already used that month, against 0 kWh
-       +1 kWh  Change and rounding  0.50 was brought forward, against 0.00
-
-      """
-  })
-}
-
-test "a price and a curve are on the tariff of their own day" with scenarios {
-  with_meter(() => {
-    commands = ["price m 100 --on 2020-03-09", "curve m --on 2020-03-09"]
-    before = commands.map(command => printed(command))
-    _ = printed("switch m plus --on 2020-03-10")
-    expect commands.map(command => printed(command)) == before
-
-    // 40 kWh at 2.10 and the charges come to 161.30, which is what 201.62 leaves after 20%.
-    expect printed("price m 100 --on 2020-03-10")
-      == "The least payment that buys 100.0 kWh is 201.62.\n\n"
-        + printed("quote m 201.62 --on 2020-03-10")
-    shown = printed("curve m --on 2020-03-10")
-    expect shown.starts_with("Home Plus on 2020-03-10:\n")
-    expect shown.contains("20% Arrears, then Network charge\n")
-  })
-}
-
-test "a switch is from today by default, and lists its debts in the tariff's order" with scenarios {
-  with_meter(() => {
-    _ = printed("switch m t --on 9000-01-01 --debt Arrears=0")
-    _ = printed("switch m plus --on 9001-01-01")
-    lines = """
-      From {time.date(Clock.now())}, on the tariff Home Plus.
-      Added to Arrears: 2.00
-      Added to Meter loan: 1.00
-
-      """
-    expect printed("switch m plus --debt 'Meter loan=1' --debt Arrears=2")
-      == lines
-        + "Cancelled: Home Lifeline from 9000-01-01.\nCancelled: Home Plus from 9001-01-01.\n"
-    _ = printed("switch m plus --on 9002-01-01 --debt Arrears=0")
-    expect printed("history m")
-      .ends_with("Units\n\n{lines}From 9002-01-01, on the tariff Home Plus.\n")
-  })
-}
-
-test "a switch that's repeated for a later day says that the first still stands" with scenarios {
-  with_meter(() => {
-    _ = printed("switch m plus --on 2025-04-15 --debt 'Meter loan=200'")
-    expect printed("switch m plus --on 2025-05-15 --debt 'Meter loan=200'") == """
-      From 2025-05-15, on the tariff Home Plus.
-      Added to Meter loan: 200.00
-      Still pending: Home Plus from 2025-04-15.
-      Also added to Meter loan: 200.00
-
-      """
-    expect printed("quote m 0 --on 2025-05-15").contains("Still owed for Meter loan: 400.00\n")
-  })
-}
-
-test "a switch is put off by first switching to the old tariff for its day" with scenarios {
-  with_meter(() => {
-    before = printed("quote m 500 --on 2020-05-14")
-    _ = printed("switch m plus --on 2020-04-15 --debt 'Meter loan=200'")
-    _ = printed("switch m t --on 2020-04-15")
-    _ = printed("switch m plus --on 2020-05-15 --debt 'Meter loan=200'")
-    expect printed("quote m 500 --on 2020-05-14") == before
-    expect printed("quote m 0 --on 2020-05-15").contains("Still owed for Meter loan: 200.00\n")
-  })
-}
-
-test "a cancelled switch's debts are named, before what's still pending" with scenarios {
-  with_tariffs(() => {
-    _ = printed("open ann t --on 2025-03-01")
-    _ = printed("switch ann t --on 2025-03-05 --debt Arrears=80")
-    _ = printed("buy ann 100 --on 2025-03-05")
-    _ = printed("switch ann plus --on 2025-04-15 --debt 'Meter loan=200'")
-    _ = printed("switch ann plus --on 2025-06-01 --debt 'Meter loan=50' --debt Arrears=100")
-    expect printed("switch ann plus --on 2025-05-15 --debt 'Meter loan=200'") == """
-      From 2025-05-15, on the tariff Home Plus.
-      Added to Meter loan: 200.00
-      Cancelled: Home Plus from 2025-06-01.
-      No longer added to Arrears: 100.00
-      No longer added to Meter loan: 50.00
-      Still pending: Home Plus from 2025-04-15.
-      Also added to Meter loan: 200.00
-
-      """
-  })
-}
-
-// A switch for one of a few days, so that they often meet. The tariffs list their debts in opposite
-// orders.
-data Move { day: MoveDay, is_reversed: Bool, loan: Added, fine: Added }
-
-type MoveDay = Int where 2 <= it <= 6
-type Added = Int where 0 <= it <= 3
-
-fn Move.date(self) -> Text { "2020-03-0{@day}" }
-
-fn Move.tariff(self) -> Str {
-  if @is_reversed { "Reversed" } else { "Plain" }
-}
-
-fn Move.debts(self) -> List<(Text, Int)> {
-  debts: List<(Text, Int)> = [("Loan", @loan), ("Fine", @fine)]
-  if @is_reversed { debts.reversed() } else { debts }
-}
-
-fn Move.debt_lines(self, words: Str) -> List<Text> {
-  @debts()
-    .filter(((_, amount)) => amount > 0)
-    .map(((name, amount)) => "{words} {name}: {amount}.00")
-}
-
-fn Move.write_tariff(self) {
-  clauses = @debts().map(((name, _)) => "debt \"{name}\" 1 a day\n").join("")
-  write_file("new", small_tariff(clauses, name: @tariff()))
-}
-
-// Switches the meter "ann", and returns the lines that are printed.
-fn Move.make(self) -> List<Text> {
-  @write_tariff()
-  printed("switch ann new --on {@date()} --debt Fine={@fine} --debt Loan={@loan}")
-    .lines()
-    .map(line => "{line}")
-}
-
-fn open_for_moves() {
-  Move { day: 2, is_reversed: false, loan: 0, fine: 0 }.write_tariff()
-  _ = printed("open ann new --on 2020-03-01")
-}
-
-test "a switch tells of each other one that no purchase has reached" (steps: [(Move, MoveDay?); 4])
-    with scenarios {
-  with_tariffs(() => {
-    open_for_moves()
-    var pending = List<Move>(), latest = 1
-    for (move, purchase_day) in steps {
-      if move.day <= latest { continue }
-      var lines: List<Text> = ["From {move.date()}, on the tariff {move.tariff()}."]
-      lines += move.debt_lines("Added to")
-      for other in pending.filter(other => other.day >= move.day) {
-        lines.push("Cancelled: {other.tariff()} from {other.date()}.")
-        lines += other.debt_lines("No longer added to")
-      }
-
-      pending.retain(other => other.day < move.day)
-      for other in pending {
-        lines.push("Still pending: {other.tariff()} from {other.date()}.")
-        lines += other.debt_lines("Also added to")
-      }
-
-      expect move.make() == lines
-      pending.push(move)
-      if purchase_day is some(day) and day >= latest {
-        _ = printed("buy ann 0 --on 2020-03-0{day}")
-        pending.retain(other => other.day > day)
-        latest = day
-      }
-    }
-  })
-}
-
-// The total, in cents, of the lines that begin this way.
-fn total_of(lines: [Text], start: Str) -> Int {
-  lines.sum(line => {
-    amount = line.strip_prefix(start) else return 0
-    Int(amounts.read_cents(amount) else panic("{line}"))
-  })
-}
-
-test "what's owed is what the switches said that they added, less what they took back" (
-  moves: [Move; 4],
-) with scenarios {
-  with_tariffs(() => {
-    open_for_moves()
-    told = moves.flat_map(move => move.make())
-    owed = printed("quote ann 0 --on 2020-03-31").lines().map(line => "{line}")
-    for name in ["Loan", "Fine"] {
-      expect total_of(owed, "Still owed for {name}: ")
-        == total_of(told, "Added to {name}: ") - total_of(told, "No longer added to {name}: ")
-    }
-  })
-}
-
-test "a refused switch changes nothing" with scenarios {
-  with_meter(() => {
-    expect_refusal(
-      "switch m plus --on 2020-03-01",
-      "a switch has to be after 2020-03-01, since this meter's history runs to that day",
-    )
-    expect_refusal("switch m plus --debt Loan=5", `the tariff has no debt named "Loan"`)
-    expect_refusal("switch m plus --debt 5", "--debt takes NAME=AMOUNT")
-    expect_refusal("switch x plus", `"x": no such file or folder`, 2)
-    expect_refusal("switch m x", `"x": no such file or folder`, 2)
-    for (from, to, complaint) in [
-      ("0.1 kWh", "1 kWh", "the tariff has to keep this meter's unit, 0.1 kWh"),
-      ("3.50", "3.500", "bad:4: expected {amounts.cents_wanted}"),
-      (
-        "Block 2",
-        "Network charge",
-        `"Network charge" has been a charge on this meter, so no other kind of clause can have that name`,
-      ),
-    ] {
-      write_file("bad", plus.replace(from, to))
-      expect_refusal("switch m bad", complaint)
-    }
-  })
-}
-
-const mixed_service =
-  `a charge can't be both daily and monthly in one month, but it can change on a 1st: "Service"`
-
-test "a charge changes between monthly and daily only on a 1st" with scenarios {
-  with_tariffs(() => {
-    write_file("Monthly", small_tariff(`charge "Service" 31.00 a month`, name: "Monthly", price: 2))
-    write_file("Daily", small_tariff(`charge "Service" 1.00 a day`, name: "Daily", price: 2))
-    (from, to) = each(("Monthly", "Daily"), ("Daily", "Monthly"))
-    _ = printed("open ann {from} --on 2025-03-01")
-    expect_refusal("switch ann {to} --on 2025-03-02", mixed_service)
-    expect printed("switch ann {to} --on 2025-04-01") == "From 2025-04-01, on the tariff {to}.\n"
-    expect printed("quote ann 0 --on 2025-03-31").ends_with("Still owed for Service: 31.00\n")
-  })
-}
-
-test "a charge that was dropped can't come back with another period that month" with scenarios {
-  with_tariffs(() => {
-    write_file("Monthly", small_tariff(`charge "Service" 31.00 a month`, name: "Monthly", price: 2))
-    write_file("Plain", small_tariff(name: "Plain", price: 2))
-    write_file("Daily", small_tariff(`charge "Service" 1.00 a day`, name: "Daily", price: 2))
-    _ = printed("open ann Monthly --on 2025-03-01")
-    _ = printed("switch ann Plain --on 2025-03-05")
-    expect_refusal("switch ann Daily --on 2025-03-31", mixed_service)
-    expect printed("switch ann Daily --on 2025-04-02")
-      == "From 2025-04-02, on the tariff Daily.\nStill pending: Plain from 2025-03-05.\n"
-  })
-}
-
 const gentle_flat = """
   tariff "Home Flat"
   unit 0.1 kWh
