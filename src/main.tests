@@ -1,10 +1,7 @@
-// Runs the real main on a simulated machine. This file has the helpers for that and the tests of
-// opening and buying, and commands/ has the other tests, by subject.
-import server/scenarios {
-  CommandResult, check_all_or_nothing, check_concurrent, main_host, read_file, run_command,
-  start_command, write_file,
-}
-import ./samples { gentle, lifeline, plus, small_tariff }
+// Runs the real main on a simulated machine. This file has the helpers for that and the tests of a
+// meter on one tariff. The others are in commands/, by subject.
+import server/scenarios { CommandResult, main_host, read_file, run_command, write_file }
+import ./samples { gentle, lifeline, plus }
 
 // Runs a test's commands on a machine that has the example tariffs. The lifeline one is "t".
 pub fn with_tariffs(scene: fn()) {
@@ -229,37 +226,6 @@ test "old purchases are listed, and their receipts never change" with scenarios 
   })
 }
 
-test "a file whose old receipt would change is refused by every command" with scenarios {
-  with_meter(() => {
-    _ = printed("buy m 300 --on 2020-03-01")
-
-    // The payment still buys 145.4 kWh, but with other deductions, change and debt.
-    saved = read_file("m") else panic("it was opened")
-    write_file("m", saved.replace("50000", "10000").replace("45.00", "44.95"))
-    for command in [
-      "receipt m", "history m", "why m", "buy m 5", "quote m 5", "price m 5", "curve m",
-      "switch m t",
-    ] {
-      expect_refusal(
-        command,
-        "m isn't a sound meter file: its terms and purchases no longer give the receipts that were issued",
-      )
-    }
-  })
-}
-
-test "a file whose debt was lowered is refused, though its units still match" with scenarios {
-  with_tariffs(() => {
-    _ = printed("open ann gentle --on 2025-03-01 --debt Arrears=500")
-    expect printed("buy ann 100 --on 2025-03-01").contains("\nUnits: 88.7 kWh\n")
-    write_file("ann", (read_file("ann") else panic("it was opened")).replace("50000", "10000"))
-    expect_refusal(
-      "history ann",
-      "ann isn't a sound meter file: its terms and purchases no longer give the receipts that were issued",
-    )
-  })
-}
-
 // The numbers of the two purchases that an explanation compares.
 fn compared(arguments: Str) -> List<Text> {
   printed(arguments).lines()[..2].map(line => "{line.words().get(1) else panic("a number")}")
@@ -275,281 +241,5 @@ test "why compares a purchase with the one before, unless it's told another" wit
     expect compared("why m 2") == ["1", "2"]
     expect compared("why m --against 1") == ["1", "3"]
     expect_refusal("why m --against 4", "this meter's purchases are numbered 1 to 3")
-  })
-}
-
-const gentle_flat = """
-  tariff "Home Flat"
-  unit 0.1 kWh
-  charge "Service charge" 3.50 a day
-  debt "Arrears" 50% of the rest if over 20.00
-  block "Energy" 2.50 per kWh
-  """
-
-test "small top-ups are spared a debt's share, on each side of a switch" with scenarios {
-  with_tariffs(() => {
-    write_file("flat", gentle_flat)
-    expect printed("open ann gentle --on 2025-03-01 --debt Arrears=500") == """
-      Opened on 2025-03-01, on the tariff Home Gentle.
-      Still owed for Arrears: 500.00
-      Still owed for Service charge: 3.20
-
-      """
-    expect printed("buy ann 200.02 --on 2025-03-01") == """
-      Home Gentle: purchase 1 on 2025-03-01
-
-      Paid                                                       200.02
-
-      Arrears                 25% of each payment if over 40.00   50.00
-      Service charge          3.20 a day                           3.20
-      Free basic electricity  50.0 kWh free                        0.00
-      Block 1                 79.2 kWh at 1.852                  146.68
-      Change for next time                                         0.14
-
-      Units: 129.2 kWh
-      This month so far: 129.2 kWh
-      Still owed for Arrears: 450.00
-
-      """
-    expect printed("buy ann 39.99 --on 2025-03-03") == """
-      Home Gentle: purchase 2 on 2025-03-03
-
-      Paid                                      39.99
-      Change from last time                      0.14
-
-      Service charge         3.20 a day          6.40
-      Block 1                18.2 kWh at 1.852  33.71
-      Change for next time                       0.02
-
-      Units: 18.2 kWh
-      This month so far: 147.4 kWh
-      Still owed for Arrears: 450.00
-
-      """
-    expect printed("price ann 10 --on 2025-03-04") == """
-      The least payment that buys 10.0 kWh is 21.70.
-
-      Home Gentle: quote on 2025-03-04
-
-      Paid                                      21.70
-      Change from last time                      0.02
-
-      Service charge         3.20 a day          3.20
-      Block 1                10.0 kWh at 1.852  18.52
-      Change for next time                       0.00
-
-      Units: 10.0 kWh
-      This month so far: 157.4 kWh
-      Still owed for Arrears: 450.00
-
-      """
-    expect printed("buy ann 100.02 --on 2025-03-08") == """
-      Home Gentle: purchase 3 on 2025-03-08
-
-      Paid                                                      100.02
-      Change from last time                                       0.02
-
-      Arrears                25% of each payment if over 40.00   25.01
-      Service charge         3.20 a day                          16.00
-      Block 1                31.8 kWh at 1.852                   58.89
-      Change for next time                                        0.14
-
-      Units: 31.8 kWh
-      This month so far: 179.2 kWh
-      Still owed for Arrears: 424.99
-
-      """
-    expect printed("switch ann flat --on 2025-03-10")
-      == "From 2025-03-10, on the tariff Home Flat.\n"
-    expect printed("buy ann 30.20 --on 2025-03-11") == """
-      Home Flat: purchase 4 on 2025-03-11
-
-      Paid                                    30.20
-      Change from last time                    0.14
-
-      Service charge         3.50 a day       10.20
-      Energy                 8.0 kWh at 2.50  20.00
-      Change for next time                     0.14
-
-      Units: 8.0 kWh
-      This month so far: 187.2 kWh
-      Still owed for Arrears: 424.99
-
-      """
-  })
-}
-
-test "a cent over the amount buys no less, and the rest of the share is still owed" with scenarios {
-  with_tariffs(() => {
-    _ = printed("open ann gentle --on 2025-03-01 --debt Arrears=500")
-    (amount, owed) = each(("40", "500.00"), ("40.01", "499.99"), ("53.33", "486.67"))
-    expect printed("quote ann {amount} --on 2025-03-01")
-      .ends_with("This month so far: 69.8 kWh\nStill owed for Arrears: {owed}\n")
-    expect printed("price ann 69.8 --on 2025-03-01").contains(" kWh is 39.87.\n")
-    expect printed("price ann 69.9 --on 2025-03-01").contains(" kWh is 53.41.\n")
-  })
-}
-
-test "a curve shows where a share is held back, and a price goes past it" with scenarios {
-  with_tariffs(() => {
-    _ = printed("open ann gentle --on 2025-03-01 --debt Arrears=500")
-    expect printed("curve ann --on 2025-03-01") == """
-      Home Gentle on 2025-03-01:
-
-       Paying       buys  and further money goes to
-         0.00   50.0 kWh  Service charge
-         3.20   50.0 kWh  Block 1 at 1.852
-        40.00   69.8 kWh  Arrears
-        53.33   69.8 kWh  25% Arrears, then Block 1 at 1.852
-       374.66  200.0 kWh  25% Arrears, then Block 2 at 2.641
-      2000.00  661.5 kWh  Block 2 at 2.641
-
-      """
-    expect printed("price ann 69.801 --on 2025-03-01") == """
-      The least payment that buys 69.9 kWh is 53.41.
-
-      Home Gentle: quote on 2025-03-01
-
-      Paid                                                       53.41
-
-      Arrears                 25% of each payment if over 40.00  13.35
-      Service charge          3.20 a day                          3.20
-      Free basic electricity  50.0 kWh free                       0.00
-      Block 1                 19.9 kWh at 1.852                  36.86
-      Change for next time                                        0.00
-
-      Units: 69.9 kWh
-      This month so far: 69.9 kWh
-      Still owed for Arrears: 486.65
-
-      """
-  })
-}
-
-test "a share that's held back reads as just the part over its amount" with scenarios {
-  with_tariffs(() => {
-    _ = printed("open ann gentle --on 2025-03-01 --debt Arrears=500")
-    expect printed("quote ann 53.33 --on 2025-03-01") == """
-      Home Gentle: quote on 2025-03-01
-
-      Paid                                                       53.33
-
-      Arrears                 25% of each payment if over 40.00  13.33
-      Service charge          3.20 a day                          3.20
-      Free basic electricity  50.0 kWh free                       0.00
-      Block 1                 19.8 kWh at 1.852                  36.67
-      Change for next time                                        0.13
-
-      Units: 69.8 kWh
-      This month so far: 69.8 kWh
-      Still owed for Arrears: 486.67
-
-      """
-    quoted = printed("quote ann 45 --on 2025-03-01")
-    issued = printed("buy ann 45 --on 2025-03-01")
-    expect issued == """
-      Home Gentle: purchase 1 on 2025-03-01
-
-      Paid                                              45.00
-
-      Arrears                 just the part over 40.00   5.00
-      Service charge          3.20 a day                 3.20
-      Free basic electricity  50.0 kWh free              0.00
-      Block 1                 19.8 kWh at 1.852         36.67
-      Change for next time                               0.13
-
-      Units: 69.8 kWh
-      This month so far: 69.8 kWh
-      Still owed for Arrears: 495.00
-
-      """
-    expect quoted.replace("quote", "purchase 1") == issued
-    expect printed("receipt ann") == issued
-  })
-}
-
-test "a price's receipt gives a share's own terms once it clears the debt" with scenarios {
-  with_tariffs(() => {
-    _ = printed("open ann gentle --on 2025-03-01 --debt Arrears=2")
-    expect printed("quote ann 41.99 --on 2025-03-01")
-      .contains("  just the part over 40.00   1.99\n")
-    expect printed("price ann 69.9 --on 2025-03-01")
-      .contains("  25% of each payment if over 40.00   2.00\n")
-  })
-}
-
-test "`if over` on an instalment is refused with its line" with scenarios {
-  with_meter(() => {
-    write_file("loan", small_tariff(`debt "Meter loan" 1.00 a day if over 40.00`, unit: "0.1"))
-    expect_refusal(
-      each("check loan", "open n loan", "switch m loan"),
-      "loan:3: expected the end of the line",
-    )
-  })
-}
-
-table Concurrent | arguments: Str {
-  small_purchase | "buy m 50 --on 2020-03-02"
-  large_purchase | "buy m 500 --on 2020-03-02"
-  next_month     | "buy m 500 --on 2020-04-01"
-  quotation      | "quote m 500 --on 2020-04-01"
-  early_switch   | "switch m plus --on 2020-03-02 --debt Arrears=5"
-  late_switch    | "switch m t --on 2020-04-01"
-  opening        | "open n t --on 2020-03-01"
-}
-
-test "two commands at once act as if one ran after the other" (
-  first: Concurrent,
-  second: Concurrent,
-) with scenarios {
-  with_meter(() => check_concurrent(first.arguments, second.arguments))
-}
-
-test "whatever fails, a purchase is recorded whole or not at all" with scenarios {
-  with_meter(() => check_all_or_nothing("buy m 200 --on 2020-03-01"))
-}
-
-test "whatever fails, a switch is recorded whole or not at all" with scenarios {
-  with_meter(() => {
-    _ = printed("switch m t --on 2020-05-01")
-    check_all_or_nothing("switch m plus --on 2020-04-01 --debt Arrears=5")
-  })
-}
-
-test "whatever fails, a meter is opened whole or not at all" with scenarios {
-  with_tariffs(() => check_all_or_nothing("open n t --on 2020-03-01"))
-}
-
-test "a purchase whose receipt can't be printed says that it was recorded" with scenarios {
-  with_meter(() => {
-    process = start_command("buy m 200 --on 2020-03-01")
-    process.close_output()
-    expect process.wait_for_exit(1m) == 3
-    expect printed("buy m 1 --on 2020-03-01").starts_with("Home Lifeline: purchase 2 ")
-  })
-}
-
-test "a purchase that can't be saved gets no receipt, and a warning not to pay twice"
-    with scenarios {
-  with_meter(() => {
-    main_host().edit_disk(disk => disk.free_bytes = 0)
-    expect_refusal(
-      "buy m 200 --on 2020-03-01",
-      `"m": the disk is full. Before you pay again, see if the history has this purchase`,
-      2,
-    )
-  })
-}
-
-test "a switch stands if its output is lost, and isn't announced if it can't be saved"
-    with scenarios {
-  with_meter(() => {
-    process = start_command("switch m plus --on 2020-04-01")
-    process.close_output()
-    expect process.wait_for_exit(1m) == 3
-    expect printed("history m").ends_with("From 2020-04-01, on the tariff Home Plus.\n")
-
-    main_host().edit_disk(disk => disk.free_bytes = 0)
-    expect_refusal("switch m t", `"m": the disk is full. See if the history has this switch`, 2)
   })
 }
