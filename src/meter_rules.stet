@@ -1,5 +1,6 @@
 // The rules about a meter that span several calls, and the terms that meter.stet's claims use.
-// No command runs any of this.
+// No command runs any of this. The first three rules are ordinary functions that are proved to
+// return true, since a claim can't make the calls that they do.
 part of meter
 
 // A saved meter is always accepted, and is the same meter, so it replays the same receipts.
