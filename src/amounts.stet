@@ -16,6 +16,10 @@ pub type Price = Int where 0 < it <= 1_000_000_000_000
 pub const whole = 10_000
 pub type Share = Int where 1 <= it <= whole
 
+// The claims about a tariff's percentages use this and not `whole`, on purpose, so that a slip in
+// `whole` would break them. The slow model has its own for the same reason.
+pub spec fn hundred_percent() -> Int { 100 * 100 }
+
 pub const cents_wanted = "an amount from 0 to 1000000000, with at most 2 decimal places"
 pub const kwh_wanted = "a number of kWh from 0 to 1000000000, with at most 3 decimal places"
 pub const price_wanted = "a price above 0 and up to 1000000, with at most 6 decimal places"

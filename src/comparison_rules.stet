@@ -85,7 +85,7 @@ spec fn Pair.units_after(self, changed_dues: Int, changed_tiers: Int) -> Units? 
   known_units(@blend(changed_dues, @issued_after(changed_tiers)), @payment)
 }
 
-// This has an optional result so that a proof needn't know that it returns.
+// `Curve.units_for`, in a form that claims can name. AGENTS.md explains the `known_` functions.
 fn known_units(terms: Curve, payment: Cents) -> Units? {
   claim if result is some(units) { curve.is_most(terms, payment, units) }
 

@@ -1,6 +1,7 @@
 // The harm that must never happen, stated of the receipts that a customer has collected, over any
 // purchases on any days. No command runs any of this.
 import ./account { Account, Outcome, Switch }
+import ./amounts { hundred_percent }
 import ./ladder
 import ./tariff
 
@@ -146,7 +147,7 @@ pub proof fn no_clause_takes_more_than_is_due(start: Account, run: [Outcome], cl
 pub proof fn no_share_exceeds_its_percentage(start: Account, run: [Outcome], clause: Size) {
   require is_run(start, run) and clause < start.debts.size
   claim if start.deductions[clause].rule is :debt_share(hundredths, _) {
-    total_taken(run, clause) * 100 * 100
+    total_taken(run, clause) * hundred_percent()
       <= hundredths * total_reaching(run, clause) + start.curve.dues[clause].carry
   }
 
@@ -181,9 +182,9 @@ pub proof fn a_larger_payment_gives_its_share(before: Account, purchase: Outcome
       and sale.reaching(clause) > amount {
     money = sale.reaching(clause)
     exact = money * hundredths + before.curve.dues[clause].carry
-    share = min(exact / 10_000, before.still_owed(clause))
+    share = min(exact / hundred_percent(), before.still_owed(clause))
     sale.taken[clause] == (if money - share >= amount { share } else { money - amount })
-      and after.curve.dues[clause].carry == exact % 10_000
+      and after.curve.dues[clause].carry == exact % hundred_percent()
       and after.still_owed(clause) == before.still_owed(clause) - sale.taken[clause]
   }
 }
@@ -287,7 +288,7 @@ proof fn payments_are_counted(start: Account, run: [Outcome], clause: Size) {
   claim account.has_same_terms(now, start) and start.today <= now.today
   claim start.levied_by(clause, now.today) == now.curve.dues[clause].levied
   claim now.curve.dues[clause].paid == start.curve.dues[clause].paid + total_taken(run, clause)
-  claim total_taken(run, clause) * 10_000 + now.curve.dues[clause].carry
+  claim total_taken(run, clause) * hundred_percent() + now.curve.dues[clause].carry
     <= now.curve.dues[clause].share * total_reaching(run, clause) + start.curve.dues[clause].carry
 
   if run.size > 0 {

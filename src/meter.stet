@@ -30,7 +30,7 @@ pub type Meter {
   claim account_after(@opening, @switches, @record.purchases) == @account
   claim @record.checksum == (@receipts_checksum ^ @switches_checksum)
   claim checksum_after(@record.tariff, @opening, @switches, @record.purchases) == @receipts_checksum
-  claim known_checksum(@switches) == @switches_checksum
+  claim known_switches_checksum(@switches) == @switches_checksum
   claim every i in 0..@record.purchases.size {
     latest_outcome(@opening, @switches, @record.purchases[..i + 1]) is some(outcome)
       and outcome.sale.units == @record.purchases[i].units

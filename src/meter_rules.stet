@@ -157,17 +157,19 @@ spec fn checksum_after(
   switches: [Switch],
   purchases: [Purchase],
 ) -> u32? {
-  if purchases.size == 0 { return opening_checksum(source, opening) }
+  if purchases.size == 0 { return known_opening_checksum(source, opening) }
   earlier = try checksum_after(source, opening, switches, purchases[..purchases.size - 1])
-  next_checksum(earlier, try latest_outcome(opening, switches, purchases))
+  known_receipt_checksum(earlier, try latest_outcome(opening, switches, purchases))
 }
 
-// These have optional results so that a proof needn't know that they return.
-fn opening_checksum(source: Str, opening: Account) -> u32? { checksum.of_opening(source, opening) }
+// The checksums, in a form that claims can name. AGENTS.md explains the `known_` functions.
+fn known_opening_checksum(source: Str, opening: Account) -> u32? {
+  checksum.of_opening(source, opening)
+}
 
-fn known_checksum(switches: [Switch]) -> u32? { checksum.of_switches(switches) }
+fn known_switches_checksum(switches: [Switch]) -> u32? { checksum.of_switches(switches) }
 
-fn next_checksum(earlier: u32, outcome: Outcome) -> u32? {
+fn known_receipt_checksum(earlier: u32, outcome: Outcome) -> u32? {
   checksum.with_receipt(earlier, outcome.sale, outcome.after)
 }
 

@@ -1,5 +1,6 @@
-// A slow model of README.md's rules, which lives one day, one cent and one unit at a time. It
-// shares no code with the program, and meets it only through the text of a tariff.
+// A slow model of the rules in NOTES.md and of README.md's tariff language, which lives one day,
+// one cent and one unit at a time. It shares no code with the program, and meets it only through
+// the text of a tariff.
 import time { Date }
 import ./amounts
 
@@ -19,6 +20,9 @@ type Remainder = Int where 0 <= it <= 999_999
 
 // A price has six decimal places and a kWh has three, so the purse counts billionths.
 pub const billionths_per_cent = 1_000_000_000 / 100
+
+// In hundredths of a percent. It's not the program's constant, which the model has to check.
+pub const hundred_percent = 100 * 100
 
 // `number` is the cents of a charge or an instalment, or the hundredths that a share adds to
 // `percent`. Only a share uses `over`.
@@ -187,8 +191,8 @@ fn ModelDue.takes(edit self, money: Int) -> Int {
 fn ModelDue.takes_cent(edit self) -> Bool {
   if @is_share() {
     @fraction += @clause.hundredths_of_percent()
-    if @fraction < 10_000 { return false }
-    @fraction -= 10_000
+    if @fraction < hundred_percent { return false }
+    @fraction -= hundred_percent
   }
 
   if @owed == 0 { return false }

@@ -3,6 +3,7 @@ import ./language
 import ./meter { Meter }
 import ./model {
   Gap, ModelMeter, ModelTariff, Payment, Plan, Threshold, billionths_per_cent, decimal,
+  hundred_percent,
 }
 import ./samples { lifeline, march, small_tariff }
 
@@ -190,7 +191,8 @@ test "a share's amount can be checked from its receipt alone" (
     if line.contains("  just the part over {decimal(over, 2)}  ") {
       expect cents == payment - over
     } else if printed.contains("Still owed") {
-      expect (cents * 10_000 - payment * share).abs() < 10_000  // It's the percentage, to a cent.
+      // It's the percentage, to a cent.
+      expect (cents * hundred_percent - payment * share).abs() < hundred_percent
     }
   }
 }

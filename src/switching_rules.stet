@@ -18,7 +18,7 @@ spec fn is_moved(before: Account, switch: Switch, after: Account) -> Bool {
     and after.curve.issued == before.issued_on(switch.day)
 }
 
-// This has an optional result so that a proof needn't know that it returns.
+// `matching.sources`, in a form that claims can name. AGENTS.md explains the `known_` functions.
 fn known_sources(before: Account, switch: Switch) -> List<Size?>? {
   matching.sources(before.deductions, switch.tariff.deductions)
 }

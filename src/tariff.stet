@@ -94,7 +94,7 @@ pub fn Rule.lapsed(self) -> Rule {
 
 // The share of what reaches the clause that it takes, while anything is owed under it.
 pub fn Rule.share(self) -> Share {
-  claim result == if self is :debt_share(share, _) { share } else { 100 * 100 }
+  claim result == if self is :debt_share(share, _) { share } else { amounts.hundred_percent() }
 
   match self {
     :charge(_, _) | :debt_instalment(_, _) => amounts.whole
@@ -112,7 +112,7 @@ pub fn Rule.threshold(self) -> Cents {
   }
 }
 
-// What README.md says that a customer has come to owe under the clause, in all.
+// What NOTES.md says that a customer has come to owe under the clause, in all.
 pub spec fn Rule.due_by(self, debt: Int, opened: Date, today: Date) -> Int {
   days = time.days_between(opened, today) + 1
   months = (today.year - opened.year) * 12 + today.month - opened.month + 1
@@ -143,7 +143,7 @@ pub fn Span.between(first: Date, last: Date) -> Span {
   }
 }
 
-// What README.md says has fallen due under the clause in all, once this many more days and months
+// What NOTES.md says has fallen due under the clause in all, once this many more days and months
 // have begun.
 pub spec fn Rule.due_after(self, debt: Int, earlier: Int, days: Int, months: Int) -> Int {
   match self {
@@ -219,6 +219,8 @@ pub proof fn levies_add_up(
   spans_add_up(rule, debt, 0, days + 1, months + 1, more_days, more_months)
 }
 
+// This serves the rule that no clause takes more than is owed under it. history.stet proves that as
+// of the latest purchase, and this says that what was due by then is still due on any later day.
 pub proof fn time_never_lowers_a_levy(
   rule: Rule,
   debt: Cents,
