@@ -38,6 +38,7 @@ There are no open questions about the spec.
 - Numbers are plain digits with an optional point. One with too many decimal places is refused, even if they're zeros, and is never rounded.
 
 ### Sparing small payments
+- `if over` on a charge or an instalment is a mistake in the tariff.
 - The money that reaches a clause is the payment, less what the clauses above took.
 - Up to the `if over` amount, the clause's carried fraction of a cent stays as it was. Over it, the fraction moves on as for any share.
 - The clause leaves the amount even if the charges below would take it all, and a share of 100% takes just what's over. What it didn't take is still owed, and isn't added to a later share.
